@@ -1,0 +1,50 @@
+// The journals that the library takes.
+import json { Json }
+import sql { Row }
+import server/db { Tx }
+import server/http { Created }
+import server/row
+import server/row_ids { Id }
+import server/verbs { Verbs }
+import ./access { Librarian, Titles }
+
+pub fn add_routes(edit router: http.Router<Text>) { router.change("POST /titles", add_title) }
+
+type Name = Text where not it.is_blank() and it.char_count() <= 300, "must have 1 to 300 characters"
+type Issn = Text where is_issn(it), "must be an ISSN, such as 0028-0836"
+
+// How many days after an issue's date its publisher still accepts a claim.
+type ClaimWindow = Int where 1 <= it <= 3650
+
+// ISO 3297: seven digits and a check character, where X stands for ten.
+fn is_issn(text: Str) -> Bool {
+  if text.size != 9 or text[4] != '-' { return false }
+  var total = 0
+  for index, byte in text.bytes[..4] + text.bytes[5..] {
+    digit = if index == 7 and byte == 'X' { 10 } else { byte.to_digit(10) else return false }
+    total += digit * (8 - index)
+  }
+
+  total % 11 == 0
+}
+
+expect is_issn("0028-0836") and is_issn("2434-561X")
+expect not is_issn(each("0028-0837", "00280836", "X028-0836", "0028-083", "0é8-0836", ""))
+
+data NewTitle is Json { name: Name, publisher: Name, issn: Issn?, claim_window_days: ClaimWindow }
+
+data Title is Json, Row {
+  id: Id<Titles>,
+  name: Text,
+  publisher: Text,
+  issn: Text?,
+  claim_window_days: Int,
+}
+
+fn add_title(librarian: Librarian, edit tx: Tx, new: NewTitle) -> Created<Title> {
+  Created(row.required(tx.execute_one<Title>("""
+    insert into {librarian.records.titles()} (name, publisher, issn, claim_window_days)
+    values ({new.name}, {new.publisher}, {new.issn}, {new.claim_window_days})
+    returning *
+    """)))
+}
