@@ -12,7 +12,7 @@ import server/verbs { NoDatabase }
 // ## Callers
 
 // In order of rank, since the server library knows a role by its number.
-pub type Role = assistant | librarian
+pub type Role = agent | assistant | librarian
 pub Role is Json
 pub Role is Row
 
@@ -39,6 +39,18 @@ pub fn sign_in(request: http.SignInRequest, admin_token: keys.Key) -> auth.SignI
 
 // The right to reach the library's own records, which all of its staff share.
 pub check Records {}
+
+// Someone who works for the library: an assistant or a librarian.
+pub check Staff { pub records: Records }
+
+pub Staff is verbs.Caller<Text> {
+  checks = ["staff"]
+  role = Int(Role.assistant)
+
+  fn admit(take _by: SignedIn<Text>, _given: (), edit _tx: NoDatabase) -> Staff {
+    Staff { records: Records {} }
+  }
+}
 
 pub check Librarian { pub records: Records }
 
@@ -69,3 +81,13 @@ pub Titles is row_ids.Table {
 }
 
 pub fn Records.titles(self) -> Writable<Titles, Everyone> { Titles.rows() }
+
+pub type Agencies {}
+Agencies is tables.Shared { name = "agency" }
+
+pub Agencies is row_ids.Table {
+  Key = Int
+  fn column() -> row_ids.Column { Agencies.whole().ids_in("id") }
+}
+
+pub fn Records.agencies(self) -> Writable<Agencies, Everyone> { Agencies.rows() }

@@ -35,5 +35,15 @@ pub Migrations is db.Schema {
           claim_window_days int not null)
         """,
     ),
+    db.step(
+      "create_agency",
+      """
+        create table agency (id bigserial primary key, name text not null unique);
+        alter table account
+          add agency_id bigint references agency,
+          add constraint only_agents_have_an_agency
+            check ((role = 'agent') = (agency_id is not null))
+        """,
+    ),
   ]
 }

@@ -31,6 +31,15 @@ fn add_assistant(name: Str = "awa") -> TestClient {
   sign_up(name, json.object().put("name", name).put("role", "assistant").finish())
 }
 
+fn add_agency(name: Str) -> Int {
+  librarian().post("/agencies", json.object().put("name", name).finish()).int_at("id")
+}
+
+fn add_agent(name: Str, agency_id: Int) -> TestClient {
+  account = json.object().put("name", name).put("role", "agent").put("agency_id", agency_id)
+  sign_up(name, account.finish())
+}
+
 // ## Accounts and titles
 
 const acta: Str = `{"name":"Acta Sahelica","publisher":"Teranga Press","claim_window_days":90}`
@@ -50,5 +59,35 @@ test "only librarians add titles" {
     expect add_assistant().post("/titles", acta).status() == 403
     expect librarian().post("/titles", acta).text_at("name") == "Acta Sahelica"
     expect librarian().post("/titles", acta.replace("90", "0")).status() == 400
+  })
+}
+
+test "an agent belongs to an agency, and nobody else does" {
+  with_server(() => {
+    _ = add_agency("Baobab")
+    expect librarian().post("/agencies", `{"name":"Baobab"}`).text_at("code") == "name_taken"
+    for account in [
+      `{"name":"a","role":"agent"}`,
+      `{"name":"a","role":"agent","agency_id":9}`,
+      `{"name":"a","role":"assistant","agency_id":1}`,
+    ] {
+      expect librarian().post("/accounts", account).status() == 400
+    }
+
+    expect add_agent("omar", 1).get("/titles").status() == 403
+    expect librarian().get("/accounts").int_at("items.1.agency_id") == 1
+  })
+}
+
+test "an assistant finds a title by name or ISSN, until their token is revoked" {
+  with_server(() => {
+    awa = add_assistant()
+    _ = librarian().post("/titles", acta)
+    _ = librarian().post("/titles", acta.replace(`"Acta Sahelica"`, `"Nature","issn":"0028-0836"`))
+    expect awa.get("/titles").int_at("items.size") == 2
+    expect awa.get("/titles?name=sahel").int_at("items.size") == 1
+    expect awa.get("/titles?issn=0028-0836").text_at("items.0.name") == "Nature"
+    expect librarian().delete("/accounts/2/token").status() == 204
+    expect awa.get("/titles").status() == 401
   })
 }

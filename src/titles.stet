@@ -1,16 +1,19 @@
 // The journals that the library takes.
 import json { Json }
 import sql { Row }
-import server/db { Tx }
+import server/db { Page, Tx }
 import server/http { Created }
 import server/row
 import server/row_ids { Id }
 import server/verbs { Verbs }
-import ./access { Librarian, Titles }
+import ./access { Librarian, Staff, Titles }
+import ./fields { Name, Paging }
 
-pub fn add_routes(edit router: http.Router<Text>) { router.change("POST /titles", add_title) }
+pub fn add_routes(edit router: http.Router<Text>) {
+  router.change("POST /titles", add_title)
+  router.read("GET /titles", list_titles)
+}
 
-type Name = Text where not it.is_blank() and it.char_count() <= 300, "must have 1 to 300 characters"
 type Issn = Text where is_issn(it), "must be an ISSN, such as 0028-0836"
 
 // How many days after an issue's date its publisher still accepts a claim.
@@ -47,4 +50,17 @@ fn add_title(librarian: Librarian, edit tx: Tx, new: NewTitle) -> Created<Title>
     values ({new.name}, {new.publisher}, {new.issn}, {new.claim_window_days})
     returning *
     """)))
+}
+
+data Search is http.Query { name: Name? = none, issn: Issn? = none }
+
+// An assistant finds a title by part of its name, or by the ISSN on its cover.
+fn list_titles(staff: Staff, search: Search, paging: Paging) -> Page<Title> {
+  var rows = staff.records.titles()
+  if search.name is some(part) {
+    rows = rows.where("name ilike '%' || {db.escape_like(part)} || '%'")
+  }
+
+  if search.issn is some(issn) { rows = rows.where("issn = {issn}") }
+  db.page<Title>(rows, "name, id", paging.page())
 }
