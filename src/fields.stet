@@ -1,4 +1,5 @@
 // The kinds of value that several routes read, each with its limits.
+import time { Date }
 import server/owned
 
 pub type Name = Text
@@ -6,3 +7,6 @@ pub type Name = Text
 
 // A list's `after` and `limit`, from the query string.
 pub type Paging = owned.Wanted<100>
+
+// A date that someone typed. The range catches a slip in the year, and keeps a prediction short.
+pub type Day = Date where 1900 <= it.year <= 2199, "must be in the years 1900 to 2199"
