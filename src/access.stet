@@ -91,3 +91,8 @@ pub Agencies is row_ids.Table {
 }
 
 pub fn Records.agencies(self) -> Writable<Agencies, Everyone> { Agencies.rows() }
+
+pub type Patterns {}
+Patterns is tables.Shared { name = "pattern" }
+
+pub fn Records.patterns(self) -> Writable<Patterns, Everyone> { Patterns.rows() }

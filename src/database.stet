@@ -45,5 +45,15 @@ pub Migrations is db.Schema {
             check ((role = 'agent') = (agency_id is not null))
         """,
     ),
+    db.step(
+      "create_pattern",
+      """
+        create table pattern (
+          title_id bigint not null references title,
+          first_issue_on date not null,
+          details jsonb not null,
+          primary key (title_id, first_issue_on))
+        """,
+    ),
   ]
 }

@@ -91,3 +91,32 @@ test "an assistant finds a title by name or ISSN, until their token is revoked" 
     expect awa.get("/titles").status() == 401
   })
 }
+
+// ## Patterns and subscriptions
+
+fn monthly_from(first_issue_on: Str, number: Int = 1, volume: Int = 12) -> Text {
+  json.object()
+    .put("first_issue_on", first_issue_on)
+    .put("volume", volume)
+    .put("number", number)
+    .put("issues_per_volume", 12)
+    .object("frequency", json.object().put("type", "monthly"))
+    .finish()
+}
+
+fn enter_pattern(pattern: Str) -> Reply { librarian().post("/titles/1/patterns", pattern) }
+
+test "a title keeps its history of patterns, and refuses one that can't be right" {
+  with_server(() => {
+    expect enter_pattern(monthly_from("2027-01-01")).status() == 404
+    _ = librarian().post("/titles", acta)
+    expect enter_pattern(monthly_from("2027-01-01")).status() == 201
+    expect enter_pattern(monthly_from("2027-06-01", 4)).int_at("items.size") == 2
+    expect enter_pattern(monthly_from("2027-07-01", 4)).int_at("items.size") == 2
+    expect enter_pattern(monthly_from("2027-09-01", 2)).text_at("code") == "numbering_goes_back"
+    expect enter_pattern(monthly_from("2027-09-01", 13)).status() == 400
+    expect enter_pattern(monthly_from("0227-09-01", 9)).status() == 400
+    expect add_assistant().get("/titles/1/patterns").text_at("items.1.first_issue_on")
+      == "2027-07-01"
+  })
+}

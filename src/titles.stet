@@ -1,6 +1,8 @@
-// The journals that the library takes.
+// The journals that the library takes, and their publishing patterns.
+import error
 import json { Json }
 import sql { Row }
+import time { Date }
 import server/db { Page, Tx }
 import server/http { Created }
 import server/row
@@ -8,10 +10,14 @@ import server/row_ids { Id }
 import server/verbs { Verbs }
 import ./access { Librarian, Staff, Titles }
 import ./fields { Name, Paging }
+import ./holdings
+import ./pattern { Pattern }
 
 pub fn add_routes(edit router: http.Router<Text>) {
   router.change("POST /titles", add_title)
   router.read("GET /titles", list_titles)
+  router.change("POST /titles/:id/patterns", enter_pattern)
+  router.query("GET /titles/:id/patterns", list_patterns)
 }
 
 type Issn = Text where is_issn(it), "must be an ISSN, such as 0028-0836"
@@ -64,3 +70,40 @@ fn list_titles(staff: Staff, search: Search, paging: Paging) -> Page<Title> {
   if search.issn is some(issn) { rows = rows.where("issn = {issn}") }
   db.page<Title>(rows, "name, id", paging.page())
 }
+
+data PatternList is Json { items: List<Pattern> }
+
+fn list_patterns(staff: Staff, edit tx: Tx, id: Int) -> PatternList {
+  holdings.check_title(staff.records, edit tx, id)
+  PatternList { items: holdings.patterns(staff.records, edit tx, id) }
+}
+
+fn enter_pattern(librarian: Librarian, edit tx: Tx, id: Int, new: Pattern) -> Created<PatternList> {
+  records = librarian.records
+  holdings.lock_title(records, edit tx, id)
+  current = holdings.patterns(records, edit tx, id)
+  amended = pattern.amended(current, new) catch refusal {
+    fail match refusal {
+      :first_issue_off_schedule => error.bad_request(
+        "first_issue_on must be on one of the pattern's days, in one of its months.",
+        code: "{refusal}",
+      )
+      :numbering_goes_back => error.conflict(
+        "An earlier pattern begins with a higher number. Enter a new series as a new title.",
+        code: "{refusal}",
+      )
+    }
+  }
+
+  tx.execute("delete from {records.patterns()} where title_id = {id}")
+  _ = tx.insert_all(
+    records.patterns(),
+    amended.map(each => {
+      PatternRow { title_id: id, first_issue_on: each.first_issue_on, details: json.AsText(each) }
+    }),
+  )
+
+  Created(PatternList { items: amended })
+}
+
+data PatternRow is Row { title_id: Int, first_issue_on: Date, details: json.AsText<Pattern> }
