@@ -96,3 +96,18 @@ pub type Patterns {}
 Patterns is tables.Shared { name = "pattern" }
 
 pub fn Records.patterns(self) -> Writable<Patterns, Everyone> { Patterns.rows() }
+
+pub type Subscriptions {}
+Subscriptions is tables.Shared { name = "subscription" }
+
+pub Subscriptions is row_ids.Table {
+  Key = Int
+  fn column() -> row_ids.Column { Subscriptions.whole().ids_in("id") }
+}
+
+pub fn Records.subscriptions(self) -> Writable<Subscriptions, Everyone> { Subscriptions.rows() }
+
+pub type Issues {}
+Issues is tables.Shared { name = "issue" }
+
+pub fn Records.issues(self) -> Writable<Issues, Everyone> { Issues.rows() }

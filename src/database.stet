@@ -55,5 +55,31 @@ pub Migrations is db.Schema {
           primary key (title_id, first_issue_on))
         """,
     ),
+    db.step(
+      "create_subscription",
+      """
+        create table subscription (
+          id bigserial primary key,
+          title_id bigint not null references title,
+          agency_id bigint not null references agency,
+          reference text,
+          starts_on date not null,
+          ends_on date not null,
+          price numeric(15, 2) not null check (price >= 0),
+          currency text not null,
+          unique (title_id, id),
+          constraint one_copy_at_a_time exclude using gist (
+            int8range(title_id, title_id, '[]') with &&,
+            daterange(starts_on, ends_on, '[]') with &&));
+        create table issue (
+          title_id bigint not null,
+          volume bigint not null,
+          number bigint not null,
+          subscription_id bigint not null,
+          published_on date not null,
+          primary key (title_id, volume, number),
+          foreign key (title_id, subscription_id) references subscription (title_id, id))
+        """,
+    ),
   ]
 }

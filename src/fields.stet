@@ -10,3 +10,6 @@ pub type Paging = owned.Wanted<100>
 
 // A date that someone typed. The range catches a slip in the year, and keeps a prediction short.
 pub type Day = Date where 1900 <= it.year <= 2199, "must be in the years 1900 to 2199"
+
+pub type Amount = Decimal(2)
+pub type Money = Amount where 0 <= it <= 1_000_000_000_000

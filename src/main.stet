@@ -11,12 +11,16 @@ import server/db { Db }
 import server/http
 import ./access
 import ./accounts
+import ./check_in
 import ./database
+import ./subscriptions
 import ./titles
 
 fn add_routes(edit router: http.Router<Text>) {
   accounts.add_routes(edit router)
   titles.add_routes(edit router)
+  subscriptions.add_routes(edit router)
+  check_in.add_routes(edit router)
   router.health("/healthz", () => true)
 }
 

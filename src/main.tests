@@ -120,3 +120,52 @@ test "a title keeps its history of patterns, and refuses one that can't be right
       == "2027-07-01"
   })
 }
+
+fn subscribe(starts_on: Str, ends_on: Str, agency_id: Int = 1) -> Reply {
+  order = json.object()
+    .put("agency_id", agency_id)
+    .put("starts_on", starts_on)
+    .put("ends_on", ends_on)
+    .put("price", 120_000)
+    .put("currency", "XOF")
+
+  librarian().post("/titles/1/subscriptions", order.finish())
+}
+
+// Title 1 is a monthly, whose volume 12 is paid for through agency 1.
+fn with_monthly(scene: fn()) {
+  with_server(() => {
+    _ = add_agency("Baobab")
+    expect librarian().post("/titles", acta).status() == 201
+    expect enter_pattern(monthly_from("2027-01-01")).status() == 201
+    expect subscribe("2027-01-01", "2027-12-31").status() == 201
+    scene()
+  })
+}
+
+fn issue_list() -> Reply { librarian().get("/titles/1/issues") }
+
+test "a subscription brings the issues of its term, and a renewal carries on" {
+  with_monthly(() => {
+    expect issue_list().int_at("items.size") == 12
+    expect subscribe("2027-12-31", "2028-06-01").text_at("code") == "terms_overlap"
+    expect subscribe("2028-06-01", "2028-01-01").status() == 400
+    expect subscribe("2028-01-01", "2028-06-01", agency_id: 9).status() == 400
+    expect subscribe("2028-01-01", "2028-06-01").int_at("id") > 1
+    expect librarian().get("/titles/1/subscriptions").int_at("items.size") == 2
+
+    renewed = librarian().get("/titles/1/issues?volume=13")
+    expect renewed.int_at("items.size") == 6
+      and renewed.text_at("items.5.published_on") == "2028-06-01"
+  })
+}
+
+test "a new pattern changes what's expected from its first issue on" {
+  with_monthly(() => {
+    _ = enter_pattern(monthly_from("2027-10-15", 4))
+    listed = issue_list()
+    expect listed.int_at("items.size") == 6
+    expect listed.text_at("items.2.published_on") == "2027-03-01"
+    expect listed.text_at("items.3.published_on") == "2027-10-15"
+  })
+}

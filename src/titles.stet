@@ -103,6 +103,7 @@ fn enter_pattern(librarian: Librarian, edit tx: Tx, id: Int, new: Pattern) -> Cr
     }),
   )
 
+  holdings.refresh(records, edit tx, id)
   Created(PatternList { items: amended })
 }
 
