@@ -37,18 +37,22 @@ pub fn sign_in(request: http.SignInRequest, admin_token: keys.Key) -> auth.SignI
   })
 }
 
+fn account_id(caller: SignedIn<Text>) -> Int {
+  caller.id.to_int() else panic("sign_in only gives out accounts' ids")
+}
+
 // The right to reach the library's own records, which all of its staff share.
 pub check Records {}
 
 // Someone who works for the library: an assistant or a librarian.
-pub check Staff { pub records: Records }
+pub check Staff { pub records: Records, pub account_id: Int }
 
 pub Staff is verbs.Caller<Text> {
   checks = ["staff"]
   role = Int(Role.assistant)
 
-  fn admit(take _by: SignedIn<Text>, _given: (), edit _tx: NoDatabase) -> Staff {
-    Staff { records: Records {} }
+  fn admit(take by: SignedIn<Text>, _given: (), edit _tx: NoDatabase) -> Staff {
+    Staff { records: Records {}, account_id: account_id(by) }
   }
 }
 
@@ -111,3 +115,18 @@ pub type Issues {}
 Issues is tables.Shared { name = "issue" }
 
 pub fn Records.issues(self) -> Writable<Issues, Everyone> { Issues.rows() }
+
+pub type Arrivals {}
+Arrivals is tables.Shared { name = "arrival" }
+
+pub Arrivals is row_ids.Table {
+  Key = Int
+  fn column() -> row_ids.Column { Arrivals.whole().ids_in("id") }
+}
+
+pub fn Records.arrivals(self) -> Writable<Arrivals, Everyone> { Arrivals.rows() }
+
+pub type ArrivalNumbers {}
+ArrivalNumbers is tables.Shared { name = "arrival_number" }
+
+pub fn Records.arrival_numbers(self) -> Writable<ArrivalNumbers, Everyone> { ArrivalNumbers.rows() }

@@ -1,5 +1,6 @@
 // The tables, and the rules that the database itself enforces.
 import server/db
+import server/db_rules
 import server/idempotency_sql
 import server/jobs_sql
 
@@ -80,6 +81,39 @@ pub Migrations is db.Schema {
           primary key (title_id, volume, number),
           foreign key (title_id, subscription_id) references subscription (title_id, id))
         """,
+    ),
+    db.step(
+      "create_arrival",
+      """
+        create table arrival (
+          id bigserial primary key,
+          title_id bigint not null references title,
+          received_on date not null,
+          note text,
+          checked_in_by bigint not null references account);
+        create index arrival_by_title on arrival (title_id, id);
+        create table arrival_number (
+          arrival_id bigint not null references arrival on delete cascade,
+          volume bigint not null,
+          number bigint not null,
+          primary key (arrival_id, volume, number));
+        alter table issue
+          add arrival_id bigint,
+          add constraint arrival_covers_issue
+            foreign key (arrival_id, volume, number) references arrival_number;
+        create index issue_by_arrival on issue (arrival_id, volume, number)
+        """,
+    ),
+    // Only taking back the check-in itself frees an issue to change.
+    db_rules.on_update(
+      "checked_in_never_changes",
+      "issue",
+      "not exists (select 1 from arrival where id = old.arrival_id)",
+    ),
+    db_rules.on_delete(
+      "checked_in_never_goes",
+      "issue",
+      "not exists (select 1 from arrival where id = old.arrival_id)",
     ),
   ]
 }

@@ -13,3 +13,9 @@ pub type Day = Date where 1900 <= it.year <= 2199, "must be in the years 1900 to
 
 pub type Amount = Decimal(2)
 pub type Money = Amount where 0 <= it <= 1_000_000_000_000
+
+pub type Note = Text
+  where not it.is_blank() and it.char_count() <= 2000, "must have 1 to 2000 characters"
+
+// Dakar keeps UTC all year.
+pub fn today() -> Date { time.date(Clock.now()) }

@@ -5,7 +5,7 @@ import sql { Row }
 import time { Date }
 import server/db { Tx }
 import ./access { Records }
-import ./issues { Issue, Issues, Term }
+import ./issues { Arrival, Issue, Issues, Receipt, Term }
 import ./pattern { Numbering, Pattern }
 
 // Every change to a title's records begins with this, so that they take turns.
@@ -26,18 +26,49 @@ pub fn patterns(records: Records, edit tx: Tx, title_id: Int) -> List<Pattern> {
   saved.map(each => each.value)
 }
 
+data CoveredNumber is Row { arrival_id: Int, received_on: Date, numbering: Numbering }
+
+// In the order that they came. One that covers no number is left out.
+fn load_arrivals(records: Records, edit tx: Tx, title_id: Int) -> List<Arrival> {
+  rows = tx.all<CoveredNumber>("""
+    select arrival_id, received_on, volume, number
+    from {records.arrivals()} join {records.arrival_numbers()} on arrival_id = arrival.id
+    where title_id = {title_id} order by received_on, arrival_id
+    """)
+
+  rows.chunks_by(row => row.arrival_id).map(chunk => Arrival {
+    id: chunk[0].arrival_id,
+    received_on: chunk[0].received_on,
+    covers: chunk.map(row => row.numbering),
+  })
+}
+
 data IssueRow is Row {
   title_id: Int,
   numbering: Numbering,
   subscription_id: Int,
   published_on: Date,
+  arrival_id: Int?,
 }
 
-fn load_issues(records: Records, edit tx: Tx, title_id: Int) -> Issues {
-  rows = tx.all<IssueRow>("select * from {records.issues()} where title_id = {title_id}")
-  Map.of(rows, row => {
-    (row.numbering, Issue { subscription_id: row.subscription_id, published_on: row.published_on })
+data DatedIssueRow is Row { stored: IssueRow, received_on: Date? }
+
+fn DatedIssueRow.issue(self) -> Issue {
+  receipt = @stored.arrival_id.map(arrival_id => {
+    Receipt { arrival_id, received_on: @received_on else panic("an issue's arrival exists") }
   })
+
+  Issue { subscription_id: @stored.subscription_id, published_on: @stored.published_on, receipt }
+}
+
+pub fn load_issues(records: Records, edit tx: Tx, title_id: Int) -> Issues {
+  rows = tx.all<DatedIssueRow>("""
+    select issue.*, received_on
+    from {records.issues()} left join {records.arrivals()} on arrival.id = arrival_id
+    where issue.title_id = {title_id} order by volume, number
+    """)
+
+  Map.of(rows, row => (row.stored.numbering, row.issue()))
 }
 
 // An issue that has changed is deleted and added again, so that any number take two statements.
@@ -59,15 +90,17 @@ fn save_issues(records: Records, edit tx: Tx, title_id: Int, before: Issues, aft
       numbering,
       subscription_id: issue.subscription_id,
       published_on: issue.published_on,
+      arrival_id: issue.receipt?.arrival_id,
     }),
   )
 }
 
-// Brings a title's issues into line with its patterns and subscriptions. Every change to those ends
-// with this.
+// Brings a title's issues into line with its patterns, subscriptions and arrivals. Every change to
+// those ends with this.
 pub fn refresh(records: Records, edit tx: Tx, title_id: Int) {
   terms = tx.all<Term>("select * from {records.subscriptions()} where title_id = {title_id}")
   before = load_issues(records, edit tx, title_id)
-  after = issues.expected(patterns(records, edit tx, title_id), terms)
+  predicted = issues.expected(patterns(records, edit tx, title_id), terms)
+  after = issues.reconciled(before, predicted, load_arrivals(records, edit tx, title_id))
   save_issues(records, edit tx, title_id, before, after)
 }

@@ -1,9 +1,15 @@
-// Which issues a title's subscriptions should bring.
+// Which issues a title's subscriptions should bring, and which of those have come.
 import sql { Row }
 import time { Date }
 import ./pattern { Numbering, Pattern }
 
-pub data Issue { subscription_id: Int, published_on: Date }
+// One physical piece. A combined issue covers several numbers, and a supplement may cover none.
+pub data Arrival { id: Int, received_on: Date, covers: List<Numbering> }
+
+pub data Receipt { arrival_id: Int, received_on: Date }
+
+// An issue is checked in once it has a receipt.
+pub data Issue { subscription_id: Int, published_on: Date, receipt: Receipt? = none }
 
 // All of one title's.
 pub type Issues = Map<Numbering, Issue>
@@ -12,6 +18,8 @@ pub type Issues = Map<Numbering, Issue>
 pub data Term is Row { id: Int, starts_on: Date, ends_on: Date }
 
 pub fn expected(patterns: [Pattern], terms: [Term]) -> Issues {
+  claim every _, issue in result { issue.receipt is none }
+
   var issues = Issues()
   latest = terms.max_by(term => term.ends_on) else return issues
   for each in pattern.predict(patterns, latest.ends_on) {
@@ -21,4 +29,64 @@ pub fn expected(patterns: [Pattern], terms: [Term]) -> Issues {
   }
 
   issues
+}
+
+// Returns a title's issues as they should now be: those that are checked in stay as they are, the
+// rest are as `predicted`, and each of those goes to the first of `arrivals` that covers it.
+pub fn reconciled(current: Issues, take predicted: Issues, arrivals: [Arrival]) -> Issues {
+  proved require every _, issue in predicted { issue.receipt is none }
+
+  // No prediction alters or removes an issue that's checked in.
+  claim every numbering, issue in current {
+    if issue.receipt is not none { result.get(numbering) == issue }
+  }
+
+  // No predicted issue is lost.
+  claim every numbering, _ in old predicted { result.has(numbering) }
+
+  // An arrival satisfies every expected number that it covers.
+  claim every numbering, issue in result {
+    if arrivals.any(arrival => arrival.covers.has(numbering)) { issue.receipt is not none }
+  }
+
+  // And it satisfies no others.
+  claim every numbering, issue in result {
+    if issue.receipt is some(receipt) and current.get(numbering) != issue {
+      arrivals.any(arrival => arrival.id == receipt.arrival_id and arrival.covers.has(numbering))
+    }
+  }
+
+  var issues = predicted
+  for numbering, issue in current {
+    if issue.receipt is not none { issues[numbering] = issue }
+  }
+
+  for arrival in arrivals { check_in(edit issues, arrival) }
+
+  issues
+}
+
+fn check_in(edit issues: Issues, arrival: Arrival) {
+  claim every numbering: Numbering {
+    issues.get(numbering)
+      == with_arrival((old issues).get(numbering), numbering, arrival, arrival.covers)
+  }
+
+  receipt = Receipt { arrival_id: arrival.id, received_on: arrival.received_on }
+  for numbering in arrival.covers {
+    if edit issues.get(numbering) is some(issue) and issue.receipt is none {
+      issue.receipt = receipt
+    }
+  }
+}
+
+spec fn with_arrival(
+  before: Issue?,
+  numbering: Numbering,
+  arrival: Arrival,
+  covers: [Numbering],
+) -> Issue? {
+  issue = before else return none
+  if issue.receipt is not none or not covers.has(numbering) { return issue }
+  Issue { ..issue, receipt: Receipt { arrival_id: arrival.id, received_on: arrival.received_on } }
 }

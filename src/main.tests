@@ -2,6 +2,8 @@
 // begins on 2027-03-01.
 import json
 import keys { FakeKeys }
+import sql
+import tasks
 import server/db { Schema }
 import server/scenarios { Reply, TestClient, anonymous, as_user }
 import server/test_db
@@ -167,5 +169,97 @@ test "a new pattern changes what's expected from its first issue on" {
     expect listed.int_at("items.size") == 6
     expect listed.text_at("items.2.published_on") == "2027-03-01"
     expect listed.text_at("items.3.published_on") == "2027-10-15"
+  })
+}
+
+// ## Check-in
+
+fn check_in(
+  numbers: [Int],
+  received_on: Str? = none,
+  volume: Int = 12,
+  by: TestClient = librarian(),
+) -> Reply {
+  covers = numbers.map(number => json.object().put("volume", volume).put("number", number).finish())
+  date = received_on.map(day => ",\"received_on\":\"{day}\"") else ""
+  by.post("/titles/1/arrivals", "\{\"covers\":[{covers.join(",")}]{date}}")
+}
+
+// A query's rows on one line, as in "1 sent, 2 draft".
+fn stored(query: Sql) -> Text {
+  test_db.rows(query).map(row => row.map(cell => cell else "null").join(" ")).join(", ")
+}
+
+fn checked_in() -> Text {
+  stored("select number from issue where arrival_id is not null order by 1")
+}
+
+test "a combined issue satisfies its own numbers, and the rest of it is reported" {
+  with_monthly(() => {
+    awa = add_assistant()
+    expect check_in([2], by: awa).text_at("received_on") == "2027-03-01"
+    combined = check_in([4, 2, 4, 13], by: awa)
+    expect [0, 1, 2].map(at => combined.text_at("covers.{at}.outcome"))
+      == ["duplicate", "matched", "unexpected"]
+    expect checked_in() == "2, 4"
+
+    expect check_in([1], "2027-03-02").status() == 400 and check_in([]).status() == 400
+    expect awa.post("/titles/1/arrivals", `{"covers":[],"note":"Index"}`).status() == 201
+    expect awa.get("/titles/1/arrivals").int_at("items.size") == 3 and checked_in() == "2, 4"
+  })
+}
+
+test "an issue that came before its renewal was entered is matched then" {
+  with_monthly(() => {
+    expect check_in([1], volume: 13).text_at("covers.0.outcome") == "unexpected"
+    _ = subscribe("2028-01-01", "2028-12-31")
+    expect librarian().get("/titles/1/arrivals").text_at("items.0.covers.0.outcome") == "matched"
+  })
+}
+
+test "a new pattern leaves checked-in issues as they were, and so does the database" {
+  with_monthly(() => {
+    _ = check_in([2, 9])
+    before = (issue_list().json_at("items.1"), issue_list().json_at("items.8"))
+    _ = enter_pattern(monthly_from("2027-10-20"))
+
+    after = issue_list()
+    expect after.int_at("items.size") == 4 and after.text_at("items.0.published_on") == "2027-10-20"
+    expect (after.json_at("items.1"), after.json_at("items.3")) == before
+
+    expect is_refused("update issue set published_on = '2027-11-20' where number = 2")
+    expect is_refused("delete from issue where number = 2")
+    expect is_refused("update issue set arrival_id = 1 where number = 3")
+    expect not is_refused("delete from issue where number = 3")
+  })
+}
+
+fn is_refused(statement: Sql) -> Bool {
+  with db.Pool = db.new_pool(), db.Db = test_db.of_scene() {
+    _ = db.execute(db.unchecked(statement)) catch _ { return true }
+  }
+
+  false
+}
+
+test "two copies that are checked in at once, during a pattern change, match once" {
+  with_monthly(() => {
+    replies = tasks.map_index(3, i => if i == 2 {
+      enter_pattern(monthly_from("2027-01-15"))
+    } else {
+      check_in([1])
+    })
+
+    expect replies.all(reply => reply.status() == 201)
+    expect replies.count(reply => reply.contains("matched")) == 1 and checked_in() == "1"
+  })
+}
+
+test "a retry doesn't check in twice, even if a reply is lost" {
+  with_monthly(() => {
+    awa = add_assistant().with_header("idempotency-key", "k")
+    _ = simulate(only: [:lost_reply], () => check_in([1], by: awa))
+    expect check_in([1], by: awa).text_at("covers.0.outcome") == "matched"
+    expect stored("select count(*) from arrival") == "1"
   })
 }
