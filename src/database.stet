@@ -115,5 +115,13 @@ pub Migrations is db.Schema {
       "issue",
       "not exists (select 1 from arrival where id = old.arrival_id)",
     ),
+    db.step(
+      "add_title_delay",
+      """
+        alter table title
+          add assumed_delay_days int not null default 30,
+          add learned_delay_days int
+        """,
+    ),
   ]
 }

@@ -5,6 +5,7 @@ import sql { Row }
 import time { Date }
 import server/db { Tx }
 import ./access { Records }
+import ./delay
 import ./issues { Arrival, Issue, Issues, Receipt, Term }
 import ./pattern { Numbering, Pattern }
 
@@ -95,12 +96,15 @@ fn save_issues(records: Records, edit tx: Tx, title_id: Int, before: Issues, aft
   )
 }
 
-// Brings a title's issues into line with its patterns, subscriptions and arrivals. Every change to
-// those ends with this.
+// Brings a title's issues and delay into line with its patterns, subscriptions and arrivals. Every
+// change to those ends with this.
 pub fn refresh(records: Records, edit tx: Tx, title_id: Int) {
   terms = tx.all<Term>("select * from {records.subscriptions()} where title_id = {title_id}")
   before = load_issues(records, edit tx, title_id)
   predicted = issues.expected(patterns(records, edit tx, title_id), terms)
   after = issues.reconciled(before, predicted, load_arrivals(records, edit tx, title_id))
   save_issues(records, edit tx, title_id, before, after)
+  tx.must_change("""
+    update {records.titles()} set learned_delay_days = {delay.learn(after)} where id = {title_id}
+    """)
 }

@@ -4,6 +4,7 @@ import json
 import keys { FakeKeys }
 import sql
 import tasks
+import time
 import server/db { Schema }
 import server/scenarios { Reply, TestClient, anonymous, as_user }
 import server/test_db
@@ -261,5 +262,27 @@ test "a retry doesn't check in twice, even if a reply is lost" {
     _ = simulate(only: [:lost_reply], () => check_in([1], by: awa))
     expect check_in([1], by: awa).text_at("covers.0.outcome") == "matched"
     expect stored("select count(*) from arrival") == "1"
+  })
+}
+
+// ## Delays
+
+fn title() -> Reply { librarian().get("/titles/1") }
+
+// Last year's issues each took this many days.
+fn teach_delay(days: Int) {
+  _ = enter_pattern(monthly_from("2026-01-01", volume: 11))
+  _ = subscribe("2026-01-01", "2026-03-31")
+  for number in 1..=3 {
+    received_on = time.Date.of(2026, number, 1)?.plus_days(days) else panic("it's a date")
+    expect check_in([number], "{received_on}", volume: 11).text_at("covers.0.outcome") == "matched"
+  }
+}
+
+test "a title's delay is learned from its arrivals" {
+  with_monthly(() => {
+    expect title().int_at("assumed_delay_days") == 30 and not title().contains("learned_delay_days")
+    teach_delay(55)
+    expect title().int_at("learned_delay_days") == 55
   })
 }

@@ -16,6 +16,7 @@ import ./pattern { Pattern }
 pub fn add_routes(edit router: http.Router<Text>) {
   router.change("POST /titles", add_title)
   router.read("GET /titles", list_titles)
+  router.read("GET /titles/:id", show_title)
   router.change("POST /titles/:id/patterns", enter_pattern)
   router.query("GET /titles/:id/patterns", list_patterns)
 }
@@ -24,6 +25,9 @@ type Issn = Text where is_issn(it), "must be an ISSN, such as 0028-0836"
 
 // How many days after an issue's date its publisher still accepts a claim.
 type ClaimWindow = Int where 1 <= it <= 3650
+
+// What to go by until the title's own delay has been learned.
+type AssumedDelay = Int where 0 <= it <= 3650
 
 // ISO 3297: seven digits and a check character, where X stands for ten.
 fn is_issn(text: Str) -> Bool {
@@ -40,7 +44,13 @@ fn is_issn(text: Str) -> Bool {
 expect is_issn("0028-0836") and is_issn("2434-561X")
 expect not is_issn(each("0028-0837", "00280836", "X028-0836", "0028-083", "0é8-0836", ""))
 
-data NewTitle is Json { name: Name, publisher: Name, issn: Issn?, claim_window_days: ClaimWindow }
+data NewTitle is Json {
+  name: Name,
+  publisher: Name,
+  issn: Issn?,
+  claim_window_days: ClaimWindow,
+  assumed_delay_days: AssumedDelay = 30,
+}
 
 data Title is Json, Row {
   id: Id<Titles>,
@@ -48,14 +58,22 @@ data Title is Json, Row {
   publisher: Text,
   issn: Text?,
   claim_window_days: Int,
+  assumed_delay_days: Int,
+  learned_delay_days: Int?,
 }
 
 fn add_title(librarian: Librarian, edit tx: Tx, new: NewTitle) -> Created<Title> {
   Created(row.required(tx.execute_one<Title>("""
-    insert into {librarian.records.titles()} (name, publisher, issn, claim_window_days)
-    values ({new.name}, {new.publisher}, {new.issn}, {new.claim_window_days})
+    insert into {librarian.records.titles()}
+      (name, publisher, issn, claim_window_days, assumed_delay_days)
+    values ({new.name}, {new.publisher}, {new.issn}, {new.claim_window_days},
+      {new.assumed_delay_days})
     returning *
     """)))
+}
+
+fn show_title(staff: Staff, id: Int) -> Title {
+  error.found(db.find<Title>(staff.records.titles(), id))
 }
 
 data Search is http.Query { name: Name? = none, issn: Issn? = none }
