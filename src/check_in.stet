@@ -12,6 +12,7 @@ import ./access { Arrivals, Records, Staff }
 import ./fields { Day, Note, Paging }
 import ./holdings
 import ./pattern { Numbering }
+import ./shelf { Reason, Shelf }
 
 pub fn add_routes(edit router: http.Router<Text>) {
   router.query("GET /titles/:id/issues", list_issues)
@@ -21,12 +22,47 @@ pub fn add_routes(edit router: http.Router<Text>) {
 
 data IssueFilter is http.Query { subscription_id: Int? = none, volume: Int? = none }
 
-data IssueView is Json, Row {
+type Status = awaited | missing | received
+
+// The last three dates move as the title's delay is learned, so a checked-in issue has none of
+// them.
+data IssueView is Json {
   volume: Int,
   number: Int,
   subscription_id: Int,
   published_on: Date,
-  arrival_id: Int?,
+  status: Status,
+  arrival_id: Int? = none,
+  received_on: Date? = none,
+  reason: Reason? = none,
+  expected_on: Date? = none,
+  overdue_on: Date? = none,
+  deadline: Date? = none,
+}
+
+fn issue_view(shelf: Shelf, numbering: Numbering) -> IssueView {
+  issue = shelf.issues.get(numbering) else panic("the page and the shelf are from one snapshot")
+  view = IssueView {
+    volume: numbering.volume,
+    number: numbering.number,
+    subscription_id: issue.subscription_id,
+    published_on: issue.published_on,
+    status: :received,
+  }
+
+  if issue.receipt is some(receipt) {
+    return IssueView { ..view, arrival_id: receipt.arrival_id, received_on: receipt.received_on }
+  }
+
+  reason = shelf.why_missing(numbering)
+  IssueView {
+    ..view,
+    status: if reason is none { :awaited } else { :missing },
+    reason,
+    expected_on: shelf.timing.expected_on(issue.published_on),
+    overdue_on: shelf.timing.overdue_on(issue.published_on),
+    deadline: shelf.timing.deadline(issue.published_on),
+  }
 }
 
 fn list_issues(
@@ -36,11 +72,12 @@ fn list_issues(
   filter: IssueFilter,
   paging: Paging,
 ) -> Page<IssueView> {
-  holdings.check_title(staff.records, edit tx, id)
+  shelf = holdings.load_shelf(staff.records, edit tx, id)
   var rows = staff.records.issues().where("title_id = {id}")
   if filter.subscription_id is some(wanted) { rows = rows.where("subscription_id = {wanted}") }
   if filter.volume is some(wanted) { rows = rows.where("volume = {wanted}") }
-  tx.page<IssueView>(rows, "volume, number", paging.page())
+  page = tx.page<Numbering>(rows, "volume, number", paging.page())
+  Page { items: page.items.map(numbering => issue_view(shelf, numbering)), next: page.next }
 }
 
 data NewArrival is Json { covers: List<Numbering>, received_on: Day? = none, note: Note? = none }

@@ -6,8 +6,10 @@ import time { Date }
 import server/db { Tx }
 import ./access { Records }
 import ./delay
+import ./fields
 import ./issues { Arrival, Issue, Issues, Receipt, Term }
 import ./pattern { Numbering, Pattern }
+import ./shelf { Shelf, Timing }
 
 // Every change to a title's records begins with this, so that they take turns.
 pub fn lock_title(records: Records, edit tx: Tx, title_id: Int) {
@@ -62,7 +64,7 @@ fn DatedIssueRow.issue(self) -> Issue {
   Issue { subscription_id: @stored.subscription_id, published_on: @stored.published_on, receipt }
 }
 
-pub fn load_issues(records: Records, edit tx: Tx, title_id: Int) -> Issues {
+fn load_issues(records: Records, edit tx: Tx, title_id: Int) -> Issues {
   rows = tx.all<DatedIssueRow>("""
     select issue.*, received_on
     from {records.issues()} left join {records.arrivals()} on arrival.id = arrival_id
@@ -70,6 +72,18 @@ pub fn load_issues(records: Records, edit tx: Tx, title_id: Int) -> Issues {
     """)
 
   Map.of(rows, row => (row.stored.numbering, row.issue()))
+}
+
+fn load_timing(records: Records, edit tx: Tx, title_id: Int) -> Timing {
+  error.found(tx.one<Timing>("""
+    select coalesce(learned_delay_days, assumed_delay_days) as usual_delay_days, claim_window_days
+    from {records.titles()} where id = {title_id}
+    """))
+}
+
+pub fn load_shelf(records: Records, edit tx: Tx, title_id: Int) -> Shelf {
+  timing = load_timing(records, edit tx, title_id)
+  Shelf(load_issues(records, edit tx, title_id), timing, fields.today())
 }
 
 // An issue that has changed is deleted and added again, so that any number take two statements.

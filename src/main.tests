@@ -286,3 +286,23 @@ test "a title's delay is learned from its arrivals" {
     expect title().int_at("learned_delay_days") == 55
   })
 }
+
+// The statuses of volume 12's first four issues.
+fn statuses() -> Text {
+  listed = librarian().get("/titles/1/issues?volume=12")
+  [0, 1, 2, 3].map(at => listed.text_at("items.{at}.status")).join(" ")
+}
+
+test "an issue is missing once it's overdue, or a later one has come" {
+  with_monthly(() => {
+    expect statuses() == "missing awaited awaited awaited"
+    february = issue_list()
+    expect ["expected_on", "overdue_on", "deadline"].map(name => february.text_at("items.1.{name}"))
+      == ["2027-03-03", "2027-03-18", "2027-05-02"]
+
+    teach_delay(55)
+    expect statuses() == "awaited awaited awaited awaited"
+    _ = check_in([3])
+    expect statuses() == "missing missing received awaited"
+  })
+}

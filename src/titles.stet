@@ -12,6 +12,7 @@ import ./access { Librarian, Staff, Titles }
 import ./fields { Name, Paging }
 import ./holdings
 import ./pattern { Pattern }
+import ./shelf { ClaimWindow }
 
 pub fn add_routes(edit router: http.Router<Text>) {
   router.change("POST /titles", add_title)
@@ -22,9 +23,6 @@ pub fn add_routes(edit router: http.Router<Text>) {
 }
 
 type Issn = Text where is_issn(it), "must be an ISSN, such as 0028-0836"
-
-// How many days after an issue's date its publisher still accepts a claim.
-type ClaimWindow = Int where 1 <= it <= 3650
 
 // What to go by until the title's own delay has been learned.
 type AssumedDelay = Int where 0 <= it <= 3650
