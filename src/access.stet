@@ -3,11 +3,15 @@
 import json { Json }
 import keys
 import sql { Everyone, Row, Writable }
+import time { Date }
 import server/auth
 import server/http { SignedIn }
-import server/row_ids
+import server/jobs_sql
+import server/row_ids { Id }
 import server/tables
 import server/verbs { NoDatabase }
+import ./claims { Status }
+import ./shelf { Reason }
 
 // ## Callers
 
@@ -43,6 +47,9 @@ fn account_id(caller: SignedIn<Text>) -> Int {
 
 // The right to reach the library's own records, which all of its staff share.
 pub check Records {}
+
+// With no caller. package.stet lets only the daily review's module use this.
+pub fn records_for_job() -> Records { Records {} }
 
 // Someone who works for the library: an assistant or a librarian.
 pub check Staff { pub records: Records, pub account_id: Int }
@@ -85,6 +92,10 @@ pub Titles is row_ids.Table {
 }
 
 pub fn Records.titles(self) -> Writable<Titles, Everyone> { Titles.rows() }
+
+pub fn title_reviews() -> jobs_sql.Times<Titles, tables.Nobody> {
+  jobs_sql.times(Titles.whole(), "review_at", key: "id")
+}
 
 pub type Agencies {}
 Agencies is tables.Shared { name = "agency" }
@@ -130,3 +141,41 @@ pub type ArrivalNumbers {}
 ArrivalNumbers is tables.Shared { name = "arrival_number" }
 
 pub fn Records.arrival_numbers(self) -> Writable<ArrivalNumbers, Everyone> { ArrivalNumbers.rows() }
+
+pub type Claims {}
+Claims is tables.Shared { name = "claim" }
+
+pub Claims is row_ids.Table {
+  Key = Int
+  fn column() -> row_ids.Column { Claims.whole().ids_in("id") }
+}
+
+pub fn Records.claims(self) -> Writable<Claims, Everyone> { Claims.rows() }
+
+// A claim, with all that an agent needs to trace the issue.
+pub data ClaimView is Json, Row {
+  id: Id<Claims>,
+  status: Status,
+  title_id: Id<Titles>,
+  title: Text,
+  publisher: Text,
+  issn: Text?,
+  volume: Int,
+  number: Int,
+  published_on: Date,
+  subscription_id: Id<Subscriptions>,
+  agency_id: Int,
+  reference: Text?,
+  reason: Reason,
+  deadline: Date,
+  drafted_on: Date,
+}
+
+pub fn Records.claim_views(self) -> sql.Rows<ClaimView> {
+  """
+    select claim.*, title.name as title, publisher, issn, agency_id, reference
+    from {@claims()}
+      join {@titles()} on title.id = claim.title_id
+      join {@subscriptions()} on subscription.id = subscription_id
+    """
+}

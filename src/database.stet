@@ -123,5 +123,29 @@ pub Migrations is db.Schema {
           add learned_delay_days int
         """,
     ),
+    db.step(
+      "create_claim",
+      """
+        create table claim (
+          id bigserial primary key,
+          title_id bigint not null,
+          volume bigint not null,
+          number bigint not null,
+          subscription_id bigint not null,
+          published_on date not null,
+          deadline date not null,
+          reason text not null,
+          status text not null,
+          drafted_on date not null,
+          foreign key (title_id, subscription_id) references subscription (title_id, id));
+        create unique index one_claim_stands on claim (title_id, volume, number)
+          where status not in ('withdrawn', 'lapsed');
+        create index claim_by_issue on claim (title_id, volume, number);
+        create index claim_by_subscription on claim (subscription_id);
+        create index claim_by_urgency on claim (status, deadline, id);
+        alter table title add review_at timestamptz not null default now();
+        create index title_by_review on title (review_at, id)
+        """,
+    ),
   ]
 }

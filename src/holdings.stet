@@ -5,6 +5,7 @@ import sql { Row }
 import time { Date }
 import server/db { Tx }
 import ./access { Records }
+import ./claims { Claim, Claims, Grounds, Status }
 import ./delay
 import ./fields
 import ./issues { Arrival, Issue, Issues, Receipt, Term }
@@ -110,15 +111,57 @@ fn save_issues(records: Records, edit tx: Tx, title_id: Int, before: Issues, aft
   )
 }
 
-// Brings a title's issues and delay into line with its patterns, subscriptions and arrivals. Every
-// change to those ends with this.
+data ClaimRow is Row { numbering: Numbering, details: Claim }
+
+pub fn standing_claims(records: Records, edit tx: Tx, title_id: Int) -> Claims {
+  standing = Status.all.filter(status => status.stands)
+  rows = tx.all<ClaimRow>("""
+    select * from {records.claims()} where title_id = {title_id} and status = any({standing})
+    order by id
+    """)
+
+  Map.of(rows, row => (row.numbering, row.details))
+}
+
+data NewClaim is Row {
+  title_id: Int,
+  numbering: Numbering,
+  grounds: Grounds,
+  status: Status,
+  drafted_on: Date,
+}
+
+fn review_claims(records: Records, edit tx: Tx, title_id: Int, shelf: Shelf, standing: Claims) {
+  var reviewed = Claims()
+  for numbering, current in standing {
+    reviewed[numbering] = current.reviewed(shelf, numbering)
+    tx.save(records.claims(), current, reviewed[numbering])
+  }
+
+  drafts = claims.new_drafts(shelf, reviewed).map((numbering, grounds) => {
+    NewClaim { title_id, numbering, grounds, status: :draft, drafted_on: shelf.today }
+  })
+
+  _ = tx.insert_all(records.claims(), drafts)
+}
+
+// Brings a title's issues, delay and claims into line with its patterns, subscriptions and
+// arrivals, as of today. Every change to those ends with this.
 pub fn refresh(records: Records, edit tx: Tx, title_id: Int) {
+  today = fields.today()
   terms = tx.all<Term>("select * from {records.subscriptions()} where title_id = {title_id}")
+  standing = standing_claims(records, edit tx, title_id)
   before = load_issues(records, edit tx, title_id)
   predicted = issues.expected(patterns(records, edit tx, title_id), terms)
   after = issues.reconciled(before, predicted, load_arrivals(records, edit tx, title_id))
   save_issues(records, edit tx, title_id, before, after)
+
   tx.must_change("""
-    update {records.titles()} set learned_delay_days = {delay.learn(after)} where id = {title_id}
+    update {records.titles()}
+    set learned_delay_days = {delay.learn(after)}, review_at = {today.start_of_day() + 24h}
+    where id = {title_id}
     """)
+
+  shelf = Shelf(after, load_timing(records, edit tx, title_id), today)
+  review_claims(records, edit tx, title_id, shelf, standing)
 }

@@ -12,6 +12,7 @@ import server/http
 import ./access
 import ./accounts
 import ./check_in
+import ./claiming
 import ./database
 import ./subscriptions
 import ./titles
@@ -21,6 +22,7 @@ fn add_routes(edit router: http.Router<Text>) {
   titles.add_routes(edit router)
   subscriptions.add_routes(edit router)
   check_in.add_routes(edit router)
+  claiming.add_routes(edit router)
   router.health("/healthz", () => true)
 }
 

@@ -6,7 +6,7 @@ import sql
 import tasks
 import time
 import server/db { Schema }
-import server/scenarios { Reply, TestClient, anonymous, as_user }
+import server/scenarios { Reply, TestClient, anonymous, as_user, kill, start, wait }
 import server/test_db
 
 with scenarios
@@ -304,5 +304,59 @@ test "an issue is missing once it's overdue, or a later one has come" {
     expect statuses() == "awaited awaited awaited awaited"
     _ = check_in([3])
     expect statuses() == "missing missing received awaited"
+  })
+}
+
+// ## Drafts
+
+// Leaves the server off until 09:00 on that day, and then gives its daily review time to run.
+fn skip_to(date: Str) {
+  kill()
+  wait((time.parse("{date}T09:00:00Z") else panic("it's a date")) - Clock.now())
+  start([])
+  wait(30s)
+}
+
+fn claim_states() -> Text {
+  stored("select number, status from claim where volume = 12 order by id")
+}
+
+test "a claim is drafted on the day that its issue falls overdue, with no request" {
+  with_monthly(() => {
+    _ = check_in([1])
+    skip_to("2027-03-17")
+    expect claim_states() == "1 withdrawn"
+    wait(14h + 58m)
+    expect claim_states() == "1 withdrawn"
+    wait(3m)
+
+    drafts = librarian().get("/claims?status=draft")
+    expect drafts.int_at("items.size") == 1 and drafts.int_at("items.0.number") == 2
+    expect drafts.text_at("items.0.reason") == "overdue"
+      and drafts.text_at("items.0.deadline") == "2027-05-02"
+  })
+}
+
+test "a gap is claimed at once, and its draft is withdrawn when it's filled" {
+  with_monthly(() => {
+    _ = check_in([3, 4])
+    expect stored("select number, reason from claim order by id")
+      == "1 later_issue_arrived, 2 later_issue_arrived"
+    _ = check_in([2])
+    expect claim_states() == "1 draft, 2 withdrawn"
+  })
+}
+
+test "a title that's slower than its deadline is still claimed in time, and a draft then lapses" {
+  with_monthly(() => {
+    teach_delay(200)
+    skip_to("2027-03-24")
+    expect claim_states() == "1 withdrawn"
+    skip_to("2027-03-25")
+    expect claim_states() == "1 withdrawn, 1 draft"
+    skip_to("2027-04-01")
+    expect claim_states() == "1 withdrawn, 1 draft"
+    skip_to("2027-04-02")
+    expect claim_states() == "1 withdrawn, 1 lapsed"
   })
 }

@@ -1,0 +1,87 @@
+// When a claim is drafted, and what becomes of it as issues arrive and days pass.
+import json { Json }
+import sql { Row }
+import time { Date }
+import ./pattern { Numbering }
+import ./shelf { Reason, Shelf }
+
+// An issue has at most one claim that stands. Once that no longer does, it may get another.
+pub table Status | stands: Bool {
+  draft          | true
+  withdrawn      | false  // The issue turned out not to be missing.
+  lapsed         | false  // The deadline passed before it was sent.
+}
+
+pub Status is Json
+pub Status is Row
+
+pub data Grounds is Row { subscription_id: Int, published_on: Date, deadline: Date, reason: Reason }
+
+pub data Claim is Row { id: Int, status: Status, grounds: Grounds }
+
+pub type Claims = Map<Numbering, Claim>
+
+spec fn is_claimable(shelf: Shelf, numbering: Numbering) -> Bool {
+  issue = shelf.issues.get(numbering) else return false
+  shelf.is_missing(numbering)
+    and time.days_between(issue.published_on, shelf.today) <= shelf.timing.claim_window_days
+}
+
+// Returns none unless the issue can be claimed today.
+fn grounds_for(shelf: Shelf, numbering: Numbering) -> Grounds? {
+  claim (result is not none) == is_claimable(shelf, numbering)
+
+  issue = try shelf.issues.get(numbering)
+  reason = try shelf.why_missing(numbering)
+  deadline = shelf.timing.deadline(issue.published_on)
+  if time.days_between(shelf.today, deadline) < 0 { return none }
+  Grounds {
+    subscription_id: issue.subscription_id,
+    published_on: issue.published_on,
+    deadline,
+    reason,
+  }
+}
+
+// Returns the claim as it should be today.
+pub fn Claim.reviewed(self, shelf: Shelf, numbering: Numbering) -> Claim {
+  // A draft is kept for just as long as its issue can be claimed.
+  claim (result.status == :draft) == (@status == :draft and is_claimable(shelf, numbering))
+
+  match @status {
+    :draft => {
+      if grounds_for(shelf, numbering) is some(grounds) { return Claim { ..self, grounds } }
+      is_too_late = shelf.why_missing(numbering) is not none
+      Claim { ..self, status: if is_too_late { :lapsed } else { :withdrawn } }
+    }
+    :withdrawn | :lapsed => self
+  }
+}
+
+// Returns the issues to draft claims for, given the claims that have been reviewed.
+pub fn new_drafts(shelf: Shelf, reviewed: Claims) -> Map<Numbering, Grounds> {
+  claim every numbering: Numbering {
+    result.has(numbering)
+      == (is_claimable(shelf, numbering)
+        and not (reviewed.get(numbering) is some(other) and other.status.stands))
+  }
+
+  var drafts = Map<Numbering, Grounds>()
+  for numbering, _ in shelf.issues {
+    if reviewed.get(numbering) is some(other) and other.status.stands { continue }
+    if grounds_for(shelf, numbering) is some(grounds) { drafts[numbering] = grounds }
+  }
+
+  drafts
+}
+
+// However late a title runs, an issue that never comes can be claimed on each of the last eight
+// days up to its deadline, once it has been out for a day.
+pub proof fn no_deadline_passes_unnoticed(shelf: Shelf, numbering: Numbering) {
+  claim if shelf.issues.get(numbering) is some(issue) and issue.receipt is none {
+    age = time.days_between(issue.published_on, shelf.today)
+    if age >= 1 and 0 <= shelf.timing.claim_window_days - age <= 7 {
+      is_claimable(shelf, numbering)
+    }
+  }
+}
