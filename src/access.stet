@@ -169,6 +169,7 @@ pub data ClaimView is Json, Row {
   reason: Reason,
   deadline: Date,
   drafted_on: Date,
+  sent_on: Date?,
 }
 
 pub fn Records.claim_views(self) -> sql.Rows<ClaimView> {

@@ -154,7 +154,7 @@ fn check_in(staff: Staff, edit tx: Tx, id: Int, new: NewArrival) -> Created<Arri
 
   numbers = Set.of(new.covers).map(numbering => NumberRow { arrival_id: added.id, numbering })
   _ = tx.insert_all(records.arrival_numbers(), numbers)
-  holdings.refresh(records, edit tx, id)
+  holdings.refresh(records, edit tx, id, today)
   Created(with_outcomes(records, edit tx, id, [added])[0])
 }
 

@@ -1,4 +1,5 @@
 // The library's side of claims.
+import error
 import sql { Row }
 import server/db { Page, Tx }
 import server/http
@@ -10,6 +11,7 @@ import ./holdings
 
 pub fn add_routes(edit router: http.Router<Text>) {
   router.read("GET /claims", list_claims)
+  router.change("POST /claims/:id/send", send_claim)
   router.background(review_titles_daily)
 }
 
@@ -20,7 +22,7 @@ fn review_titles_daily() {
 
 fn review_title(_: Text, edit tx: Tx, id: Str) {
   title_id = id.to_int() else panic("a title's id is a number")
-  holdings.refresh(access.records_for_job(), edit tx, title_id)
+  holdings.refresh(access.records_for_job(), edit tx, title_id, fields.today())
 }
 
 pub data Filter is http.Query { status: Status? = none, title_id: Int? = none }
@@ -34,4 +36,26 @@ pub fn page_of(take rows: sql.Rows<ClaimView>, filter: Filter, paging: Paging) -
 
 fn list_claims(librarian: Librarian, filter: Filter, paging: Paging) -> Page<ClaimView> {
   page_of(librarian.records.claim_views(), filter, paging)
+}
+
+// Sending a claim shows it to the subscription's agency.
+fn send_claim(librarian: Librarian, edit tx: Tx, id: Int) -> ClaimView {
+  (records, today) = (librarian.records, fields.today())
+  title_id = error.found(tx.one<Int>("select title_id from {records.claims()} where id = {id}"))
+  holdings.lock_title(records, edit tx, title_id)
+
+  // The daily review may not have run yet, and only a draft that survives today's may go out.
+  holdings.refresh(records, edit tx, title_id, today)
+  status = error.found(tx.one<Status>("select status from {records.claims()} where id = {id}"))
+  if status != :draft {
+    fail error.conflict(
+      "Only a draft can be sent, and this claim's status is {status}.",
+      code: "not_a_draft",
+    )
+  }
+
+  tx.must_change(
+    "update {records.claims()} set status = {Status.sent}, sent_on = {today} where id = {id}"
+  )
+  error.found(tx.find<ClaimView>(records.claim_views(), id))
 }

@@ -8,6 +8,8 @@ import ./shelf { Reason, Shelf }
 // An issue has at most one claim that stands. Once that no longer does, it may get another.
 pub table Status | stands: Bool {
   draft          | true
+  sent           | true
+  supplied       | true   // The issue came after the claim was sent.
   withdrawn      | false  // The issue turned out not to be missing.
   lapsed         | false  // The deadline passed before it was sent.
 }
@@ -48,14 +50,35 @@ pub fn Claim.reviewed(self, shelf: Shelf, numbering: Numbering) -> Claim {
   // A draft is kept for just as long as its issue can be claimed.
   claim (result.status == :draft) == (@status == :draft and is_claimable(shelf, numbering))
 
+  // No claim stays open for an issue that we hold, or is closed as supplied for one that we lack.
+  claim if result.status is :draft | :sent {
+    shelf.issues.get(numbering) is some(issue) and issue.receipt is none
+  }
+
+  claim if result.status is :supplied { shelf.issues.get(numbering)?.receipt is not none }
+
   match @status {
     :draft => {
       if grounds_for(shelf, numbering) is some(grounds) { return Claim { ..self, grounds } }
       is_too_late = shelf.why_missing(numbering) is not none
       Claim { ..self, status: if is_too_late { :lapsed } else { :withdrawn } }
     }
+    :sent | :supplied => Claim { ..self, status: @status_once_sent(shelf, numbering) }
     :withdrawn | :lapsed => self
   }
+}
+
+// A claim that has been sent outlives its deadline. It's only withdrawn if its issue has been
+// dropped, moved to another subscription, or postponed so that it's no longer missing.
+fn Claim.status_once_sent(self, shelf: Shelf, numbering: Numbering) -> Status {
+  issue = shelf.issues.get(numbering) else return :withdrawn
+  if issue.receipt is not none { return :supplied }
+  if issue.subscription_id != @grounds.subscription_id { return :withdrawn }
+  if issue.published_on > @grounds.published_on and shelf.why_missing(numbering) is none {
+    return :withdrawn
+  }
+
+  :sent
 }
 
 // Returns the issues to draft claims for, given the claims that have been reviewed.

@@ -147,5 +147,11 @@ pub Migrations is db.Schema {
         create index title_by_review on title (review_at, id)
         """,
     ),
+    db.step(
+      "add_claim_sending",
+      """
+        alter table claim add sent_on date, add constraint sent_in_time check (sent_on <= deadline)
+        """,
+    ),
   ]
 }

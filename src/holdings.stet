@@ -146,9 +146,8 @@ fn review_claims(records: Records, edit tx: Tx, title_id: Int, shelf: Shelf, sta
 }
 
 // Brings a title's issues, delay and claims into line with its patterns, subscriptions and
-// arrivals, as of today. Every change to those ends with this.
-pub fn refresh(records: Records, edit tx: Tx, title_id: Int) {
-  today = fields.today()
+// arrivals, as of `today`. Every change to those ends with this.
+pub fn refresh(records: Records, edit tx: Tx, title_id: Int, today: Date) {
   terms = tx.all<Term>("select * from {records.subscriptions()} where title_id = {title_id}")
   standing = standing_claims(records, edit tx, title_id)
   before = load_issues(records, edit tx, title_id)

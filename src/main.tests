@@ -360,3 +360,53 @@ test "a title that's slower than its deadline is still claimed in time, and a dr
     expect claim_states() == "1 withdrawn, 1 lapsed"
   })
 }
+
+// ## Sending
+
+fn send(claim_id: Int) -> Reply { librarian().post("/claims/{claim_id}/send", "") }
+
+// Sends the draft for this number, and returns its id.
+fn send_for(number: Int) -> Int {
+  found =
+    stored("select id from claim where status = 'draft' and volume = 12 and number = {number}")
+  send(found.to_int() else panic("there's one draft")).int_at("id")
+}
+
+test "a claim is sent once, outlives its deadline, and closes when the issue comes" {
+  with_monthly(() => {
+    id = send_for(1)
+    expect send(id).text_at("code") == "not_a_draft" and send(99).status() == 404
+    skip_to("2027-04-10")
+    expect claim_states() == "1 sent, 2 draft"
+    _ = check_in([1, 2])
+    expect claim_states() == "1 supplied, 2 withdrawn"
+  })
+}
+
+test "a draft can't be sent after its deadline, even before the daily review" {
+  with_monthly(() => {
+    expect not is_refused("update title set review_at = '2030-01-01'")
+    skip_to("2027-04-02")
+    expect claim_states() == "1 draft" and send(1).status() == 409
+  })
+}
+
+test "a sent claim is withdrawn if its issue is postponed, and drafted again in its turn" {
+  with_monthly(() => {
+    _ = send_for(1)
+    _ = enter_pattern(monthly_from("2027-01-05"))
+    expect claim_states() == "1 sent"
+    _ = enter_pattern(monthly_from("2027-03-01"))
+    expect claim_states() == "1 withdrawn"
+    skip_to("2027-04-15")
+    expect claim_states() == "1 withdrawn, 1 draft"
+  })
+}
+
+test "a claim that's sent as its issue is checked in never stays open" {
+  with_monthly(() => {
+    replies = tasks.map_index(2, i => if i == 0 { send(1) } else { check_in([1]) })
+    expect replies[1].status() == 201
+    expect (replies[0].status(), claim_states()) is (200, "1 supplied") | (409, "1 withdrawn")
+  })
+}

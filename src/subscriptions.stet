@@ -57,7 +57,7 @@ fn subscribe(librarian: Librarian, edit tx: Tx, id: Int, order: Order) -> Create
     """)
     else fail terms_overlap()
 
-  holdings.refresh(records, edit tx, id)
+  holdings.refresh(records, edit tx, id, fields.today())
   Created(added)
 }
 

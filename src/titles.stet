@@ -119,7 +119,7 @@ fn enter_pattern(librarian: Librarian, edit tx: Tx, id: Int, new: Pattern) -> Cr
     }),
   )
 
-  holdings.refresh(records, edit tx, id)
+  holdings.refresh(records, edit tx, id, fields.today())
   Created(PatternList { items: amended })
 }
 
