@@ -1,16 +1,19 @@
 // Who is calling, and which rows they may reach. A statement takes each table from this module.
 
+import error
 import json { Json }
 import keys
 import sql { Everyone, Row, Writable }
 import time { Date }
 import server/auth
+import server/db { Tx }
 import server/http { SignedIn }
 import server/jobs_sql
 import server/row_ids { Id }
 import server/tables
 import server/verbs { NoDatabase }
 import ./claims { Status }
+import ./fields { Money }
 import ./shelf { Reason }
 
 // ## Callers
@@ -71,6 +74,22 @@ pub Librarian is verbs.Caller<Text> {
 
   fn admit(take _by: SignedIn<Text>, _given: (), edit _tx: NoDatabase) -> Librarian {
     Librarian { records: Records {} }
+  }
+}
+
+// Someone who works for a subscription agency. They get no Records, only their agency's claims.
+pub check Agent { agency_id: Int }
+
+pub Agent is verbs.Caller<Text> {
+  checks = ["agent"]
+
+  fn admit(take by: SignedIn<Text>, _given: (), edit tx: Tx) -> Agent {
+    agency_id = tx.one<Int>("""
+      select agency_id from {Accounts.rows()} where id = {account_id(by)} and agency_id is not null
+      """)
+      else fail error.forbidden()
+
+    Agent { agency_id }
   }
 }
 
@@ -170,13 +189,30 @@ pub data ClaimView is Json, Row {
   deadline: Date,
   drafted_on: Date,
   sent_on: Date?,
+  promised_on: Date?,
+  credited_on: Date?,
+  credit: Money?,
+  currency: Text,
+  agent_note: Text?,
 }
 
-pub fn Records.claim_views(self) -> sql.Rows<ClaimView> {
+fn views_of(claims: Writable<Claims, Everyone>) -> sql.Rows<ClaimView> {
   """
-    select claim.*, title.name as title, publisher, issn, agency_id, reference
-    from {@claims()}
-      join {@titles()} on title.id = claim.title_id
-      join {@subscriptions()} on subscription.id = subscription_id
+    select claim.*, title.name as title, publisher, issn, agency_id, reference, currency
+    from {claims}
+      join {Titles.rows()} on title.id = claim.title_id
+      join {Subscriptions.rows()} on subscription.id = subscription_id
     """
 }
+
+pub fn Records.claim_views(self) -> sql.Rows<ClaimView> { views_of(@claims()) }
+
+// Only those that have been sent, and to this agent's agency.
+pub fn Agent.claims(self) -> Writable<Claims, Everyone> {
+  Claims.rows().where("""
+    sent_on is not null and subscription_id in
+      (select subscription.id from {Subscriptions.rows()} where subscription.agency_id = {@agency_id})
+    """)
+}
+
+pub fn Agent.claim_views(self) -> sql.Rows<ClaimView> { views_of(@claims()) }

@@ -6,12 +6,14 @@ import ./pattern { Numbering }
 import ./shelf { Reason, Shelf }
 
 // An issue has at most one claim that stands. Once that no longer does, it may get another.
-pub table Status | stands: Bool {
-  draft          | true
-  sent           | true
-  supplied       | true   // The issue came after the claim was sent.
-  withdrawn      | false  // The issue turned out not to be missing.
-  lapsed         | false  // The deadline passed before it was sent.
+pub table Status       | stands: Bool {
+  draft                | true
+  sent                 | true
+  replacement_promised | true
+  credited             | true
+  supplied             | true   // The issue came after the claim was sent.
+  withdrawn            | false  // The issue turned out not to be missing.
+  lapsed               | false  // The deadline passed before it was sent.
 }
 
 pub Status is Json
@@ -19,7 +21,7 @@ pub Status is Row
 
 pub data Grounds is Row { subscription_id: Int, published_on: Date, deadline: Date, reason: Reason }
 
-pub data Claim is Row { id: Int, status: Status, grounds: Grounds }
+pub data Claim is Row { id: Int, status: Status, grounds: Grounds, promised_on: Date? }
 
 pub type Claims = Map<Numbering, Claim>
 
@@ -51,11 +53,14 @@ pub fn Claim.reviewed(self, shelf: Shelf, numbering: Numbering) -> Claim {
   claim (result.status == :draft) == (@status == :draft and is_claimable(shelf, numbering))
 
   // No claim stays open for an issue that we hold, or is closed as supplied for one that we lack.
-  claim if result.status is :draft | :sent {
+  claim if result.status is :draft | :sent | :replacement_promised {
     shelf.issues.get(numbering) is some(issue) and issue.receipt is none
   }
 
   claim if result.status is :supplied { shelf.issues.get(numbering)?.receipt is not none }
+
+  // A credit is final, and only an agent gives one.
+  claim (result.status == :credited) == (@status == :credited)
 
   match @status {
     :draft => {
@@ -63,8 +68,11 @@ pub fn Claim.reviewed(self, shelf: Shelf, numbering: Numbering) -> Claim {
       is_too_late = shelf.why_missing(numbering) is not none
       Claim { ..self, status: if is_too_late { :lapsed } else { :withdrawn } }
     }
-    :sent | :supplied => Claim { ..self, status: @status_once_sent(shelf, numbering) }
-    :withdrawn | :lapsed => self
+    :sent | :replacement_promised | :supplied => Claim {
+      ..self,
+      status: @status_once_sent(shelf, numbering),
+    }
+    :credited | :withdrawn | :lapsed => self
   }
 }
 
@@ -78,7 +86,7 @@ fn Claim.status_once_sent(self, shelf: Shelf, numbering: Numbering) -> Status {
     return :withdrawn
   }
 
-  :sent
+  if @promised_on is none { :sent } else { :replacement_promised }
 }
 
 // Returns the issues to draft claims for, given the claims that have been reviewed.

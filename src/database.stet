@@ -153,5 +153,23 @@ pub Migrations is db.Schema {
         alter table claim add sent_on date, add constraint sent_in_time check (sent_on <= deadline)
         """,
     ),
+    db.step(
+      "add_claim_answers",
+      """
+        alter table claim
+          add promised_on date,
+          add credited_on date,
+          add credit numeric(15, 2) check (credit > 0),
+          add agent_note text,
+          add constraint credited_with_an_amount check ((status = 'credited') = (credit is not null))
+        """,
+    ),
+    db_rules.on_update("credit_is_final", "claim", "old.credit is null"),
+    db_rules.always(
+      "credits_within_price",
+      "subscription",
+      "price >= (select coalesce(sum(credit), 0) from claim where subscription_id = subscription.id)",
+      message: "A subscription's credits can't come to more than its price.",
+    ),
   ]
 }

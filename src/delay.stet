@@ -1,6 +1,7 @@
 // Learns how long a title usually takes to arrive.
 import time { Date }
 import ./issues { Issues }
+import ./pattern { Numbering }
 
 // With fewer arrivals than this, a single stray one would set the delay.
 const fewest_arrivals = 3
@@ -11,10 +12,12 @@ const most_arrivals = 12
 data Journey { received_on: Date, days: Int }
 
 // Returns the median delay of the latest arrivals, or none if there are too few. An issue may come
-// before its cover date, but it's never expected before it.
-pub fn learn(issues: Issues) -> Int? {
+// before its cover date, but it's never expected before it. A replacement says nothing about the
+// usual post, so those are left out.
+pub fn learn(issues: Issues, replaced: Set<Numbering> = Set()) -> Int? {
   var by_arrival = Map<Int, Journey>()
-  for _, issue in issues {
+  for numbering, issue in issues {
+    if replaced.has(numbering) { continue }
     receipt = issue.receipt else continue
     days = max(time.days_between(issue.published_on, receipt.received_on), 0)
 

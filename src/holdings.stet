@@ -152,12 +152,15 @@ pub fn refresh(records: Records, edit tx: Tx, title_id: Int, today: Date) {
   standing = standing_claims(records, edit tx, title_id)
   before = load_issues(records, edit tx, title_id)
   predicted = issues.expected(patterns(records, edit tx, title_id), terms)
-  after = issues.reconciled(before, predicted, load_arrivals(records, edit tx, title_id))
+  credited = Set.of(standing.filter((_, each) => each.status == :credited).keys())
+  after = issues.reconciled(before, predicted, load_arrivals(records, edit tx, title_id), credited)
   save_issues(records, edit tx, title_id, before, after)
 
+  replaced = Set.of(standing.filter((_, each) => each.promised_on is not none).keys())
   tx.must_change("""
     update {records.titles()}
-    set learned_delay_days = {delay.learn(after)}, review_at = {today.start_of_day() + 24h}
+    set learned_delay_days = {delay.learn(after, replaced)},
+      review_at = {today.start_of_day() + 24h}
     where id = {title_id}
     """)
 

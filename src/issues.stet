@@ -31,9 +31,15 @@ pub fn expected(patterns: [Pattern], terms: [Term]) -> Issues {
   issues
 }
 
-// Returns a title's issues as they should now be: those that are checked in stay as they are, the
-// rest are as `predicted`, and each of those goes to the first of `arrivals` that covers it.
-pub fn reconciled(current: Issues, take predicted: Issues, arrivals: [Arrival]) -> Issues {
+// Returns a title's issues as they should now be: those that are checked in or credited stay, and
+// the rest are as `predicted`. Each that we lack then goes to the first of `arrivals` that covers
+// it.
+pub fn reconciled(
+  current: Issues,
+  take predicted: Issues,
+  arrivals: [Arrival],
+  credited: Set<Numbering> = Set(),
+) -> Issues {
   proved require every _, issue in predicted { issue.receipt is none }
 
   // No prediction alters or removes an issue that's checked in.
@@ -58,7 +64,7 @@ pub fn reconciled(current: Issues, take predicted: Issues, arrivals: [Arrival]) 
 
   var issues = predicted
   for numbering, issue in current {
-    if issue.receipt is not none { issues[numbering] = issue }
+    if issue.receipt is not none or credited.has(numbering) { issues[numbering] = issue }
   }
 
   for arrival in arrivals { check_in(edit issues, arrival) }

@@ -11,6 +11,7 @@ import server/db { Db }
 import server/http
 import ./access
 import ./accounts
+import ./answers
 import ./check_in
 import ./claiming
 import ./database
@@ -23,6 +24,7 @@ fn add_routes(edit router: http.Router<Text>) {
   subscriptions.add_routes(edit router)
   check_in.add_routes(edit router)
   claiming.add_routes(edit router)
+  answers.add_routes(edit router)
   router.health("/healthz", () => true)
 }
 

@@ -410,3 +410,59 @@ test "a claim that's sent as its issue is checked in never stays open" {
     expect (replies[0].status(), claim_states()) is (200, "1 supplied") | (409, "1 withdrawn")
   })
 }
+
+// ## Agents' answers
+
+fn promise(agent: TestClient, id: Int) -> Reply {
+  agent.post("/agency/claims/{id}/replacement", `{"note":"By courier"}`)
+}
+
+fn credit(agent: TestClient, id: Int, amount: Int = 10_000) -> Reply {
+  agent.post("/agency/claims/{id}/credit", json.object().put("amount", amount).finish())
+}
+
+test "an agent sees and answers only what was sent to their agency" {
+  with_monthly(() => {
+    (omar, rival) = (add_agent("omar", 1), add_agent("rival", add_agency("Fromager")))
+    expect omar.get("/agency/claims").int_at("items.size") == 0 and credit(omar, 1).status() == 404
+    id = send_for(1)
+    expect omar.get("/agency/claims").text_at("items.0.title") == "Acta Sahelica"
+    expect rival.get("/agency/claims").int_at("items.size") == 0
+    expect promise(rival, id).status() == 404 and credit(rival, id).status() == 404
+    expect credit(librarian(), id).status() == 403 and claim_states() == "1 sent"
+  })
+}
+
+test "a replacement closes its claim when it comes, and doesn't count toward the delay" {
+  with_monthly(() => {
+    (omar, id) = (add_agent("omar", 1), send_for(1))
+    expect promise(omar, id).text_at("status") == "replacement_promised"
+    expect promise(omar, id).text_at("code") == "not_open"
+    for number in 1..=3 { _ = check_in([number]) }
+    expect claim_states() == "1 supplied" and not title().contains("learned_delay_days")
+    expect credit(omar, id).text_at("code") == "not_open"
+  })
+}
+
+test "a credit is final, even if the pattern changes or the issue turns up" {
+  with_monthly(() => {
+    (omar, id) = (add_agent("omar", 1), send_for(1))
+    expect credit(omar, id, 0).status() == 400 and promise(omar, id).status() == 200
+    expect credit(omar, id).json_at("credit") == "10000.00" and credit(omar, id).status() == 409
+    _ = enter_pattern(monthly_from("2027-01-01", volume: 20))
+    expect check_in([1]).text_at("covers.0.outcome") == "matched"
+    expect claim_states() == "1 credited" and is_refused("update claim set credit = 1")
+  })
+}
+
+test "agents who answer at once can't credit an issue twice, or more than was paid" {
+  with_monthly(() => {
+    omar = add_agent("omar", 1)
+    _ = check_in([4])
+    ids = [send_for(1), send_for(2), send_for(3)]
+    twice = tasks.map_index(2, _ => credit(omar, ids[0]).status())
+    too_much = tasks.map_index(2, i => credit(omar, ids[i + 1], 110_000).status())
+    expect twice.sorted() == [200, 409] and too_much.sorted() == [200, 409]
+    expect stored("select sum(credit) from claim") == "120000.00"
+  })
+}
