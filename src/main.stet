@@ -15,6 +15,7 @@ import ./answers
 import ./check_in
 import ./claiming
 import ./database
+import ./reports
 import ./subscriptions
 import ./titles
 
@@ -25,6 +26,7 @@ fn add_routes(edit router: http.Router<Text>) {
   check_in.add_routes(edit router)
   claiming.add_routes(edit router)
   answers.add_routes(edit router)
+  reports.add_routes(edit router)
   router.health("/healthz", () => true)
 }
 

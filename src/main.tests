@@ -466,3 +466,43 @@ test "agents who answer at once can't credit an issue twice, or more than was pa
     expect stored("select sum(credit) from claim") == "120000.00"
   })
 }
+
+// ## The renewal report
+
+fn report() -> Reply { librarian().get("/subscriptions/1/report") }
+
+test "the report shows what was paid for but never supplied, and what came of claiming it" {
+  with_monthly(() => {
+    omar = add_agent("omar", 1)
+    _ = check_in([4, 5])
+    _ = credit(omar, send_for(2), 9_000)
+    _ = promise(omar, send_for(3))
+    skip_to("2027-04-10")
+
+    shown = report()
+    expect ["expected", "received", "not_yet_due", "missing.size"].map(name => shown.int_at(name))
+      == [12, 2, 7, 3]
+    expect ["missing_value", "credited", "uncredited"].map(name => shown.json_at(name))
+      == ["30000.00", "9000.00", "21000.00"]
+    expect [0, 1, 2].map(at => shown.json_at("missing.{at}.missed_deadline"))
+      == ["true", "false", "false"]
+    expect shown.text_at("missing.1.claim_status") == "credited"
+    expect shown.text_at("missing.2.claim_status") == "replacement_promised"
+
+    _ = check_in([1, 2, 3])
+    expect report().int_at("missing.size") == 0 and report().json_at("uncredited") == "0.00"
+  })
+}
+
+test "the report can be narrowed to the subscriptions that are up for renewal" {
+  with_monthly(() => {
+    _ = subscribe("2028-01-01", "2028-12-31", add_agency("Fromager"))
+    expect librarian().get("/reports/renewal").int_at("items.size") == 2
+    for query in ["ends_to=2027-12-31", "agency_id=1"] {
+      expect librarian().get("/reports/renewal?{query}").json_at("items") == "[{report().body}]"
+    }
+
+    later = librarian().get("/reports/renewal?ends_from=2028-01-01")
+    expect later.int_at("items.size") == 1 and later.int_at("items.0.not_yet_due") == 12
+  })
+}

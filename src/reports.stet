@@ -1,0 +1,109 @@
+// The renewal report: for each subscription, what was paid for but never supplied.
+import error
+import json { Json }
+import time { Date }
+import server/db { Page, Tx }
+import server/http
+import server/owned
+import server/row
+import server/verbs { Verbs }
+import ./access { Librarian, Records }
+import ./claims { Claim, Status }
+import ./fields { Amount, Day }
+import ./holdings
+import ./pattern { Numbering }
+import ./shelf { Shelf }
+import ./subscriptions { Subscription }
+import ./tally
+
+pub fn add_routes(edit router: http.Router<Text>) {
+  router.query("GET /subscriptions/:id/report", show_report)
+  router.query("GET /reports/renewal", list_reports)
+}
+
+data MissingIssue is Json {
+  volume: Int,
+  number: Int,
+  published_on: Date,
+  claim_id: Int?,
+  claim_status: Status?,
+  missed_deadline: Bool,  // No claim was sent, and it's now too late.
+}
+
+data Report is Json {
+  subscription: Subscription,
+  title: Text,
+  expected: Int,
+  received: Int,
+  not_yet_due: Int,
+  missing: List<MissingIssue>,
+  missing_value: Amount,
+  credited: Amount,
+  uncredited: Amount,
+}
+
+fn missing_issue(shelf: Shelf, numbering: Numbering, standing: Claim?) -> MissingIssue {
+  published_on = shelf.issues[numbering].published_on
+  claim_status = standing?.status
+  MissingIssue {
+    volume: numbering.volume,
+    number: numbering.number,
+    published_on,
+    claim_id: standing?.id,
+    claim_status,
+    missed_deadline: claim_status is none | some(:draft)
+      and shelf.today > shelf.timing.deadline(published_on),
+  }
+}
+
+fn report_on(records: Records, edit tx: Tx, subscription: Subscription) -> Report {
+  (id, title_id) = (subscription.id.value, subscription.title_id)
+  title = row.required(tx.one<Text>("select name from {records.titles()} where id = {title_id}"))
+  credited = row.required(tx.one<Amount>("""
+    select coalesce(sum(credit), 0) from {records.claims()} where subscription_id = {id}
+    """))
+
+  shelf = holdings.load_shelf(records, edit tx, title_id)
+  standing = holdings.standing_claims(records, edit tx, title_id)
+  counted = tally.tally(shelf, standing, id)
+  missing_value = tally.missing_value(subscription.price, counted.missing.size, counted.expected)
+  Report {
+    subscription,
+    title,
+    expected: counted.expected,
+    received: counted.received,
+    not_yet_due: counted.expected - counted.received - counted.missing.size,
+    missing: counted.missing.map(
+      numbering => missing_issue(shelf, numbering, standing.get(numbering))
+    ),
+    missing_value,
+    credited,
+    // An agency that has credited more than is missing owes nothing.
+    uncredited: max(missing_value - credited, 0),
+  }
+}
+
+fn show_report(librarian: Librarian, edit tx: Tx, id: Int) -> Report {
+  subscription = error.found(tx.find<Subscription>(librarian.records.subscriptions(), id))
+  report_on(librarian.records, edit tx, subscription)
+}
+
+data Renewals is http.Query { ends_from: Day? = none, ends_to: Day? = none, agency_id: Int? = none }
+
+// Pages are short, since each report reads all of its title's issues.
+fn list_reports(
+  librarian: Librarian,
+  edit tx: Tx,
+  wanted: Renewals,
+  paging: owned.Wanted<25>,
+) -> Page<Report> {
+  var rows = librarian.records.subscriptions()
+  if wanted.ends_from is some(day) { rows = rows.where("ends_on >= {day}") }
+  if wanted.ends_to is some(day) { rows = rows.where("ends_on <= {day}") }
+  if wanted.agency_id is some(id) { rows = rows.where("agency_id = {id}") }
+  page = tx.page<Subscription>(rows, "ends_on, id", paging.page())
+  Page {
+    items: page.items.map(each => report_on(librarian.records, edit tx, each)),
+    next: page.next,
+  }
+}

@@ -1,0 +1,55 @@
+// Works out what a subscription was paid to bring, and never did.
+import ./claims { Claims }
+import ./fields { Amount, Money }
+import ./pattern { Numbering }
+import ./shelf { Shelf }
+
+// Issues that are in neither `received` nor `missing` aren't due yet.
+pub data Tally { expected: Size, received: Size, missing: List<Numbering> }
+
+// An issue that's been claimed stays missing until it comes, even if the title's delay has grown.
+pub fn tally(shelf: Shelf, standing: Claims, subscription_id: Int) -> Tally {
+  claim every numbering: Numbering {
+    result.missing.has(numbering)
+      == (shelf.issues.get(numbering) is some(issue)
+        and issue.subscription_id == subscription_id
+        and issue.receipt is none
+        and (shelf.is_missing(numbering) or standing.has(numbering)))
+  }
+
+  claim result.received + result.missing.size <= result.expected
+
+  var counted = Tally { expected: 0, received: 0, missing: [] }
+  for numbering, issue in shelf.issues {
+    if issue.subscription_id != subscription_id { continue }
+    counted.expected += 1
+    if issue.receipt is not none {
+      counted.received += 1
+    } else if shelf.why_missing(numbering) is not none or standing.has(numbering) {
+      counted.missing.push(numbering)
+    }
+  }
+
+  counted
+}
+
+// The part of the price that bought nothing. Every issue is worth the same.
+pub fn missing_value(price: Money, missing: Size, expected: Size) -> Amount {
+  require missing <= expected
+
+  // It's the exact share, to the nearest cent.
+  claim 2 * (result.units * expected - price.units * missing) <= expected
+  claim 2 * (price.units * missing - result.units * expected) <= expected
+
+  // An agency is never asked for more than it was paid, or for anything if nothing is missing.
+  claim 0 <= result <= price
+  claim if missing == 0 and expected > 0 { result == 0 }
+
+  // That includes a subscription that brings no issue at all.
+  claim if missing == expected { result == price }
+
+  if expected == 0 { return price }
+  price.mul_div(missing, expected, :half_up) else panic("a share is no more than the price")
+}
+
+expect missing_value(100, 1, 3) == 33.33 and missing_value(100, 2, 3) == 66.67
