@@ -55,15 +55,24 @@ pub check Records {}
 pub fn records_for_job() -> Records { Records {} }
 
 // Someone who works for the library: an assistant or a librarian.
-pub check Staff { pub records: Records, pub account_id: Int }
+pub check Staff { pub records: Records, pub account_id: Int, is_librarian: Bool }
 
 pub Staff is verbs.Caller<Text> {
   checks = ["staff"]
   role = Int(Role.assistant)
 
   fn admit(take by: SignedIn<Text>, _given: (), edit _tx: NoDatabase) -> Staff {
-    Staff { records: Records {}, account_id: account_id(by) }
+    Staff {
+      records: Records {},
+      account_id: account_id(by),
+      is_librarian: by.role >= Int(Role.librarian),
+    }
   }
+}
+
+// A librarian may take back anyone's check-in, and an assistant only their own.
+pub fn Staff.may_take_back(self, checked_in_by: Int) -> Bool {
+  @is_librarian or checked_in_by == @account_id
 }
 
 pub check Librarian { pub records: Records }

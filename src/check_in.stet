@@ -18,6 +18,7 @@ pub fn add_routes(edit router: http.Router<Text>) {
   router.query("GET /titles/:id/issues", list_issues)
   router.change("POST /titles/:id/arrivals", check_in)
   router.query("GET /titles/:id/arrivals", list_arrivals)
+  router.change("DELETE /arrivals/:id", take_back)
 }
 
 data IssueFilter is http.Query { subscription_id: Int? = none, volume: Int? = none }
@@ -163,4 +164,19 @@ fn list_arrivals(staff: Staff, edit tx: Tx, id: Int, paging: Paging) -> Page<Arr
   rows = staff.records.arrivals().where("title_id = {id}")
   page = tx.page<ArrivalRow>(rows, "id desc", paging.page())
   Page { items: with_outcomes(staff.records, edit tx, id, page.items), next: page.next }
+}
+
+data Origin is Row { id: Int, title_id: Int, checked_in_by: Int }
+
+// Takes back a mistaken check-in. Its issues go to a second copy if one has come, and are otherwise
+// awaited again, under the title's current pattern.
+fn take_back(staff: Staff, edit tx: Tx, id: Int) {
+  records = staff.records
+  origin = error.found(tx.find<Origin>(records.arrivals(), id))
+  if not staff.may_take_back(origin.checked_in_by) { fail error.forbidden() }
+
+  holdings.lock_title(records, edit tx, origin.title_id)
+  tx.execute("update {records.issues()} set arrival_id = null where arrival_id = {id}")
+  tx.must_change("delete from {records.arrivals()} where id = {id}")
+  holdings.refresh(records, edit tx, origin.title_id, fields.today())
 }

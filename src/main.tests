@@ -506,3 +506,27 @@ test "the report can be narrowed to the subscriptions that are up for renewal" {
     expect later.int_at("items.size") == 1 and later.int_at("items.0.not_yet_due") == 12
   })
 }
+
+// ## Corrections
+
+test "taking back a check-in undoes its matches, its drafts and the claims that it closed" {
+  with_monthly(() => {
+    (awa, moussa) = (add_assistant("awa"), add_assistant("moussa"))
+    _ = promise(add_agent("omar", 1), send_for(1))
+    id = check_in([1, 3], by: awa).int_at("id")
+    expect claim_states() == "1 supplied, 2 draft"
+    expect moussa.delete("/arrivals/{id}").status() == 403
+    expect awa.delete("/arrivals/{id}").status() == 204
+      and awa.delete("/arrivals/{id}").status() == 404
+    expect claim_states() == "1 replacement_promised, 2 withdrawn" and checked_in() == ""
+  })
+}
+
+test "an issue whose check-in is taken back goes to its second copy" {
+  with_monthly(() => {
+    awa = add_assistant()
+    (first, second) = (check_in([1, 2], by: awa).int_at("id"), check_in([2]).int_at("id"))
+    expect librarian().delete("/arrivals/{first}").status() == 204
+    expect checked_in() == "2" and issue_list().int_at("items.1.arrival_id") == second
+  })
+}
