@@ -530,3 +530,49 @@ test "an issue whose check-in is taken back goes to its second copy" {
     expect checked_in() == "2" and issue_list().int_at("items.1.arrival_id") == second
   })
 }
+
+test "a corrected claim window moves the deadline of a draft" {
+  with_monthly(() => {
+    expect librarian().patch("/titles/1", `{"claim_window_days":0}`).status() == 400
+    expect librarian().patch("/titles/1", `{"claim_window_days":120}`).text_at("name")
+      == "Acta Sahelica"
+    expect librarian().get("/claims").text_at("items.0.deadline") == "2027-05-01"
+  })
+}
+
+fn correct(changes: Str) -> Reply { librarian().patch("/subscriptions/1", changes) }
+
+test "a corrected subscription keeps its checked-in issues and its credits" {
+  with_monthly(() => {
+    _ = subscribe("2028-01-01", "2028-12-31", add_agency("Fromager"))
+    _ = check_in([12])
+    expect correct(`{"currency":"EUR"}`).text_at("currency") == "EUR"
+    _ = credit(add_agent("omar", 1), send_for(1))
+    for refused in [
+      `{"currency":"XOF"}`,
+      `{"agency_id":2}`,
+      `{"price":9999}`,
+      `{"ends_on":"2028-01-01"}`,
+    ] {
+      expect correct(refused).status() == 409
+    }
+
+    expect correct(`{"ends_on":"2026-12-31"}`).status() == 400
+    expect correct(`{"starts_on":"2027-03-01","ends_on":"2027-04-30"}`).status() == 200
+    expect stored("select number from issue where subscription_id = 1 order by 1") == "1, 3, 4, 12"
+  })
+}
+
+test "a subscription can only be removed while nothing has come of it" {
+  with_monthly(() => {
+    if each(true, false) { _ = send_for(1) } else { _ = check_in([1]) }
+    expect librarian().delete("/subscriptions/1").text_at("code") == "in_use"
+  })
+}
+
+test "a mistaken subscription is removed with its issues and drafts" {
+  with_monthly(() => {
+    expect librarian().delete("/subscriptions/1").status() == 204
+    expect issue_list().int_at("items.size") == 0 and claim_states() == ""
+  })
+}

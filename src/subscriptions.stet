@@ -5,6 +5,7 @@ import sql { Row }
 import time { Date }
 import server/db { Page, Tx }
 import server/http { Created }
+import server/row
 import server/row_ids { Id }
 import server/verbs { Verbs }
 import ./access { Librarian, Records, Subscriptions }
@@ -15,6 +16,8 @@ import ./holdings
 pub fn add_routes(edit router: http.Router<Text>) {
   router.change("POST /titles/:id/subscriptions", subscribe)
   router.query("GET /titles/:id/subscriptions", list_subscriptions)
+  router.change("PATCH /subscriptions/:id", correct_subscription)
+  router.change("DELETE /subscriptions/:id", remove_subscription)
 }
 
 type Currency = Text
@@ -42,30 +45,93 @@ pub data Subscription is Json, Row {
   currency: Text,
 }
 
+// `replacing` is the subscription that the order corrects, if any.
+fn check_order(records: Records, edit tx: Tx, title_id: Int, order: Order, replacing: Int?) {
+  accounts.check_agency(records, edit tx, order.agency_id)
+  overlapping = tx.all<Int>("""
+    select id from {records.subscriptions()}
+    where title_id = {title_id} and starts_on <= {order.ends_on} and ends_on >= {order.starts_on}
+    """)
+
+  if overlapping.any(id => replacing != id) {
+    fail error.conflict(
+      "Another subscription to this title covers some of those days.",
+      code: "terms_overlap",
+    )
+  }
+}
+
 fn subscribe(librarian: Librarian, edit tx: Tx, id: Int, order: Order) -> Created<Subscription> {
   records = librarian.records
   holdings.lock_title(records, edit tx, id)
-  accounts.check_agency(records, edit tx, order.agency_id)
-
-  // The only conflict can be with the constraint one_copy_at_a_time.
-  added = tx.execute_one<Subscription>("""
+  check_order(records, edit tx, id, order, replacing: none)
+  added = row.required(tx.execute_one<Subscription>("""
     insert into {records.subscriptions()}
       (title_id, agency_id, reference, starts_on, ends_on, price, currency)
     values ({id}, {order.agency_id}, {order.reference}, {order.starts_on}, {order.ends_on},
       {order.price}, {order.currency})
-    on conflict do nothing returning *
-    """)
-    else fail terms_overlap()
+    returning *
+    """))
 
   holdings.refresh(records, edit tx, id, fields.today())
   Created(added)
 }
 
-fn terms_overlap() -> error.Error {
-  error.conflict(
-    "Another subscription to this title covers some of those days.",
-    code: "terms_overlap",
-  )
+data Editable is Row { id: Int, title_id: Int, order: Order }
+
+fn find_and_lock(records: Records, edit tx: Tx, id: Int) -> Editable {
+  found = error.found(tx.find<Editable>(records.subscriptions(), id))
+  holdings.lock_title(records, edit tx, found.title_id)
+  found
+}
+
+fn has_sent_claims(records: Records, edit tx: Tx, id: Int) -> Bool {
+  tx.one<Int>("""
+    select id from {records.claims()} where subscription_id = {id} and sent_on is not null limit 1
+    """)
+    is not none
+}
+
+fn correct_subscription(
+  librarian: Librarian,
+  edit tx: Tx,
+  id: Int,
+  patch: http.Patch<Order>,
+) -> Subscription {
+  records = librarian.records
+  current = find_and_lock(records, edit tx, id)
+  order = patch.applied_to(current.order)
+  check_order(records, edit tx, current.title_id, order, replacing: id)
+
+  // One agency's claims and credits would otherwise pass to another, or change their worth.
+  is_same_deal =
+    order.agency_id == current.order.agency_id and order.currency == current.order.currency
+  if not is_same_deal and has_sent_claims(records, edit tx, id) {
+    fail error.conflict(
+      "The agency and currency can't change once a claim has been sent.",
+      code: "in_use",
+    )
+  }
+
+  tx.save(records.subscriptions(), current, Editable { ..current, order })
+  holdings.refresh(records, edit tx, current.title_id, fields.today())
+  error.found(tx.find<Subscription>(records.subscriptions(), id))
+}
+
+// For one that was entered by mistake.
+fn remove_subscription(librarian: Librarian, edit tx: Tx, id: Int) {
+  records = librarian.records
+  title_id = find_and_lock(records, edit tx, id).title_id
+  its_issues = records.issues().where("title_id = {title_id} and subscription_id = {id}")
+  arrival = tx.one<Int>("select number from {its_issues} where arrival_id is not null limit 1")
+  if arrival is not none or has_sent_claims(records, edit tx, id) {
+    fail error.conflict("It has checked-in issues, or claims that have been sent.", code: "in_use")
+  }
+
+  tx.execute("delete from {records.claims()} where subscription_id = {id}")
+  tx.execute("delete from {its_issues}")
+  tx.must_change("delete from {records.subscriptions()} where id = {id}")
+  holdings.refresh(records, edit tx, title_id, fields.today())
 }
 
 fn list_subscriptions(

@@ -18,6 +18,7 @@ pub fn add_routes(edit router: http.Router<Text>) {
   router.change("POST /titles", add_title)
   router.read("GET /titles", list_titles)
   router.read("GET /titles/:id", show_title)
+  router.change("PATCH /titles/:id", correct_title)
   router.change("POST /titles/:id/patterns", enter_pattern)
   router.query("GET /titles/:id/patterns", list_patterns)
 }
@@ -42,7 +43,7 @@ fn is_issn(text: Str) -> Bool {
 expect is_issn("0028-0836") and is_issn("2434-561X")
 expect not is_issn(each("0028-0837", "00280836", "X028-0836", "0028-083", "0é8-0836", ""))
 
-data NewTitle is Json {
+data Details is Json, Row {
   name: Name,
   publisher: Name,
   issn: Issn?,
@@ -60,7 +61,7 @@ data Title is Json, Row {
   learned_delay_days: Int?,
 }
 
-fn add_title(librarian: Librarian, edit tx: Tx, new: NewTitle) -> Created<Title> {
+fn add_title(librarian: Librarian, edit tx: Tx, new: Details) -> Created<Title> {
   Created(row.required(tx.execute_one<Title>("""
     insert into {librarian.records.titles()}
       (name, publisher, issn, claim_window_days, assumed_delay_days)
@@ -68,6 +69,16 @@ fn add_title(librarian: Librarian, edit tx: Tx, new: NewTitle) -> Created<Title>
       {new.assumed_delay_days})
     returning *
     """)))
+}
+
+data Editable is Row { id: Int, details: Details }
+
+fn correct_title(librarian: Librarian, edit tx: Tx, id: Int, patch: http.Patch<Details>) -> Title {
+  records = librarian.records
+  current = error.found(tx.find_for_update<Editable>(records.titles(), id))
+  tx.save(records.titles(), current, Editable { id, details: patch.applied_to(current.details) })
+  holdings.refresh(records, edit tx, id, fields.today())
+  error.found(tx.find<Title>(records.titles(), id))
 }
 
 fn show_title(staff: Staff, id: Int) -> Title {
