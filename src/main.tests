@@ -2,11 +2,13 @@
 // begins on 2027-03-01.
 import json
 import keys { FakeKeys }
+import random
 import sql
 import tasks
 import time
+import server/access_test { Customer }
 import server/db { Schema }
-import server/scenarios { Reply, TestClient, anonymous, as_user, kill, start, wait }
+import server/scenarios { Reply, TestClient, anonymous, as_user, kill, served_routes, start, wait }
 import server/test_db
 
 with scenarios
@@ -124,7 +126,7 @@ test "a title keeps its history of patterns, and refuses one that can't be right
   })
 }
 
-fn subscribe(starts_on: Str, ends_on: Str, agency_id: Int = 1) -> Reply {
+fn subscribe(starts_on: Str, ends_on: Str, agency_id: Int = 1, title_id: Int = 1) -> Reply {
   order = json.object()
     .put("agency_id", agency_id)
     .put("starts_on", starts_on)
@@ -132,7 +134,7 @@ fn subscribe(starts_on: Str, ends_on: Str, agency_id: Int = 1) -> Reply {
     .put("price", 120_000)
     .put("currency", "XOF")
 
-  librarian().post("/titles/1/subscriptions", order.finish())
+  librarian().post("/titles/{title_id}/subscriptions", order.finish())
 }
 
 // Title 1 is a monthly, whose volume 12 is paid for through agency 1.
@@ -574,5 +576,157 @@ test "a mistaken subscription is removed with its issues and drafts" {
   with_monthly(() => {
     expect librarian().delete("/subscriptions/1").status() == 204
     expect issue_list().int_at("items.size") == 0 and claim_states() == ""
+  })
+}
+
+// ## The rules, over random histories
+// These queries restate the rules in SQL, and share nothing with the program.
+
+// Issues that we lack, and that are overdue or have been overtaken.
+const missing_issues: Sql = """
+  select issue.*, published_on + claim_window_days as deadline
+  from issue join title on title.id = title_id
+  where arrival_id is null and (
+    now()::date > published_on + coalesce(learned_delay_days, assumed_delay_days) + 14
+    or now()::date >= published_on + claim_window_days - 7
+    or exists (select from issue later where later.arrival_id is not null
+      and (later.volume, later.number) > (issue.volume, issue.number)))
+  """
+
+fn check_rules() {
+  expect stored("select volume, number from issue where arrival_id is not null order by 1, 2")
+    == stored(
+      "select distinct volume, number from issue join arrival_number using (volume, number) order by 1, 2"
+    )
+
+  expect stored("select volume, number from claim where status = 'draft' order by 1, 2")
+    == stored("""
+      select volume, number from ({missing_issues}) missing where now()::date <= deadline
+      except select volume, number from claim
+        where status in ('sent', 'replacement_promised', 'credited')
+      order by 1, 2
+      """)
+
+  shown = report()
+  listed = List.filled_by(shown.int_at("missing.size"), at => {
+    "{shown.int_at("missing.{at}.volume")} {shown.int_at("missing.{at}.number")}"
+  })
+
+  expect listed.join(", ") == stored("""
+    select volume, number from ({missing_issues}) missing
+    union select volume, number from issue join claim using (volume, number)
+      where arrival_id is null and status in ('sent', 'replacement_promised', 'credited')
+    order by 1, 2
+    """)
+}
+
+fn ids(query: Sql) -> List<Int> { test_db.rows(query).filter_map(row => row[0]?.to_int()) }
+
+fn take_random_step(edit rng: random.Rng, agent: TestClient) {
+  today = time.date(Clock.now())
+  number = min(today.month + 1, 1 + rng.below(12))
+  open = ids("select id from claim where status in ('sent', 'replacement_promised') order by id")
+  match rng.below(9) {
+    0 => { expect check_in([number]).status() == 201 }
+    1 => { expect check_in([number, 1 + rng.below(12)]).status() == 201 }
+    2 => {
+      held: Sql = "select * from issue where arrival_id is not null order by volume, number"
+      before = test_db.rows(held)
+      reply =
+        enter_pattern(monthly_from("2027-0{1 + rng.below(9)}-1{rng.below(9)}", 1 + rng.below(9)))
+      expect reply.status() == 201 or reply.text_at("code") == "numbering_goes_back"
+      after = test_db.rows(held)
+      expect before.all(row => after.has(row))
+    }
+    3 => if rng.choice(ids("select id from arrival order by id")) is some(id) {
+      expect librarian().delete("/arrivals/{id}").status() == 204
+    }
+    4 | 5 => if rng.choice(ids("select id from claim where status = 'draft' order by id"))
+        is some(id) {
+      expect send(id).status() == 200
+    }
+    6 => if rng.choice(open) is some(id) {
+      if rng.below(2) == 0 {
+        _ = promise(agent, id)
+      } else {
+        expect credit(agent, id, 100).status() == 200
+      }
+    }
+    else => skip_to("{today.plus_days(1 + rng.below(30)) else panic("it's a date")}")
+  }
+}
+
+test "the rules hold after every step of a random history" {
+  set_time_limit(5m)
+  seed = each(1..=4)
+  with_monthly(() => {
+    omar = add_agent("omar", 1)
+    var rng = random.new(u64(seed))
+    for _ in 0..50 {
+      take_random_step(edit rng, omar)
+      check_rules()
+    }
+  })
+}
+
+// ## Access
+
+fn set_up_agency(name: Str) -> Customer {
+  agency_id = add_agency(name)
+  (agent, assistant) = (add_agent(name, agency_id), add_assistant("assistant of {name}"))
+  id = librarian().post("/titles", acta.replace("Acta Sahelica", name)).int_at("id")
+
+  // Staff rightly see every agency's titles, so each set-up searches for an ISSN of its own.
+  issn = if agency_id == 1 { "0028-0836" } else { "2434-561X" }
+  _ = librarian().patch("/titles/{id}", json.object().put("issn", issn).finish())
+  _ = librarian().post("/titles", acta.replace(`"Acta Sahelica"`, `"Science","issn":"0036-8075"`))
+  _ = librarian().post("/accounts", `{"name":"deputy","role":"librarian"}`)
+  _ = assistant.get("/titles?issn={issn}")
+
+  _ = librarian().post("/titles/{id}/patterns", monthly_from("2027-01-01"))
+  _ = subscribe("2027-01-01", "2027-12-31", agency_id, title_id: id)
+  _ = assistant.post("/titles/{id}/arrivals", `{"covers":[{"volume":12,"number":9}]}`)
+  drafts = librarian().get("/claims?status=draft&title_id={id}")
+  sent = List.filled_by(6, at => send(drafts.int_at("items.{at}.id")).int_at("id"))
+  _ = promise(agent, sent[0])
+  _ = credit(agent, sent[1])
+  _ = agent.get("/agency/claims?after={agent.get("/agency/claims?limit=1").text_at("next")}")
+
+  Customer {
+    people: [agent],
+    staff: [librarian(), assistant],
+    staff_only: [
+      "/accounts/*", "/agencies/*", "/arrivals/*", "/claims/*", "/reports/*", "/subscriptions/*",
+      "/titles/*",
+    ],
+  }
+}
+
+// This finds each route by itself, and fails if an agent can see or change what isn't their
+// agency's.
+test "each route keeps agencies apart" {
+  set_time_limit(5m)
+  access_test.run(with_server, set_up_agency)
+}
+
+test "an assistant can check in, and can't do a librarian's work or an agent's" {
+  with_monthly(() => {
+    awa = add_assistant()
+    allowed = [
+      "GET /healthz",
+      "GET /titles",
+      "GET /titles/:id",
+      "GET /titles/:id/patterns",
+      "GET /titles/:id/issues",
+      "GET /titles/:id/arrivals",
+      "POST /titles/:id/arrivals",
+      "DELETE /arrivals/:id",
+    ]
+
+    expect served_routes().size > allowed.size
+    for (method, path) in served_routes() {
+      status = awa.call(method, path.replace(":id", "1"), "").status()
+      expect (status != 403) == allowed.has("{method} {path}")
+    }
   })
 }
