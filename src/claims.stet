@@ -2,6 +2,7 @@
 import json { Json }
 import sql { Row }
 import time { Date }
+import ./issues { Issue }
 import ./pattern { Numbering }
 import ./shelf { Reason, Shelf }
 
@@ -21,7 +22,13 @@ pub Status is Row
 
 pub data Grounds is Row { subscription_id: Int, published_on: Date, deadline: Date, reason: Reason }
 
-pub data Claim is Row { id: Int, status: Status, grounds: Grounds, promised_on: Date? }
+pub data Claim is Row {
+  id: Int,
+  status: Status,
+  grounds: Grounds,
+  sent_on: Date?,
+  promised_on: Date?,
+}
 
 pub type Claims = Map<Numbering, Claim>
 
@@ -72,8 +79,18 @@ pub fn Claim.reviewed(self, shelf: Shelf, numbering: Numbering) -> Claim {
       ..self,
       status: @status_once_sent(shelf, numbering),
     }
+    // If a slip in a pattern or a term withdrew it, mending the slip restores it. By then it may be
+    // too late to draft another.
+    :withdrawn if @sent_on is not none and @is_for(shelf.issues.get(numbering)) => {
+      Claim { ..self, status: @status_once_sent(shelf, numbering) }
+    }
     :credited | :withdrawn | :lapsed => self
   }
+}
+
+fn Claim.is_for(self, issue: Issue?) -> Bool {
+  issue?.subscription_id == @grounds.subscription_id
+    and issue?.published_on == @grounds.published_on
 }
 
 // A claim that has been sent outlives its deadline. It's only withdrawn if its issue has been

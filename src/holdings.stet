@@ -113,14 +113,20 @@ fn save_issues(records: Records, edit tx: Tx, title_id: Int, before: Issues, aft
 
 data ClaimRow is Row { numbering: Numbering, details: Claim }
 
-pub fn standing_claims(records: Records, edit tx: Tx, title_id: Int) -> Claims {
+// Each issue's claim that stands, or else the last that was sent for it.
+fn current_claims(records: Records, edit tx: Tx, title_id: Int) -> Claims {
   standing = Status.all.filter(status => status.stands)
   rows = tx.all<ClaimRow>("""
-    select * from {records.claims()} where title_id = {title_id} and status = any({standing})
-    order by id
+    select distinct on (volume, number) * from {records.claims()}
+    where title_id = {title_id} and (status = any({standing}) or sent_on is not null)
+    order by volume, number, status = any({standing}) desc, id desc
     """)
 
   Map.of(rows, row => (row.numbering, row.details))
+}
+
+pub fn standing_claims(records: Records, edit tx: Tx, title_id: Int) -> Claims {
+  current_claims(records, edit tx, title_id).filter((_, each) => each.status.stands)
 }
 
 data NewClaim is Row {
@@ -131,11 +137,11 @@ data NewClaim is Row {
   drafted_on: Date,
 }
 
-fn review_claims(records: Records, edit tx: Tx, title_id: Int, shelf: Shelf, standing: Claims) {
+fn review_claims(records: Records, edit tx: Tx, title_id: Int, shelf: Shelf, current: Claims) {
   var reviewed = Claims()
-  for numbering, current in standing {
-    reviewed[numbering] = current.reviewed(shelf, numbering)
-    tx.save(records.claims(), current, reviewed[numbering])
+  for numbering, each in current {
+    reviewed[numbering] = each.reviewed(shelf, numbering)
+    tx.save(records.claims(), each, reviewed[numbering])
   }
 
   drafts = claims.new_drafts(shelf, reviewed).map((numbering, grounds) => {
@@ -149,14 +155,14 @@ fn review_claims(records: Records, edit tx: Tx, title_id: Int, shelf: Shelf, sta
 // arrivals, as of `today`. Every change to those ends with this.
 pub fn refresh(records: Records, edit tx: Tx, title_id: Int, today: Date) {
   terms = tx.all<Term>("select * from {records.subscriptions()} where title_id = {title_id}")
-  standing = standing_claims(records, edit tx, title_id)
+  current = current_claims(records, edit tx, title_id)
   before = load_issues(records, edit tx, title_id)
   predicted = issues.expected(patterns(records, edit tx, title_id), terms)
-  credited = Set.of(standing.filter((_, each) => each.status == :credited).keys())
+  credited = Set.of(current.filter((_, each) => each.status == :credited).keys())
   after = issues.reconciled(before, predicted, load_arrivals(records, edit tx, title_id), credited)
   save_issues(records, edit tx, title_id, before, after)
 
-  replaced = Set.of(standing.filter((_, each) => each.promised_on is not none).keys())
+  replaced = Set.of(current.filter((_, each) => each.promised_on is not none).keys())
   tx.must_change("""
     update {records.titles()}
     set learned_delay_days = {delay.learn(after, replaced)},
@@ -165,5 +171,5 @@ pub fn refresh(records: Records, edit tx: Tx, title_id: Int, today: Date) {
     """)
 
   shelf = Shelf(after, load_timing(records, edit tx, title_id), today)
-  review_claims(records, edit tx, title_id, shelf, standing)
+  review_claims(records, edit tx, title_id, shelf, current)
 }

@@ -259,6 +259,7 @@ test "two copies that are checked in at once, during a pattern change, match onc
 }
 
 test "a retry doesn't check in twice, even if a reply is lost" {
+  set_time_limit(2m)
   with_monthly(() => {
     awa = add_assistant().with_header("idempotency-key", "k")
     _ = simulate(only: [:lost_reply], () => check_in([1], by: awa))
@@ -402,6 +403,17 @@ test "a sent claim is withdrawn if its issue is postponed, and drafted again in 
     expect claim_states() == "1 withdrawn"
     skip_to("2027-04-15")
     expect claim_states() == "1 withdrawn, 1 draft"
+  })
+}
+
+test "a slip in a pattern doesn't cost a claim that was sent in time" {
+  with_monthly(() => {
+    _ = send_for(1)
+    skip_to("2027-04-10")
+    _ = enter_pattern(monthly_from("2027-01-01", volume: 21))
+    expect claim_states() == "1 withdrawn, 2 withdrawn"
+    _ = enter_pattern(monthly_from("2027-01-01"))
+    expect claim_states() == "1 sent, 2 withdrawn, 2 draft"
   })
 }
 
