@@ -20,3 +20,32 @@
 5. The renewal report lists every issue that's missing, and none that we hold.
 6. No issue is credited twice, and credits never come to more than was paid.
 7. An agent sees and answers only the claims that were sent to their own agency.
+
+## Other rules
+- A day is a UTC day, as it is in Dakar. Dates that people enter are in the years 1900 to 2199.
+- An issue is overdue once it's more than 14 days past its date plus the title's usual delay, or a
+  week before its deadline if that's sooner, but never on the day that it comes out.
+- The deadline is the issue's date plus the title's `claim_window_days`. That day is still in time.
+- The usual delay is the median of the last 12 arrivals, once there are 3, and is never negative. A
+  combined issue counts once, from its last number. Promised replacements don't count.
+- "A later one" is a checked-in issue of the title with a higher volume and number, under any of its
+  subscriptions. An unexpected number doesn't count, since it may be a slip.
+- An unexpected number is kept, and is matched if a pattern or a subscription later predicts it. An
+  arrival that covers no number, such as an index, needs a note. None may be dated in the future.
+- An assistant may take back only their own check-ins. That reopens any claim that it closed.
+- A new pattern replaces those that begin on or after its date, or with the same issue. So enter a
+  title's history oldest first. An older pattern ends at the new one's date or number, whichever it
+  reaches first.
+- A pattern is refused if its first number is below an older one's. A new series is a new title.
+- A monthly pattern has at most 5 days. A day that a month lacks means its last day.
+- Drafts are made at each change to a title and just after each midnight, but only a librarian sends
+  them. No mail goes out: agents fetch their claims.
+- A sent claim stays open past its deadline. It's withdrawn if its issue is dropped, moves to another
+  subscription, or is postponed and no longer missing. Putting the issue back restores the claim.
+- A promised replacement isn't claimed again. The claim stays open until it comes or is credited.
+- A credited issue is kept through pattern changes, and can still be checked in. The credit stays.
+- A corrected term keeps its checked-in and credited issues. A subscription's agency and currency are
+  fixed once a claim is sent. It can't be removed after that, or while an issue is checked in.
+- In the report, all of a subscription's issues are worth the same, and a credited issue that we lack
+  is still missing. `uncredited` is the missing value less all credits, and never negative. If no
+  issue is predicted at all, the whole price is missing.
