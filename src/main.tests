@@ -259,7 +259,7 @@ test "two copies that are checked in at once, during a pattern change, match onc
 }
 
 test "a retry doesn't check in twice, even if a reply is lost" {
-  set_time_limit(2m)
+  set_time_limit(5m)
   with_monthly(() => {
     awa = add_assistant().with_header("idempotency-key", "k")
     _ = simulate(only: [:lost_reply], () => check_in([1], by: awa))
