@@ -1,5 +1,5 @@
 // These tests run the real server beside an empty database, on a simulated network and clock. Each
-// begins on 2027-03-01.
+// begins on 2027-03-01, unless it says otherwise.
 import json
 import keys { FakeKeys }
 import random
@@ -8,7 +8,9 @@ import tasks
 import time
 import server/access_test { Customer }
 import server/db { Schema }
-import server/scenarios { Reply, TestClient, anonymous, as_user, kill, served_routes, start, wait }
+import server/scenarios {
+  Reply, TestClient, anonymous, as_user, kill, move_clock, served_routes, start, wait,
+}
 import server/test_db
 
 with scenarios
@@ -588,6 +590,181 @@ test "a mistaken subscription is removed with its issues and drafts" {
   with_monthly(() => {
     expect librarian().delete("/subscriptions/1").status() == 204
     expect issue_list().int_at("items.size") == 0 and claim_states() == ""
+  })
+}
+
+// ## Claims whose cause is taken back
+
+// As `with_monthly`, but on 2027-01-07, and with 180 days to claim.
+fn in_january(scene: fn()) {
+  with_server(() => {
+    move_clock(-53 * 24h)
+    _ = add_agency("Baobab")
+    expect librarian().post("/titles", acta.replace("90", "180")).status() == 201
+    expect enter_pattern(monthly_from("2027-01-01")).status() == 201
+    expect subscribe("2027-01-01", "2027-12-31").status() == 201
+    scene()
+  })
+}
+
+// Number 1 is keyed as 11, and the claims for numbers 1 to 10 are sent. Those are also their ids.
+// Returns the arrival's id.
+fn slip() -> Int {
+  arrival = check_in([11])
+  expect arrival.text_at("received_on") == "2027-01-07"
+  for number in 1..=10 { expect send_for(number) == number }
+
+  arrival.int_at("id")
+}
+
+fn take_back(arrival_id: Int) {
+  expect librarian().delete("/arrivals/{arrival_id}").status() == 204
+}
+
+fn assume_delay(days: Int) {
+  changes = json.object().put("assumed_delay_days", days).finish()
+  expect librarian().patch("/titles/1", changes).status() == 200
+}
+
+fn numbers_in(reply: Reply, list: Str) -> List<Int> {
+  List.filled_by(reply.int_at("{list}.size"), at => reply.int_at("{list}.{at}.number"))
+}
+
+fn claimed(status: Str) -> List<Int> {
+  numbers_in(librarian().get("/claims?status={status}"), "items")
+}
+
+const first_ten: List<Int> = [1, 2, 3, 4, 5, 6, 7, 8, 9, 10]
+
+test "claims are withdrawn with the check-in that caused them, and can't be answered" {
+  in_january(() => {
+    omar = add_agent("omar", 1)
+    take_back(slip())
+    _ = check_in([1])
+    expect claimed("withdrawn") == first_ten
+    expect numbers_in(omar.get("/agency/claims?status=withdrawn"), "items") == first_ten
+
+    shown = report()
+    expect ["received", "not_yet_due", "missing.size"].map(name => shown.int_at(name)) == [1, 11, 0]
+    expect shown.json_at("uncredited") == "0.00"
+    for answer in [credit(omar, 10), promise(omar, 10)] {
+      expect answer.status() == 409 and answer.text_at("code") == "not_open"
+    }
+  })
+}
+
+test "an issue whose claim was withdrawn gets a new draft when it falls overdue" {
+  in_january(() => {
+    take_back(slip())
+    _ = check_in([1])
+    skip_to("2027-03-17")
+    expect claimed("draft") == []
+    skip_to("2027-03-18")
+    expect claimed("draft") == [2] and claimed("withdrawn") == first_ten
+
+    drafts = librarian().get("/claims?status=draft")
+    expect drafts.text_at("items.0.reason") == "overdue"
+      and drafts.text_at("items.0.deadline") == "2027-07-31"
+  })
+}
+
+test "an issue whose claim was withdrawn gets a new draft when a later one does come" {
+  in_january(() => {
+    take_back(slip())
+    _ = check_in([1])
+    skip_to("2027-03-05")
+    _ = check_in([3])
+    expect claimed("draft") == [2] and claimed("withdrawn") == first_ten
+    expect librarian().get("/claims?status=draft").text_at("items.0.reason")
+      == "later_issue_arrived"
+  })
+}
+
+test "a claim outlasts the check-in that caused it while its issue is overdue" {
+  in_january(() => {
+    arrival_id = slip()
+    skip_to("2027-02-20")
+    take_back(arrival_id)
+    expect claimed("sent") == [1] and claimed("withdrawn") == first_ten[1..]
+    expect numbers_in(report(), "missing") == [1]
+      and report().json_at("missing_value") == "10000.00"
+
+    assume_delay(60)
+    expect claimed("withdrawn") == first_ten
+    assume_delay(30)
+    expect claimed("withdrawn") == first_ten and claimed("draft") == [1]
+  })
+}
+
+test "a claim outlasts the check-in that caused it if another later issue is checked in" {
+  in_january(() => {
+    skip_to("2027-03-05")
+    _ = check_in([3])
+    arrival_id = check_in([11]).int_at("id")
+    for number in [1, 2, 4, 5, 6, 7, 8, 9, 10] { _ = send_for(number) }
+
+    take_back(arrival_id)
+    expect claimed("sent") == [1, 2] and claimed("withdrawn") == first_ten[3..]
+  })
+}
+
+test "a claim that the agent has answered outlasts the check-in that caused it" {
+  in_january(() => {
+    (omar, arrival_id) = (add_agent("omar", 1), slip())
+    expect promise(omar, 2).status() == 200 and credit(omar, 3).status() == 200
+    take_back(arrival_id)
+    expect claimed("replacement_promised") == [2] and claimed("credited") == [3]
+    expect claimed("withdrawn") == [1, 4, 5, 6, 7, 8, 9, 10]
+
+    shown = report()
+    expect numbers_in(shown, "missing") == [2, 3]
+    expect ["missing_value", "credited"].map(name => shown.json_at(name))
+      == ["20000.00", "10000.00"]
+  })
+}
+
+test "a claim that was sent as overdue stays open when the title's delay grows" {
+  in_january(() => {
+    skip_to("2027-02-15")
+    _ = send_for(1)
+    assume_delay(60)
+    expect stored("select number, reason, status from claim") == "1 overdue sent"
+    expect numbers_in(report(), "missing") == [1]
+  })
+}
+
+test "a claim that a check-in closed isn't reopened once its cause has been taken back" {
+  in_january(() => {
+    (mistake, second) = (slip(), check_in([2]).int_at("id"))
+    take_back(mistake)
+    expect claimed("sent") == [1] and claimed("supplied") == [2]
+    take_back(second)
+    expect claimed("withdrawn") == first_ten
+  })
+}
+
+test "mending a pattern or a term only restores the claims that still have a cause" {
+  is_pattern = each(true, false)
+  in_january(() => {
+    arrival_id = slip()
+    _ = if is_pattern {
+      enter_pattern(monthly_from("2027-01-01", volume: 21))
+    } else {
+      correct(`{"starts_on":"2027-12-01"}`)
+    }
+
+    expect claimed("withdrawn") == first_ten
+    take_back(arrival_id)
+    skip_to("2027-02-20")
+    _ = if is_pattern {
+      enter_pattern(monthly_from("2027-01-01"))
+    } else {
+      correct(`{"starts_on":"2027-01-01"}`)
+    }
+
+    expect claimed("sent") == [1]
+    skip_to("2027-03-18")
+    expect claimed("sent") == [1] and claimed("draft") == [2]
   })
 }
 
