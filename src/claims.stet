@@ -54,6 +54,16 @@ fn grounds_for(shelf: Shelf, numbering: Numbering) -> Grounds? {
   }
 }
 
+// Its subscription still owes the issue, and that's either missing today, or was overdue or
+// promised and hasn't been postponed since.
+spec fn Claim.has_cause(self, shelf: Shelf, numbering: Numbering) -> Bool {
+  issue = shelf.issues.get(numbering) else return false
+  is_owed = issue.receipt is none and issue.subscription_id == @grounds.subscription_id
+  was_due = @grounds.reason == :overdue or @promised_on is not none
+  is_owed
+    and (shelf.is_missing(numbering) or (was_due and issue.published_on <= @grounds.published_on))
+}
+
 // Returns the claim as it should be today.
 pub fn Claim.reviewed(self, shelf: Shelf, numbering: Numbering) -> Claim {
   // A draft is kept for just as long as its issue can be claimed.
@@ -68,6 +78,17 @@ pub fn Claim.reviewed(self, shelf: Shelf, numbering: Numbering) -> Claim {
 
   // A credit is final, and only an agent gives one.
   claim (result.status == :credited) == (@status == :credited)
+
+  // If a later issue's arrival was the only cause for a claim, no agent is left to answer it unless
+  // the issue is missing today.
+  claim if result.status == :sent and @grounds.reason == :later_issue_arrived {
+    shelf.is_missing(numbering)
+  }
+
+  // But no open claim is given up while it has a cause.
+  claim if @status is :sent | :replacement_promised and @has_cause(shelf, numbering) {
+    result.status is :sent | :replacement_promised
+  }
 
   match @status {
     :draft => {

@@ -796,6 +796,12 @@ fn check_rules() {
       order by 1, 2
       """)
 
+  expect stored("""
+    select volume, number from claim where status = 'sent' and reason = 'later_issue_arrived'
+    except select volume, number from ({missing_issues}) missing
+    """)
+    == ""
+
   shown = report()
   listed = List.filled_by(shown.int_at("missing.size"), at => {
     "{shown.int_at("missing.{at}.volume")} {shown.int_at("missing.{at}.number")}"
@@ -855,6 +861,64 @@ test "the rules hold after every step of a random history" {
       take_random_step(edit rng, omar)
       check_rules()
     }
+  })
+}
+
+// A slip in the pattern or the term, or the mending of both.
+fn change_prediction(edit rng: random.Rng) {
+  replies: List<Reply> = match rng.below(6) {
+    0 => [enter_pattern(monthly_from("2027-01-01", volume: 21))]
+    1 => [enter_pattern(monthly_from("2027-0{1 + rng.below(3)}-20"))]
+    2 => [correct(`{"starts_on":"2027-06-01"}`)]
+    else => [enter_pattern(monthly_from("2027-01-01")), correct(`{"starts_on":"2027-01-01"}`)]
+  }
+
+  expect replies.all(reply => reply.status() is 200 | 201)
+}
+
+// Any number may be keyed, and soon taken back. Most drafts are sent at once.
+fn work_carelessly(edit rng: random.Rng, agent: TestClient) {
+  match rng.below(9) {
+    0 | 1 | 2 => {
+      expect check_in([1 + rng.below(12)]).status() == 201
+      for id in ids("select id from claim where status = 'draft' order by id") {
+        if rng.below(3) > 0 { expect send(id).status() == 200 }
+      }
+    }
+    3 | 4 | 5 => if rng.choice(ids("select id from arrival order by id")) is some(id) {
+      take_back(id)
+    }
+    6 => if rng.choice(ids("select id from claim where status = 'sent' order by id")) is some(id) {
+      answer = if rng.below(2) == 0 { promise(agent, id) } else { credit(agent, id, 100) }
+      expect answer.status() == 200
+    }
+    7 => assume_delay(rng.below(90))
+    else => {
+      day = time.date(Clock.now()).plus_days(1 + rng.below(40)) else panic("it's a date")
+      skip_to("{day}")
+    }
+  }
+}
+
+test "no claim outlasts its cause, or comes back, in a random history of slips" {
+  set_time_limit(5m)
+  seed = each(1..=4)
+  in_january(() => {
+    omar = add_agent("omar", 1)
+    var rng = random.new(u64(seed)), gone_for_good = List<Int>()
+    for _ in 0..40 {
+      unanswered =
+        ids("select id from claim where status = 'sent' and reason = 'later_issue_arrived'")
+      is_new_prediction = rng.below(5) == 0
+      if is_new_prediction { change_prediction(edit rng) } else { work_carelessly(edit rng, omar) }
+      check_rules()
+
+      withdrawn = ids("select id from claim where status = 'withdrawn'")
+      if not is_new_prediction { gone_for_good += unanswered.filter(id => withdrawn.has(id)) }
+      expect gone_for_good.all(id => withdrawn.has(id))
+    }
+
+    expect not gone_for_good.is_empty()
   })
 }
 
