@@ -28,6 +28,7 @@ pub data Claim is Row {
   grounds: Grounds,
   sent_on: Date?,
   promised_on: Date?,
+  is_void: Bool,  // It's withdrawn for good, since the check-in that caused it was taken back.
 }
 
 pub type Claims = Map<Numbering, Claim>
@@ -54,18 +55,23 @@ fn grounds_for(shelf: Shelf, numbering: Numbering) -> Grounds? {
   }
 }
 
+spec fn Claim.is_owed(self, shelf: Shelf, numbering: Numbering) -> Bool {
+  issue = shelf.issues.get(numbering) else return false
+  issue.receipt is none and issue.subscription_id == @grounds.subscription_id
+}
+
 // Its subscription still owes the issue, and that's either missing today, or was overdue or
 // promised and hasn't been postponed since.
 spec fn Claim.has_cause(self, shelf: Shelf, numbering: Numbering) -> Bool {
   issue = shelf.issues.get(numbering) else return false
-  is_owed = issue.receipt is none and issue.subscription_id == @grounds.subscription_id
   was_due = @grounds.reason == :overdue or @promised_on is not none
-  is_owed
+  @is_owed(shelf, numbering)
     and (shelf.is_missing(numbering) or (was_due and issue.published_on <= @grounds.published_on))
 }
 
-// Returns the claim as it should be today.
-pub fn Claim.reviewed(self, shelf: Shelf, numbering: Numbering) -> Claim {
+// Returns the claim as it should be today. `is_redated` says whether the change that's being
+// reviewed gave its issue another date.
+pub fn Claim.reviewed(self, shelf: Shelf, numbering: Numbering, is_redated: Bool) -> Claim {
   // A draft is kept for just as long as its issue can be claimed.
   claim (result.status == :draft) == (@status == :draft and is_claimable(shelf, numbering))
 
@@ -90,20 +96,35 @@ pub fn Claim.reviewed(self, shelf: Shelf, numbering: Numbering) -> Claim {
     result.status is :sent | :replacement_promised
   }
 
+  // One that loses its later issue is void, and nothing brings a void claim back.
+  claim if @status == :sent and @promised_on is none and @grounds.reason == :later_issue_arrived {
+    if @is_owed(shelf, numbering) and not shelf.is_missing(numbering) and not is_redated {
+      result.is_void
+    }
+  }
+
+  claim if @status == :withdrawn and @is_void { result == self }
+
+  // Voiding never undoes an answer, and always leaves time to claim again.
+  claim if result.is_void and not @is_void {
+    result.status == :withdrawn
+      and @promised_on is none
+      and shelf.issues.get(numbering) is some(issue)
+      and time.days_between(issue.published_on, shelf.today) < shelf.timing.claim_window_days
+  }
+
   match @status {
     :draft => {
       if grounds_for(shelf, numbering) is some(grounds) { return Claim { ..self, grounds } }
       is_too_late = shelf.why_missing(numbering) is not none
       Claim { ..self, status: if is_too_late { :lapsed } else { :withdrawn } }
     }
-    :sent | :replacement_promised | :supplied => Claim {
-      ..self,
-      status: @status_once_sent(shelf, numbering),
-    }
+    :sent | :replacement_promised | :supplied => @reviewed_once_sent(shelf, numbering, is_redated)
     // If a slip in a pattern or a term withdrew it, mending the slip restores it. By then it may be
     // too late to draft another.
-    :withdrawn if @sent_on is not none and @is_for(shelf.issues.get(numbering)) => {
-      Claim { ..self, status: @status_once_sent(shelf, numbering) }
+    :withdrawn
+        if @sent_on is not none and not @is_void and @is_for(shelf.issues.get(numbering)) => {
+      @reviewed_once_sent(shelf, numbering, is_redated)
     }
     :credited | :withdrawn | :lapsed => self
   }
@@ -114,17 +135,25 @@ fn Claim.is_for(self, issue: Issue?) -> Bool {
     and issue?.published_on == @grounds.published_on
 }
 
-// A claim that has been sent outlives its deadline. It's only withdrawn if its issue has been
-// dropped, moved to another subscription, or postponed so that it's no longer missing.
-fn Claim.status_once_sent(self, shelf: Shelf, numbering: Numbering) -> Status {
-  issue = shelf.issues.get(numbering) else return :withdrawn
-  if issue.receipt is not none { return :supplied }
-  if issue.subscription_id != @grounds.subscription_id { return :withdrawn }
-  if issue.published_on > @grounds.published_on and shelf.why_missing(numbering) is none {
-    return :withdrawn
+// A claim that has been sent outlives its deadline. It's withdrawn if its issue has been dropped,
+// moved to another subscription, or postponed so that it's no longer missing. It's void if it's
+// unanswered, and rests on a later issue that's no longer checked in.
+fn Claim.reviewed_once_sent(self, shelf: Shelf, numbering: Numbering, is_redated: Bool) -> Claim {
+  withdrawn = Claim { ..self, status: :withdrawn }
+  issue = shelf.issues.get(numbering) else return withdrawn
+  if issue.receipt is not none { return Claim { ..self, status: :supplied } }
+  if issue.subscription_id != @grounds.subscription_id { return withdrawn }
+  if shelf.why_missing(numbering) is none {
+    is_postponed = issue.published_on > @grounds.published_on
+    if @promised_on is none and @grounds.reason == :later_issue_arrived {
+      // If it's a postponement that has just taken its cause away, that may yet be mended.
+      return Claim { ..withdrawn, is_void: not (is_postponed and is_redated) }
+    }
+
+    if is_postponed { return withdrawn }
   }
 
-  if @promised_on is none { :sent } else { :replacement_promised }
+  Claim { ..self, status: if @promised_on is none { :sent } else { :replacement_promised } }
 }
 
 // Returns the issues to draft claims for, given the claims that have been reviewed.

@@ -171,5 +171,14 @@ pub Migrations is db.Schema {
       "price >= (select coalesce(sum(credit), 0) from claim where subscription_id = subscription.id)",
       message: "A subscription's credits can't come to more than its price.",
     ),
+    db.step(
+      "add_claim_voiding",
+      """
+        alter table claim
+          add is_void boolean not null default false,
+          add constraint void_is_withdrawn check (status = 'withdrawn' or not is_void)
+        """,
+    ),
+    db_rules.on_update("void_is_final", "claim", "not old.is_void"),
   ]
 }

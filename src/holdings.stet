@@ -113,12 +113,12 @@ fn save_issues(records: Records, edit tx: Tx, title_id: Int, before: Issues, aft
 
 data ClaimRow is Row { numbering: Numbering, details: Claim }
 
-// Each issue's claim that stands, or else the last that was sent for it.
+// Each issue's claim that stands, or else the last that was sent for it and isn't void.
 fn current_claims(records: Records, edit tx: Tx, title_id: Int) -> Claims {
   standing = Status.all.filter(status => status.stands)
   rows = tx.all<ClaimRow>("""
     select distinct on (volume, number) * from {records.claims()}
-    where title_id = {title_id} and (status = any({standing}) or sent_on is not null)
+    where title_id = {title_id} and (status = any({standing}) or sent_on is not null) and not is_void
     order by volume, number, status = any({standing}) desc, id desc
     """)
 
@@ -137,10 +137,19 @@ data NewClaim is Row {
   drafted_on: Date,
 }
 
-fn review_claims(records: Records, edit tx: Tx, title_id: Int, shelf: Shelf, current: Claims) {
+// `before` is the title's issues as they were until this change.
+fn review_claims(
+  records: Records,
+  edit tx: Tx,
+  title_id: Int,
+  before: Issues,
+  shelf: Shelf,
+  current: Claims,
+) {
   var reviewed = Claims()
   for numbering, each in current {
-    reviewed[numbering] = each.reviewed(shelf, numbering)
+    is_redated = before.get(numbering)?.published_on != shelf.issues.get(numbering)?.published_on
+    reviewed[numbering] = each.reviewed(shelf, numbering, is_redated)
     tx.save(records.claims(), each, reviewed[numbering])
   }
 
@@ -171,5 +180,5 @@ pub fn refresh(records: Records, edit tx: Tx, title_id: Int, today: Date) {
     """)
 
   shelf = Shelf(after, load_timing(records, edit tx, title_id), today)
-  review_claims(records, edit tx, title_id, shelf, current)
+  review_claims(records, edit tx, title_id, before, shelf, current)
 }

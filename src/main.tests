@@ -768,6 +768,53 @@ test "mending a pattern or a term only restores the claims that still have a cau
   })
 }
 
+test "a postponement can be mended if it withdrew the claim, but not if a take-back did" {
+  is_postponed_first = each(true, false)
+  in_january(() => {
+    arrival_id = slip()
+    skip_to("2027-02-20")
+    if is_postponed_first { _ = enter_pattern(monthly_from("2027-01-20")) }
+    take_back(arrival_id)
+    if not is_postponed_first { _ = enter_pattern(monthly_from("2027-01-20")) }
+    expect claimed("withdrawn") == first_ten
+
+    _ = enter_pattern(monthly_from("2027-01-01"))
+    expect claimed(if is_postponed_first { "draft" } else { "sent" }) == [1]
+  })
+}
+
+test "a void claim doesn't keep an older one from being restored, and can't be reopened" {
+  with_monthly(() => {
+    _ = send_for(1)
+    _ = enter_pattern(monthly_from("2027-03-01"))
+    arrival_id = check_in([2]).int_at("id")
+    id = send_for(1)
+    take_back(arrival_id)
+    expect claim_states() == "1 withdrawn, 1 withdrawn"
+    expect is_refused("update claim set status = 'sent', is_void = false where id = {id}")
+
+    _ = enter_pattern(monthly_from("2027-01-01"))
+    expect claim_states() == "1 sent, 1 withdrawn"
+  })
+}
+
+test "a claim that's answered as its cause is taken back is either credited or withdrawn" {
+  first = each(0, 1)
+  with_monthly(() => {
+    (omar, arrival_id) = (add_agent("omar", 1), check_in([3]).int_at("id"))
+    id = send_for(2)
+    replies = tasks.map_index(2, i => if i == first {
+      credit(omar, id)
+    } else {
+      librarian().delete("/arrivals/{arrival_id}")
+    })
+
+    expect replies[1 - first].status() == 204
+    expect (replies[first].status(), claim_states()) is (200, "1 draft, 2 credited")
+      | (409, "1 draft, 2 withdrawn")
+  })
+}
+
 // ## The rules, over random histories
 // These queries restate the rules in SQL, and share nothing with the program.
 
