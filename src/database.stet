@@ -180,5 +180,13 @@ pub Migrations is db.Schema {
         """,
     ),
     db_rules.on_update("void_is_final", "claim", "not old.is_void"),
+    // Without this, a claim that has already lost its cause could be answered until midnight.
+    db.step(
+      "review_sent_claims",
+      """
+        update title set review_at = now() where id in
+          (select title_id from claim where status = 'sent' and reason = 'later_issue_arrived')
+        """,
+    ),
   ]
 }

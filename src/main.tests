@@ -815,6 +815,30 @@ test "a claim that's answered as its cause is taken back is either credited or w
   })
 }
 
+test "an upgrade withdraws the claims that were left open without a cause" {
+  // The title has had today's review. Number 1 is overdue, and number 2 isn't.
+  old_rows: Sql = """
+    insert into agency (name) values ('Baobab');
+    insert into title (name, publisher, claim_window_days, review_at)
+      values ('Acta Sahelica', 'Teranga Press', 180, '2027-03-02');
+    insert into pattern values (1, '2027-01-01', '\{"first_issue_on": "2027-01-01", "volume": 12,
+      "number": 1, "issues_per_volume": 12, "frequency": \{"type": "monthly"}}');
+    insert into subscription (title_id, agency_id, starts_on, ends_on, price, currency)
+      values (1, 1, '2027-01-01', '2027-02-28', 20000, 'XOF');
+    insert into issue values (1, 12, 1, 1, '2027-01-01'), (1, 12, 2, 1, '2027-02-01');
+    insert into claim (title_id, volume, number, subscription_id, published_on, deadline, reason,
+        status, drafted_on, sent_on)
+      select title_id, volume, number, subscription_id, published_on, published_on + 180,
+        'later_issue_arrived', 'sent', '2027-01-07', '2027-01-07'
+      from issue order by number
+    """
+
+  test_db.run(main, database.Migrations.steps[..18], inserts: [old_rows], () => {
+    wait(30s)
+    expect claim_states() == "1 sent, 2 withdrawn" and numbers_in(report(), "missing") == [1]
+  })
+}
+
 // ## The rules, over random histories
 // These queries restate the rules in SQL, and share nothing with the program.
 
