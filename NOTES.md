@@ -11,15 +11,20 @@
   can't overlap. Enter a second copy as a second title.
 - **Is the library owed the issues that a publisher drops?** We assume that the pattern says what's
   owed. If a monthly turns quarterly, the price is spread over the issues that remain.
+- **What if a mistaken check-in shortened the learned delay, and so got a claim sent as `overdue`?**
+  Taking it back only makes the delay grow, so we assume that rule 8 doesn't apply, and the claim
+  stays open.
 
 ## Rules that must always hold
 1. A combined issue satisfies every number it covers, and no others.
 2. An issue isn't claimed before it's overdue, unless a later one has arrived.
 3. Changing a publishing pattern never alters an issue that's already checked in.
-4. A missing issue gets a draft claim before the publisher's deadline, and never has two claims open.
+4. A missing issue gets a draft claim before the publisher's deadline, even if an earlier claim was
+   withdrawn, and never has two claims open.
 5. The renewal report lists every issue that's missing, and none that we hold.
 6. No issue is credited twice, and credits never come to more than was paid.
 7. An agent sees and answers only the claims that were sent to their own agency.
+8. No unanswered claim stays open on the strength of a check-in that has been taken back.
 
 ## Other rules
 - A day is a UTC day, as it is in Dakar. Dates that people enter are in the years 1900 to 2199.
@@ -32,7 +37,8 @@
   subscriptions. An unexpected number doesn't count, since it may be a slip.
 - An unexpected number is kept, and is matched if a pattern or a subscription later predicts it. An
   arrival that covers no number, such as an index, needs a note. None may be dated in the future.
-- An assistant may take back only their own check-ins. That reopens any claim that it closed.
+- An assistant may take back only their own check-ins. That reopens any claim that it closed, unless
+  the claim is then void.
 - A new pattern replaces those that begin on or after its date, or with the same issue. So enter a
   title's history oldest first. An older pattern ends at the new one's date or number, whichever it
   reaches first.
@@ -40,8 +46,14 @@
 - A monthly pattern has at most 5 days. A day that a month lacks means its last day.
 - Drafts are made at each change to a title and just after each midnight, but only a librarian sends
   them. No mail goes out: agents fetch their claims.
-- A sent claim stays open past its deadline. It's withdrawn if its issue is dropped, moves to another
-  subscription, or is postponed and no longer missing. Putting the issue back restores the claim.
+- A sent claim stays open past its deadline, and if it was sent as `overdue`, when the delay grows.
+- An unanswered claim that was sent as `later_issue_arrived` is void as soon as no later issue is
+  checked in and its own isn't overdue, even if that's because the delay has since grown. A void
+  claim shows as `withdrawn` for good, even once its issue comes. If that goes missing, it gets a new
+  draft. An answered claim is never void.
+- A sent or promised claim is also withdrawn if its issue is dropped, moves to another subscription,
+  or is postponed and no longer missing. Putting the issue back restores the claim, unless it's then
+  void or a newer claim has taken its place.
 - A promised replacement isn't claimed again. The claim stays open until it comes or is credited.
 - A credited issue is kept through pattern changes, and can still be checked in. The credit stays.
 - A corrected term keeps its checked-in and credited issues. A subscription's agency and currency are
