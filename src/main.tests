@@ -938,7 +938,7 @@ test "the rules hold after every step of a random history" {
 // A slip in the pattern or the term, or the mending of both.
 fn change_prediction(edit rng: random.Rng) {
   replies: List<Reply> = match rng.below(6) {
-    0 => [enter_pattern(monthly_from("2027-01-01", volume: 21))]
+    0 => [enter_pattern(monthly_from("2027-04-01", volume: 21))]
     1 => [enter_pattern(monthly_from("2027-0{1 + rng.below(3)}-20"))]
     2 => [correct(`{"starts_on":"2027-06-01"}`)]
     else => [enter_pattern(monthly_from("2027-01-01")), correct(`{"starts_on":"2027-01-01"}`)]
