@@ -50,6 +50,17 @@ pub fn reconciled(
   // No predicted issue is lost.
   claim every numbering, _ in old predicted { result.has(numbering) }
 
+  // A credited issue is kept, with its date and its subscription.
+  claim every numbering, issue in current {
+    if credited.has(numbering) { is_placed_alike(result.get(numbering), issue) }
+  }
+
+  // Every other issue takes its predicted date and subscription, and goes if it isn't predicted.
+  claim every numbering, issue in result {
+    (current.get(numbering) is some(was) and (was.receipt is not none or credited.has(numbering)))
+      or is_placed_alike((old predicted).get(numbering), issue)
+  }
+
   // An arrival satisfies every expected number that it covers.
   claim every numbering, issue in result {
     if arrivals.any(arrival => arrival.covers.has(numbering)) { issue.receipt is not none }
@@ -62,6 +73,17 @@ pub fn reconciled(
     }
   }
 
+  // Of several copies, the first is the one that's matched, and its date is the day of receipt.
+  claim every numbering, issue in result {
+    if issue.receipt is some(receipt) and current.get(numbering) != issue {
+      any at, arrival in arrivals {
+        receipt == Receipt { arrival_id: arrival.id, received_on: arrival.received_on }
+          and arrival.covers.has(numbering)
+          and every earlier in 0..at { not arrivals[earlier].covers.has(numbering) }
+      }
+    }
+  }
+
   var issues = predicted
   for numbering, issue in current {
     if issue.receipt is not none or credited.has(numbering) { issues[numbering] = issue }
@@ -70,6 +92,12 @@ pub fn reconciled(
   for arrival in arrivals { check_in(edit issues, arrival) }
 
   issues
+}
+
+spec fn is_placed_alike(found: Issue?, issue: Issue) -> Bool {
+  found is some(other)
+    and other.subscription_id == issue.subscription_id
+    and other.published_on == issue.published_on
 }
 
 fn check_in(edit issues: Issues, arrival: Arrival) {
