@@ -1,7 +1,7 @@
 // Which issues a title's subscriptions should bring, and which of those have come.
 import sql { Row }
 import time { Date }
-import ./pattern { Numbering, Pattern }
+import ./pattern { Numbering, Pattern, Prediction }
 
 // One physical piece. A combined issue covers several numbers, and a supplement may cover none.
 pub data Arrival { id: Int, received_on: Date, covers: List<Numbering> }
@@ -17,12 +17,42 @@ pub type Issues = Map<Numbering, Issue>
 // A subscription pays for the issues dated from `starts_on` to `ends_on`, including both.
 pub data Term is Row { id: Int, starts_on: Date, ends_on: Date }
 
+spec fn Term.pays_for(self, date: Date) -> Bool { not (date < @starts_on or date > @ends_on) }
+
 pub fn expected(patterns: [Pattern], terms: [Term]) -> Issues {
   claim every _, issue in result { issue.receipt is none }
+  claim if terms.is_empty() { result.is_empty() }
+
+  // The patterns are followed to the end of the last term.
+  claim every last in terms {
+    if terms.all(term => term.ends_on <= last.ends_on) {
+      are_paid_for(result, pattern.predict(patterns, last.ends_on), terms)
+    }
+  }
+
+  latest = terms.max_by(term => term.ends_on) else return Issues()
+  paid_for(pattern.predict(patterns, latest.ends_on), terms)
+}
+
+// Every prediction in a term is an issue. Every issue is as predicted, and its subscription's term
+// has its date.
+spec fn are_paid_for(issues: Issues, predictions: [Prediction], terms: [Term]) -> Bool {
+  has_all = every each in predictions {
+    if terms.any(term => term.pays_for(each.published_on)) { issues.has(each.numbering) }
+  }
+
+  has_all and every numbering, issue in issues {
+    predictions.has(Prediction { numbering, published_on: issue.published_on })
+      and terms.any(term => term.id == issue.subscription_id and term.pays_for(issue.published_on))
+  }
+}
+
+fn paid_for(predictions: [Prediction], terms: [Term]) -> Issues {
+  claim every _, issue in result { issue.receipt is none }
+  claim are_paid_for(result, predictions, terms)
 
   var issues = Issues()
-  latest = terms.max_by(term => term.ends_on) else return issues
-  for each in pattern.predict(patterns, latest.ends_on) {
+  for each in predictions {
     term =
       terms.first_where(term => term.starts_on <= each.published_on <= term.ends_on) else continue
     issues[each.numbering] = Issue { subscription_id: term.id, published_on: each.published_on }

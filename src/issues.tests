@@ -35,3 +35,22 @@ test "a checked-in issue is kept, even if nothing predicts it any more" {
   current = reconciled(Issues(), spring(), arrivals)
   expect reconciled(current, Issues(), arrivals) == current.filter((key, _) => key == no(4))
 }
+
+test "terms bring the issues of their first and last days, in any order, and none between them" {
+  monthly = Pattern {
+    first_issue_on: on("2027-01-01"),
+    volume: 12,
+    number: 1,
+    frequency: :monthly(pattern.Monthly {}),
+    issues_per_volume: 12,
+  }
+
+  terms = [
+    Term { id: 2, starts_on: on("2027-06-01"), ends_on: on("2027-06-01") },
+    Term { id: 1, starts_on: on("2027-01-02"), ends_on: on("2027-03-01") },
+  ]
+
+  brought = expected([monthly], terms)
+  expect brought.map((numbering, issue) => (numbering.number, issue.subscription_id))
+    == [(2, 1), (3, 1), (6, 2)]
+}
