@@ -69,33 +69,188 @@ pub proof fn numbers_rise(pattern: Pattern, earlier: Size, later: Size) {
   claim pattern.numbering_at(earlier).is_before(pattern.numbering_at(later))
 }
 
+// It begins with the first issue's number, skips none, and fills a volume before it starts the
+// next.
+pub proof fn numbers_follow_on(pattern: Pattern, index: Size) {
+  require index < 1_000_000
+
+  claim pattern.numbering_at(0) == Numbering { volume: pattern.volume, number: pattern.number }
+
+  spec this = pattern.numbering_at(index)
+  spec next = pattern.numbering_at(index + 1)
+  spec ends_volume =
+    ((pattern.runs_on_from_place else pattern.number) + index) % pattern.issues_per_volume == 0
+  claim next.volume == if ends_volume { this.volume + 1 } else { this.volume }
+  claim next.number
+    == if ends_volume and pattern.runs_on_from_place is none { 1 } else { this.number + 1 }
+}
+
+// An issue comes out on this date, if the pattern is still in force.
+spec fn Pattern.is_issue_day(self, date: Date) -> Bool {
+  match @frequency {
+    :weekly(weekly) => weekly.is_issue_day(@first_issue_on, date)
+    :monthly(monthly) => monthly.is_issue_day(@first_issue_on, date)
+  }
+}
+
+spec fn Weekly.is_issue_day(self, first: Date, date: Date) -> Bool {
+  age = time.days_between(first, date)
+  age >= 0 and age % (7 * @every_weeks) == 0
+}
+
+spec fn Monthly.is_issue_day(self, first: Date, date: Date) -> Bool {
+  is_its_day = if @days.is_empty() {
+    falls_on(first.day, date)
+  } else {
+    @days.any(day => falls_on(day, date))
+  }
+
+  date >= first and @months.has(date.month) and is_its_day
+}
+
+spec fn falls_on(day: Int, date: Date) -> Bool {
+  date.day == min(day, time.month_length(date.year, date.month))
+}
+
+// They're in order. Two only share a date where several days stand for a month's last.
+spec fn are_in_order(dates: [Date]) -> Bool {
+  every later in 0..dates.size {
+    every earlier in 0..later {
+      dates[earlier] < dates[later]
+        or (dates[earlier] == dates[later] and falls_on(31, dates[later]))
+    }
+  }
+}
+
 // The dates of its issues, up to and including `last`.
 fn Pattern.dates(self, last: Date) -> List<Date> {
-  first = @first_issue_on
-  var dates = List<Date>()
+  claim every date in result { @is_issue_day(date) and date <= last }
+  claim every date: Date {
+    if @is_issue_day(date) and date <= last { result.has(date) }
+  }
+
+  claim are_in_order(result)
+
   match @frequency {
-    :weekly(weekly) => for day in first.day_number()..=last.day_number() by weekly.every_weeks * 7 {
-      dates.push(Date.from_day_number(day))
+    :weekly(weekly) => weekly.dates(@first_issue_on, last)
+    :monthly(monthly) => monthly.dates(@first_issue_on, last)
+  }
+}
+
+fn Weekly.dates(self, first: Date, last: Date) -> List<Date> {
+  claim every date in result { @is_issue_day(first, date) and date <= last }
+  claim every date: Date {
+    if @is_issue_day(first, date) and date <= last { result.has(date) }
+  }
+
+  claim every later in 0..result.size {
+    every earlier in 0..later { result[earlier] < result[later] }
+  }
+
+  var dates = List<Date>()
+  span = time.days_between(first, last)
+  if span < 0 { return dates }
+  for index in 0..span / (7 * @every_weeks) + 1 {
+    invariant dates.size == index
+    invariant every at, date in dates { time.days_between(first, date) == at * 7 * @every_weeks }
+
+    dates.push(Date.from_day_number(first.day_number() + index * 7 * @every_weeks))
+  }
+
+  prove every date: Date {
+    if @is_issue_day(first, date) and date <= last { dates.has(date) }
+  } by {
+    time.epoch_day_is_monotonic(last, date)
+    spec at = time.days_between(first, date) / (7 * @every_weeks)
+    prove 0 <= at < dates.size
+    time.epoch_day_round_trip(date)
+    time.epoch_day_round_trip(dates[at])
+    prove dates[at] == date
+  }
+
+  prove every date in dates { date <= last } by { time.epoch_day_is_monotonic(last, date) }
+  prove every later in 0..dates.size {
+    every earlier in 0..later { dates[earlier] < dates[later] }
+  } by {
+    time.epoch_day_is_monotonic(dates[earlier], dates[later])
+  }
+
+  dates
+}
+
+fn Monthly.dates(self, first: Date, last: Date) -> List<Date> {
+  claim every date in result { @is_issue_day(first, date) and date <= last }
+  claim every date: Date {
+    if @is_issue_day(first, date) and date <= last { result.has(date) }
+  }
+
+  claim are_in_order(result)
+
+  days = if @days.is_empty() { [first.day] } else { Set.of(@days).keys().sorted() }
+  prove every later in 0..days.size {
+    every earlier in 0..later { days[earlier] < days[later] }
+  }
+
+  prove every day: time.Day {
+    days.has(day) == if @days.is_empty() { day == first.day } else { @days.has(day) }
+  }
+
+  var dates = List<Date>()
+  months = first.year_month().through(last.year_month())
+  prove every at, month in months {
+    month.year * 12 + month.month == first.year * 12 + first.month + at
+  }
+
+  prove months.size == max(0, last.year * 12 + last.month - first.year * 12 - first.month + 1)
+  for at, month in months {
+    invariant every date in dates {
+      @is_issue_day(first, date) and date <= last and month_count(date) < month_count(first) + at
     }
-    :monthly(monthly) => {
-      days = if monthly.days.is_empty() {
-        [first.day]
-      } else {
-        Set.of(monthly.days).keys().sorted()
+
+    invariant every date: Date {
+      if @is_issue_day(first, date)
+          and date <= last
+          and month_count(date) < month_count(first) + at {
+        dates.has(date)
+      }
+    }
+
+    invariant are_in_order(dates)
+
+    if not @months.has(month.month) { continue }
+    for done, day in days {
+      invariant every date in dates {
+        @is_issue_day(first, date)
+          and date <= last
+          and (month_count(date) < month_count(first) + at
+            or (month_count(date) == month_count(first) + at
+              and done > 0
+              and date.day <= days[done - 1]))
       }
 
-      for month in first.year_month().through(last.year_month()) {
-        if not monthly.months.has(month.month) { continue }
-        for day in days {
-          date = month.first_day().with_day(day)
-          if first <= date <= last { dates.push(date) }
+      invariant every date: Date {
+        if first <= date <= last
+            and (if month_count(date) < month_count(first) + at {
+              @is_issue_day(first, date)
+            } else {
+              month_count(date) == month_count(first) + at
+                and any i in 0..done { falls_on(days[i], date) }
+            }) {
+          dates.has(date)
         }
       }
+
+      invariant are_in_order(dates)
+
+      date = month.first_day().with_day(day)
+      if first <= date <= last { dates.push(date) }
     }
   }
 
   dates
 }
+
+spec fn month_count(date: Date) -> Int { date.year * 12 + date.month }
 
 pub type Refusal = first_issue_off_schedule | numbering_goes_back
 

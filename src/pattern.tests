@@ -81,3 +81,98 @@ test "whatever is entered, issues are predicted in order and once each" (
     expect all[at - 1].published_on <= all[at].published_on
   }
 }
+
+test "days that a short month lacks each bring an issue on its last day" {
+  frequency = Frequency.monthly(Monthly { days: [31, 29, 30] })
+  expect shown([Pattern { ..monthly("2027-01-31", 4, 1), frequency }], "2027-03-29")
+    == "4:1 2027-01-31, 4:2 2027-02-28, 4:3 2027-02-28, 4:4 2027-02-28, 4:5 2027-03-29"
+}
+
+// How many issues come out on `date`. This and `walk_the_calendar` share no code with `predict`.
+fn issues_on(pattern: Pattern, date: Date) -> Int {
+  match pattern.frequency {
+    :weekly(weekly) => {
+      age = time.days_between(pattern.first_issue_on, date)
+      if age % (7 * weekly.every_weeks) == 0 { 1 } else { 0 }
+    }
+    :monthly(given) => {
+      if not given.months.has(date.month) { return 0 }
+      is_last_day = date.plus_days(1)?.day == 1
+      var count = 0
+      for day in date.day..=(if is_last_day { 31 } else { date.day }) {
+        if given.days.has(day) or (given.days.is_empty() and day == pattern.first_issue_on.day) {
+          count += 1
+        }
+      }
+
+      count
+    }
+  }
+}
+
+// Goes through the days one at a time, as a publisher would, and numbers each issue in its turn.
+fn walk_the_calendar(patterns: [Pattern], last: Date) -> List<(Int, Int, Date)> {
+  var issues = List<(Int, Int, Date)>()
+  for at, pattern in patterns {
+    var volume: Int = pattern.volume, number: Int = pattern.number
+    var place: Int = pattern.runs_on_from_place else pattern.number
+    for date in pattern.first_issue_on.through(last) {
+      for _ in 0..issues_on(pattern, date) {
+        is_replaced = patterns[at + 1..].any(later => {
+          date >= later.first_issue_on or (volume, number) >= (later.volume, later.number)
+        })
+
+        if not is_replaced { issues.push((volume, number, date)) }
+        (number, place) = (number + 1, place + 1)
+        if place > pattern.issues_per_volume {
+          (volume, place) = (volume + 1, 1)
+          if pattern.runs_on_from_place is none { number = 1 }
+        }
+      }
+    }
+  }
+
+  issues
+}
+
+data Entered {
+  month: Small,
+  day: time.Day,
+  first: (Small, Small),
+  frequency: Frequency,
+  runs_on: Bool,
+}
+
+type History = List<Entered> where it.size <= 5
+
+test "predictions agree with a walk through the calendar, over a leap year" (history: History) {
+  var patterns = List<Pattern>()
+  for each in history {
+    date = on("2027-{each.month.zero_pad(2)}-01").with_day(each.day)
+
+    // A monthly's first issue has to be on its schedule.
+    var frequency = copy each.frequency
+    if edit frequency is :monthly(given) {
+      given.months.push(date.month)
+      if edit given.days.last() is some(day) { day = each.day }
+    }
+
+    new = Pattern {
+      first_issue_on: date,
+      volume: each.first.0,
+      number: each.first.1,
+      frequency,
+      issues_per_volume: 12,
+      runs_on_from_place: if each.runs_on { each.month } else { none },
+    }
+
+    patterns = amended(patterns, new) catch :numbering_goes_back { continue }
+  }
+
+  last = on("2029-03-15")
+  predicted = predict(patterns, last).map(each => {
+    (Int(each.numbering.volume), Int(each.numbering.number), each.published_on)
+  })
+
+  expect predicted == walk_the_calendar(patterns, last)
+}
