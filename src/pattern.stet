@@ -254,9 +254,33 @@ spec fn month_count(date: Date) -> Int { date.year * 12 + date.month }
 
 pub type Refusal = first_issue_off_schedule | numbering_goes_back
 
+// Both the dates and the numbers that they begin with rise.
+spec fn follow_one_another(patterns: [Pattern]) -> Bool {
+  every later in 0..patterns.size {
+    every earlier in 0..later {
+      patterns[earlier].first_issue_on < patterns[later].first_issue_on
+        and patterns[earlier].first().is_before(patterns[later].first())
+    }
+  }
+}
+
+spec fn Pattern.replaces(self, other: Pattern) -> Bool {
+  other.first_issue_on >= @first_issue_on or (other.volume == @volume and other.number == @number)
+}
+
 // Returns a title's patterns once `new` has been entered. It replaces any that begin with the same
-// issue, or no earlier. So both the dates and the numbers that patterns begin with always rise.
+// issue, or no earlier.
 pub fn amended(patterns: [Pattern], new: Pattern) -> List<Pattern> {
+  claim succeeds
+    == (new.is_issue_day(new.first_issue_on)
+      and every each in patterns { new.replaces(each) or each.first().is_before(new.first()) })
+
+  claim if succeeds {
+    result == patterns.filter(each => not new.replaces(each)) + [new]
+  }
+
+  claim if succeeds and follow_one_another(patterns) { follow_one_another(result) }
+
   if new.dates(new.first_issue_on).is_empty() { fail Refusal.first_issue_off_schedule }
   kept = patterns.filter(each => {
     each.first_issue_on < new.first_issue_on and each.first() != new.first()
@@ -266,26 +290,102 @@ pub fn amended(patterns: [Pattern], new: Pattern) -> List<Pattern> {
   kept + [copy new]
 }
 
-// Lists a title's issues in order, up to `last`. A pattern ends where it reaches either the date or
-// the number that the next begins with, so a postponed issue is only predicted once.
+// Lists a title's issues in order, up to `last`.
 pub fn predict(patterns: [Pattern], last: Date) -> List<Prediction> {
+  // They're just the issues that each pattern gives until the next takes over.
+  claim every each in result {
+    any at, pattern in patterns { pattern.issues(patterns.get(at + 1), last).has(each) }
+  }
+
+  claim every at, pattern in patterns {
+    every each in pattern.issues(patterns.get(at + 1), last) { result.has(each) }
+  }
+
+  // No number is predicted twice, even where one pattern hands over to another.
+  claim if follow_one_another(patterns) { are_numbered_in_order(result) }
+
   var predictions = List<Prediction>()
   for at, pattern in patterns {
-    next = patterns.get(at + 1)
-    end = if next is some(later) and later.first_issue_on < last {
-      later.first_issue_on
-    } else {
-      last
+    invariant if follow_one_another(patterns) { are_numbered_in_order(predictions) }
+    invariant if follow_one_another(patterns) and at < patterns.size {
+      every each in predictions { each.numbering.is_before(patterns[at].first()) }
     }
 
-    for index, published_on in pattern.dates(end) {
-      numbering = pattern.numbering_at(index)
-      if next is some(later) {
-        if published_on >= later.first_issue_on or not numbering.is_before(later.first()) { break }
-      }
+    predictions.append(pattern.issues(patterns.get(at + 1), last))
+  }
 
-      predictions.push(Prediction { numbering, published_on })
+  predictions
+}
+
+spec fn are_numbered_in_order(predictions: [Prediction]) -> Bool {
+  every later in 0..predictions.size {
+    every earlier in 0..later {
+      predictions[earlier].numbering.is_before(predictions[later].numbering)
     }
+  }
+}
+
+spec fn has_taken_over(next: Pattern?, numbering: Numbering, date: Date) -> Bool {
+  later = next else return false
+  date >= later.first_issue_on
+    or (numbering.volume, numbering.number) >= (later.volume, later.number)
+}
+
+// A pattern ends where it reaches either the date or the number that the next begins with, so a
+// postponed issue is only predicted once.
+fn Pattern.issues(self, next: Pattern?, last: Date) -> List<Prediction> {
+  // They're numbered in turn, and each falls on one of the pattern's days while it's in force.
+  claim every index, each in result {
+    each.numbering == @numbering_at(index)
+      and @is_issue_day(each.published_on)
+      and each.published_on <= last
+      and not has_taken_over(next, each.numbering, each.published_on)
+  }
+
+  claim are_in_order(result.map(each => each.published_on))
+
+  // None of its days is left out, unless the next pattern has taken over by then.
+  claim every date: Date {
+    if @is_issue_day(date) and date <= last {
+      result.any(each => each.published_on == date)
+        or (has_taken_over(next, @numbering_at(result.size), date)
+          and result.all(each => each.published_on < date))
+    }
+  }
+
+  claim are_numbered_in_order(result)
+  claim every each in result { not each.numbering.is_before(@first()) }
+
+  end = if next is some(later) and later.first_issue_on < last {
+    later.first_issue_on
+  } else {
+    last
+  }
+
+  var predictions = List<Prediction>()
+  dates = @dates(end)
+  for index, published_on in dates {
+    invariant predictions.size == index
+    invariant every at, each in predictions {
+      each.numbering == @numbering_at(at)
+        and each.published_on == dates[at]
+        and not has_taken_over(next, each.numbering, each.published_on)
+    }
+
+    numbering = @numbering_at(index)
+    if next is some(later) {
+      if published_on >= later.first_issue_on or not numbering.is_before(later.first()) { break }
+    }
+
+    predictions.push(Prediction { numbering, published_on })
+  }
+
+  prove every later in 0..predictions.size {
+    every earlier in 0..later {
+      predictions[earlier].numbering.is_before(predictions[later].numbering)
+    }
+  } by {
+    numbers_rise(self, earlier, later)
   }
 
   predictions
