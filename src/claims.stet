@@ -39,9 +39,20 @@ spec fn is_claimable(shelf: Shelf, numbering: Numbering) -> Bool {
     and time.days_between(issue.published_on, shelf.today) <= shelf.timing.claim_window_days
 }
 
+// They name the issue's own subscription and date, the last day of its claim window, and a later
+// issue as the reason just when one has arrived.
+spec fn Grounds.are_true(self, shelf: Shelf, numbering: Numbering) -> Bool {
+  issue = shelf.issues.get(numbering) else return false
+  @subscription_id == issue.subscription_id
+    and @published_on == issue.published_on
+    and time.days_between(issue.published_on, @deadline) == shelf.timing.claim_window_days
+    and (@reason == :later_issue_arrived) == shelf.has_later(numbering)
+}
+
 // Returns none unless the issue can be claimed today.
 fn grounds_for(shelf: Shelf, numbering: Numbering) -> Grounds? {
   claim (result is not none) == is_claimable(shelf, numbering)
+  claim if result is some(grounds) { grounds.are_true(shelf, numbering) }
 
   issue = try shelf.issues.get(numbering)
   reason = try shelf.why_missing(numbering)
@@ -74,6 +85,13 @@ spec fn Claim.has_cause(self, shelf: Shelf, numbering: Numbering) -> Bool {
 pub fn Claim.reviewed(self, shelf: Shelf, numbering: Numbering, is_redated: Bool) -> Claim {
   // A draft is kept for just as long as its issue can be claimed.
   claim (result.status == :draft) == (@status == :draft and is_claimable(shelf, numbering))
+
+  // A draft's grounds are kept up to date. Those of any other claim never change.
+  claim if result.status == :draft {
+    result.grounds.are_true(shelf, numbering)
+  } else {
+    result.grounds == @grounds
+  }
 
   // No claim stays open for an issue that we hold, or is closed as supplied for one that we lack.
   claim if result.status is :draft | :sent | :replacement_promised {
@@ -163,6 +181,11 @@ pub fn new_drafts(shelf: Shelf, reviewed: Claims) -> Map<Numbering, Grounds> {
       == (is_claimable(shelf, numbering)
         and not (reviewed.get(numbering) is some(other) and other.status.stands))
   }
+
+  claim every numbering, grounds in result { grounds.are_true(shelf, numbering) }
+
+  // No draft is made that's already too late to send.
+  claim every _, grounds in result { time.days_between(shelf.today, grounds.deadline) >= 0 }
 
   var drafts = Map<Numbering, Grounds>()
   for numbering, _ in shelf.issues {

@@ -90,17 +90,20 @@ pub fn Shelf.new(take issues: Issues, timing: Timing, today: Date) -> Shelf {
 pub spec fn Shelf.is_missing(self, numbering: Numbering) -> Bool {
   issue = @issues.get(numbering) else return false
   is_overdue = time.days_between(issue.published_on, @today) >= @timing.overdue_age()
-  has_later = any other, each in @issues {
+  issue.receipt is none and (is_overdue or @has_later(numbering))
+}
+
+pub spec fn Shelf.has_later(self, numbering: Numbering) -> Bool {
+  any other, each in @issues {
     each.receipt is not none
       and (other.volume > numbering.volume
         or (other.volume == numbering.volume and other.number > numbering.number))
   }
-
-  issue.receipt is none and (is_overdue or has_later)
 }
 
 pub fn Shelf.why_missing(self, numbering: Numbering) -> Reason? {
   claim (result is not none) == @is_missing(numbering)
+  claim if result is some(reason) { (reason == :later_issue_arrived) == @has_later(numbering) }
 
   issue = try @issues.get(numbering)
   if issue.receipt is not none { return none }
