@@ -2,7 +2,7 @@
 import json { Json }
 import sql { Row }
 import time { Date }
-import ./issues { Issue }
+import ./issues { Issue, Issues }
 import ./pattern { Numbering }
 import ./shelf { Reason, Shelf }
 
@@ -80,17 +80,61 @@ spec fn Claim.has_cause(self, shelf: Shelf, numbering: Numbering) -> Bool {
     and (shelf.is_missing(numbering) or (was_due and issue.published_on <= @grounds.published_on))
 }
 
-// Returns the claim as it should be today. `is_redated` says whether the change that's being
-// reviewed gave its issue another date.
-pub fn Claim.reviewed(self, shelf: Shelf, numbering: Numbering, is_redated: Bool) -> Claim {
+// It was sent, and it's neither credited nor withdrawn.
+spec fn Claim.is_with_agent(self) -> Bool { @status is :sent | :replacement_promised | :supplied }
+
+// It was sent and then withdrawn, but not for good, and its issue is back where it was.
+spec fn Claim.is_put_back(self, shelf: Shelf, numbering: Numbering) -> Bool {
+  issue = shelf.issues.get(numbering) else return false
+  @status == :withdrawn
+    and @sent_on is not none
+    and not @is_void
+    and issue.subscription_id == @grounds.subscription_id
+    and issue.published_on == @grounds.published_on
+}
+
+// The change that's being reviewed gave the issue a new date, which is later than the claimed one.
+spec fn Claim.is_just_postponed(self, before: Issue?, after: Issue?) -> Bool {
+  issue = after else return false
+  issue.published_on > @grounds.published_on
+    and not (before is some(was) and was.published_on == issue.published_on)
+}
+
+// Returns the claim as it should be today. `before` is its issue as it was until the change that's
+// being reviewed.
+pub fn Claim.reviewed(self, shelf: Shelf, numbering: Numbering, before: Issue?) -> Claim {
   // A draft is kept for just as long as its issue can be claimed.
   claim (result.status == :draft) == (@status == :draft and is_claimable(shelf, numbering))
+
+  // Otherwise it lapses if the issue is still missing, and is withdrawn if it isn't.
+  claim if @status == :draft and result.status != :draft {
+    result.status == if shelf.is_missing(numbering) { Status.lapsed } else { Status.withdrawn }
+  }
 
   // A draft's grounds are kept up to date. Those of any other claim never change.
   claim if result.status == :draft {
     result.grounds.are_true(shelf, numbering)
   } else {
     result.grounds == @grounds
+  }
+
+  // A review never sends a claim, or makes up or forgets a promise.
+  claim result.id == @id and result.sent_on == @sent_on and result.promised_on == @promised_on
+  claim if result.status == :sent { @promised_on is none }
+  claim if result.status == :replacement_promised { @promised_on is not none }
+
+  // A claim that's with its agent, or whose issue is put back, is open just while it has a cause,
+  // and supplied just while we hold the issue. Any other that isn't a draft stays as it is.
+  claim if @is_with_agent() or @is_put_back(shelf, numbering) {
+    if @has_cause(shelf, numbering) {
+      result.status is :sent | :replacement_promised
+    } else if shelf.issues.get(numbering)?.receipt is not none {
+      result.status == :supplied
+    } else {
+      result.status == :withdrawn
+    }
+  } else {
+    @status == :draft or result == self
   }
 
   // No claim stays open for an issue that we hold, or is closed as supplied for one that we lack.
@@ -109,16 +153,16 @@ pub fn Claim.reviewed(self, shelf: Shelf, numbering: Numbering, is_redated: Bool
     shelf.is_missing(numbering)
   }
 
-  // But no open claim is given up while it has a cause.
-  claim if @status is :sent | :replacement_promised and @has_cause(shelf, numbering) {
-    result.status is :sent | :replacement_promised
-  }
-
-  // One that loses its later issue is void, and nothing brings a void claim back.
-  claim if @status == :sent and @promised_on is none and @grounds.reason == :later_issue_arrived {
-    if @is_owed(shelf, numbering) and not shelf.is_missing(numbering) and not is_redated {
-      result.is_void
-    }
+  // One that loses its later issue is void, unless it's a postponement that has just taken its
+  // cause away. No other claim is, and nothing brings a void claim back.
+  claim if not @is_void {
+    result.is_void
+      == ((@is_with_agent() or @is_put_back(shelf, numbering))
+        and @promised_on is none
+        and @grounds.reason == :later_issue_arrived
+        and @is_owed(shelf, numbering)
+        and not shelf.is_missing(numbering)
+        and not @is_just_postponed(before, shelf.issues.get(numbering)))
   }
 
   claim if @status == :withdrawn and @is_void { result == self }
@@ -137,12 +181,12 @@ pub fn Claim.reviewed(self, shelf: Shelf, numbering: Numbering, is_redated: Bool
       is_too_late = shelf.why_missing(numbering) is not none
       Claim { ..self, status: if is_too_late { :lapsed } else { :withdrawn } }
     }
-    :sent | :replacement_promised | :supplied => @reviewed_once_sent(shelf, numbering, is_redated)
+    :sent | :replacement_promised | :supplied => @reviewed_once_sent(shelf, numbering, before)
     // If a slip in a pattern or a term withdrew it, mending the slip restores it. By then it may be
     // too late to draft another.
     :withdrawn
         if @sent_on is not none and not @is_void and @is_for(shelf.issues.get(numbering)) => {
-      @reviewed_once_sent(shelf, numbering, is_redated)
+      @reviewed_once_sent(shelf, numbering, before)
     }
     :credited | :withdrawn | :lapsed => self
   }
@@ -156,7 +200,7 @@ fn Claim.is_for(self, issue: Issue?) -> Bool {
 // A claim that has been sent outlives its deadline. It's withdrawn if its issue has been dropped,
 // moved to another subscription, or postponed so that it's no longer missing. It's void if it's
 // unanswered, and rests on a later issue that's no longer checked in.
-fn Claim.reviewed_once_sent(self, shelf: Shelf, numbering: Numbering, is_redated: Bool) -> Claim {
+fn Claim.reviewed_once_sent(self, shelf: Shelf, numbering: Numbering, before: Issue?) -> Claim {
   withdrawn = Claim { ..self, status: :withdrawn }
   issue = shelf.issues.get(numbering) else return withdrawn
   if issue.receipt is not none { return Claim { ..self, status: :supplied } }
@@ -165,6 +209,7 @@ fn Claim.reviewed_once_sent(self, shelf: Shelf, numbering: Numbering, is_redated
     is_postponed = issue.published_on > @grounds.published_on
     if @promised_on is none and @grounds.reason == :later_issue_arrived {
       // If it's a postponement that has just taken its cause away, that may yet be mended.
+      is_redated = before?.published_on != issue.published_on
       return Claim { ..withdrawn, is_void: not (is_postponed and is_redated) }
     }
 
@@ -174,8 +219,38 @@ fn Claim.reviewed_once_sent(self, shelf: Shelf, numbering: Numbering, is_redated
   Claim { ..self, status: if @promised_on is none { :sent } else { :replacement_promised } }
 }
 
+pub data Review { reviewed: Claims, drafts: Map<Numbering, Grounds> }
+
+// Reviews a title's claims, and drafts new ones. `before` is its issues until this change.
+pub fn review(current: Claims, before: Issues, shelf: Shelf) -> Review {
+  // Each claim is reviewed against its own issue, as that was and as it is.
+  claim every numbering, each in current {
+    result.reviewed.get(numbering) == each.reviewed(shelf, numbering, before.get(numbering))
+  }
+
+  claim every numbering, _ in result.reviewed { current.has(numbering) }
+
+  // An issue that can be claimed is left with a claim that stands or a new draft, and never both.
+  // No other issue gets a draft.
+  claim every numbering: Numbering {
+    result.drafts.has(numbering)
+      == (is_claimable(shelf, numbering)
+        and not (result.reviewed.get(numbering) is some(other) and other.status.stands))
+  }
+
+  claim every numbering, grounds in result.drafts { grounds.are_true(shelf, numbering) }
+
+  var reviewed = Claims()
+  for numbering, each in current {
+    reviewed[numbering] = each.reviewed(shelf, numbering, before.get(numbering))
+  }
+
+  drafts = new_drafts(shelf, reviewed)
+  Review { reviewed, drafts }
+}
+
 // Returns the issues to draft claims for, given the claims that have been reviewed.
-pub fn new_drafts(shelf: Shelf, reviewed: Claims) -> Map<Numbering, Grounds> {
+fn new_drafts(shelf: Shelf, reviewed: Claims) -> Map<Numbering, Grounds> {
   claim every numbering: Numbering {
     result.has(numbering)
       == (is_claimable(shelf, numbering)

@@ -5,7 +5,7 @@ import sql { Row }
 import time { Date }
 import server/db { Tx }
 import ./access { Records }
-import ./claims { Claim, Claims, Grounds, Status }
+import ./claims { Claim, Claims, Grounds, Review, Status }
 import ./delay
 import ./fields
 import ./issues { Arrival, Issue, Issues, Receipt, Term }
@@ -137,24 +137,18 @@ data NewClaim is Row {
   drafted_on: Date,
 }
 
-// `before` is the title's issues as they were until this change.
-fn review_claims(
+fn save_review(
   records: Records,
   edit tx: Tx,
   title_id: Int,
-  before: Issues,
-  shelf: Shelf,
   current: Claims,
+  review: Review,
+  today: Date,
 ) {
-  var reviewed = Claims()
-  for numbering, each in current {
-    is_redated = before.get(numbering)?.published_on != shelf.issues.get(numbering)?.published_on
-    reviewed[numbering] = each.reviewed(shelf, numbering, is_redated)
-    tx.save(records.claims(), each, reviewed[numbering])
-  }
+  for numbering, each in current { tx.save(records.claims(), each, review.reviewed[numbering]) }
 
-  drafts = claims.new_drafts(shelf, reviewed).map((numbering, grounds) => {
-    NewClaim { title_id, numbering, grounds, status: :draft, drafted_on: shelf.today }
+  drafts = review.drafts.map((numbering, grounds) => {
+    NewClaim { title_id, numbering, grounds, status: :draft, drafted_on: today }
   })
 
   _ = tx.insert_all(records.claims(), drafts)
@@ -180,5 +174,5 @@ pub fn refresh(records: Records, edit tx: Tx, title_id: Int, today: Date) {
     """)
 
   shelf = Shelf(after, load_timing(records, edit tx, title_id), today)
-  review_claims(records, edit tx, title_id, before, shelf, current)
+  save_review(records, edit tx, title_id, current, claims.review(current, before, shelf), today)
 }
