@@ -52,8 +52,10 @@
   claim shows as `withdrawn` for good, even once its issue comes. If that goes missing, it gets a new
   draft. An answered claim is never void.
 - A sent or promised claim is also withdrawn if its issue is dropped, moves to another subscription,
-  or is postponed and no longer missing. Putting the issue back restores the claim, unless it's then
-  void or a newer claim has taken its place.
+  or is postponed and no longer missing. Putting the issue back, on the date that it had when the
+  claim was sent or when it was withdrawn, restores the claim, unless it's then void or a newer claim
+  has taken its place. If that's a draft which is never sent, the next review after it ends restores
+  the claim.
 - A promised replacement isn't claimed again. The claim stays open until it comes or is credited.
 - A credited issue is kept through pattern changes, and can still be checked in. The credit stays.
 - A corrected term keeps its checked-in and credited issues. A subscription's agency and currency are

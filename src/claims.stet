@@ -28,7 +28,8 @@ pub data Claim is Row {
   grounds: Grounds,
   sent_on: Date?,
   promised_on: Date?,
-  is_void: Bool,  // It's withdrawn for good, since the check-in that caused it was taken back.
+  is_void: Bool,      // It's withdrawn for good, since the check-in that caused it was taken back.
+  moved_from: Date?,  // It was withdrawn because its issue moved or was dropped, from this date.
 }
 
 pub type Claims = Map<Numbering, Claim>
@@ -83,20 +84,23 @@ spec fn Claim.has_cause(self, shelf: Shelf, numbering: Numbering) -> Bool {
 // It was sent, and it's neither credited nor withdrawn.
 spec fn Claim.is_with_agent(self) -> Bool { @status is :sent | :replacement_promised | :supplied }
 
-// It was sent and then withdrawn, but not for good, and its issue is back where it was.
+// It was sent and then withdrawn, but not for good, and its issue is back where it was when the
+// claim was sent, or when it was withdrawn.
 spec fn Claim.is_put_back(self, shelf: Shelf, numbering: Numbering) -> Bool {
   issue = shelf.issues.get(numbering) else return false
   @status == :withdrawn
     and @sent_on is not none
     and not @is_void
     and issue.subscription_id == @grounds.subscription_id
-    and issue.published_on == @grounds.published_on
+    and (issue.published_on == @grounds.published_on or @moved_from == issue.published_on)
 }
 
 // The change that's being reviewed gave the issue a new date, which is later than the claimed one.
+// Putting an issue back doesn't count.
 spec fn Claim.is_just_postponed(self, before: Issue?, after: Issue?) -> Bool {
   issue = after else return false
-  issue.published_on > @grounds.published_on
+  @is_with_agent()
+    and issue.published_on > @grounds.published_on
     and not (before is some(was) and was.published_on == issue.published_on)
 }
 
@@ -167,6 +171,11 @@ pub fn Claim.reviewed(self, shelf: Shelf, numbering: Numbering, before: Issue?) 
 
   claim if @status == :withdrawn and @is_void { result == self }
 
+  // The only other date that can restore a claim is the one its issue had when it was withdrawn.
+  claim result.moved_from is none
+    or result.moved_from == @moved_from
+    or (@is_with_agent() and result.moved_from == before?.published_on)
+
   // Voiding never undoes an answer, and always leaves time to claim again.
   claim if result.is_void and not @is_void {
     result.status == :withdrawn
@@ -186,37 +195,41 @@ pub fn Claim.reviewed(self, shelf: Shelf, numbering: Numbering, before: Issue?) 
     // too late to draft another.
     :withdrawn
         if @sent_on is not none and not @is_void and @is_for(shelf.issues.get(numbering)) => {
-      @reviewed_once_sent(shelf, numbering, before)
+      @reviewed_once_sent(shelf, numbering, before: shelf.issues.get(numbering))
     }
     :credited | :withdrawn | :lapsed => self
   }
 }
 
 fn Claim.is_for(self, issue: Issue?) -> Bool {
-  issue?.subscription_id == @grounds.subscription_id
-    and issue?.published_on == @grounds.published_on
+  found = issue else return false
+  found.subscription_id == @grounds.subscription_id
+    and (found.published_on == @grounds.published_on or @moved_from == found.published_on)
 }
 
 // A claim that has been sent outlives its deadline. It's withdrawn if its issue has been dropped,
 // moved to another subscription, or postponed so that it's no longer missing. It's void if it's
 // unanswered, and rests on a later issue that's no longer checked in.
 fn Claim.reviewed_once_sent(self, shelf: Shelf, numbering: Numbering, before: Issue?) -> Claim {
-  withdrawn = Claim { ..self, status: :withdrawn }
-  issue = shelf.issues.get(numbering) else return withdrawn
-  if issue.receipt is not none { return Claim { ..self, status: :supplied } }
-  if issue.subscription_id != @grounds.subscription_id { return withdrawn }
+  withdrawn = Claim { ..self, status: :withdrawn, moved_from: none }
+  moved = Claim { ..withdrawn, moved_from: before?.published_on }
+  issue = shelf.issues.get(numbering) else return moved
+  if issue.receipt is not none { return Claim { ..self, status: :supplied, moved_from: none } }
+  if issue.subscription_id != @grounds.subscription_id { return moved }
   if shelf.why_missing(numbering) is none {
     is_postponed = issue.published_on > @grounds.published_on
+
+    // If it's a postponement that has just taken its cause away, that may yet be mended.
+    if is_postponed and before?.published_on != issue.published_on { return moved }
     if @promised_on is none and @grounds.reason == :later_issue_arrived {
-      // If it's a postponement that has just taken its cause away, that may yet be mended.
-      is_redated = before?.published_on != issue.published_on
-      return Claim { ..withdrawn, is_void: not (is_postponed and is_redated) }
+      return Claim { ..withdrawn, is_void: true }
     }
 
     if is_postponed { return withdrawn }
   }
 
-  Claim { ..self, status: if @promised_on is none { :sent } else { :replacement_promised } }
+  status: Status = if @promised_on is none { :sent } else { :replacement_promised }
+  Claim { ..self, status, moved_from: none }
 }
 
 pub data Review { reviewed: Claims, drafts: Map<Numbering, Grounds> }
@@ -279,5 +292,31 @@ pub proof fn no_deadline_passes_unnoticed(shelf: Shelf, numbering: Numbering) {
     if age >= 1 and 0 <= shelf.timing.claim_window_days - age <= 7 {
       is_claimable(shelf, numbering)
     }
+  }
+}
+
+// A slip that drops or moves an issue doesn't cost its open claim. Unless it made the claim void,
+// mending the slip gives the claim the status and the grounds that it had.
+pub proof fn mending_restores(open: Claim, right: Shelf, slipped: Shelf, numbering: Numbering) {
+  require open.status is :sent | :replacement_promised and open.sent_on is not none
+  require open.reviewed(right, numbering, right.issues.get(numbering)) == open
+
+  spec was = right.issues.get(numbering)
+  spec wrong = slipped.issues.get(numbering)
+  spec is_moved =
+    was?.subscription_id != wrong?.subscription_id or was?.published_on != wrong?.published_on
+  spec meanwhile = open.reviewed(slipped, numbering, was)
+  claim if is_moved and not meanwhile.is_void {
+    mended = meanwhile.reviewed(right, numbering, wrong)
+    mended.status == open.status and mended.grounds == open.grounds
+  }
+}
+
+// Reviewing a claim a second time changes nothing, so the daily review can't undo a request's.
+pub proof fn reviews_settle(first: Claim, shelf: Shelf, numbering: Numbering, before: Issue?) {
+  require first.status != :draft or first.sent_on is none
+
+  claim if first.reviewed(shelf, numbering, before) returns once {
+    if once.reviewed(shelf, numbering, shelf.issues.get(numbering)) returns twice { twice == once }
   }
 }

@@ -188,5 +188,6 @@ pub Migrations is db.Schema {
           (select title_id from claim where status = 'sent' and reason = 'later_issue_arrived')
         """,
     ),
+    db.step("add_claim_moved_from", "alter table claim add moved_from date"),
   ]
 }

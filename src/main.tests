@@ -419,6 +419,35 @@ test "a slip in a pattern doesn't cost a claim that was sent in time" {
   })
 }
 
+test "mending a slip restores a claim whose issue's date was corrected after it was sent" {
+  corrected = each("2027-01-15", "2027-01-05")
+  mistake = each(monthly_from(corrected, volume: 21), monthly_from("2027-04-20"))
+  with_monthly(() => {
+    _ = enter_pattern(monthly_from("2027-01-10"))
+    id = send_for(1)
+    _ = enter_pattern(monthly_from(corrected))
+    skip_to("2027-04-20")
+    expect claimed("sent") == [1]
+    expect enter_pattern(mistake).status() == 201 and claimed("sent") == []
+    skip_to("2027-04-21")
+    expect enter_pattern(monthly_from(corrected)).status() == 201 and claimed("sent") == [1]
+    expect credit(add_agent("omar", 1), id).status() == 200
+  })
+}
+
+test "a draft that takes a sent claim's place gives it back when it lapses" {
+  with_monthly(() => {
+    _ = send_for(1)
+    _ = enter_pattern(monthly_from("2027-03-01"))
+    _ = check_in([2])
+    _ = enter_pattern(monthly_from("2027-01-01"))
+    expect claim_states() == "1 withdrawn, 1 draft"
+    skip_to("2027-04-02")
+    skip_to("2027-04-03")
+    expect claim_states() == "1 sent, 1 lapsed"
+  })
+}
+
 test "a claim that's sent as its issue is checked in never stays open" {
   with_monthly(() => {
     replies = tasks.map_index(2, i => if i == 0 { send(1) } else { check_in([1]) })
