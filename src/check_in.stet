@@ -3,7 +3,7 @@ import error
 import json { Json }
 import sql { Row }
 import time { Date }
-import server/db { Page, Tx }
+import server/db { Db, Page, Tx }
 import server/http { Created }
 import server/row
 import server/row_ids { Id }
@@ -140,6 +140,9 @@ fn with_outcomes(
 
 // Whatever comes is recorded. An unexpected number is matched later, if it's ever predicted.
 fn check_in(staff: Staff, edit tx: Tx, id: Int, new: NewArrival) -> Created<ArrivalView> {
+  claim if succeeds { holdings.refresh(title_id: id) returned _ }
+  claim after holdings.refresh returned _ { Db.write never called }
+
   (records, today) = (staff.records, fields.today())
   received_on: Date = new.received_on else today
   if received_on > today {
@@ -171,6 +174,13 @@ data Origin is Row { id: Int, title_id: Int, checked_in_by: Int }
 // Takes back a mistaken check-in. Its issues go to a second copy if one has come, and are otherwise
 // awaited again, under the title's current pattern.
 fn take_back(staff: Staff, edit tx: Tx, id: Int) {
+  claim if succeeds {
+    last holdings.lock_title(_, _, locked) returned _
+      and holdings.refresh(title_id: locked) returned _
+  }
+
+  claim after holdings.refresh returned _ { Db.write never called }
+
   records = staff.records
   origin = error.found(tx.find<Origin>(records.arrivals(), id))
   if not staff.may_take_back(origin.checked_in_by) { fail error.forbidden() }

@@ -40,6 +40,10 @@ fn list_claims(librarian: Librarian, filter: Filter, paging: Paging) -> Page<Cla
 
 // Sending a claim shows it to the subscription's agency.
 fn send_claim(librarian: Librarian, edit tx: Tx, id: Int) -> ClaimView {
+  // The title is reviewed first, and the claim is only sent if it's then read back as a draft.
+  claim before db.Tx.one<Status> { holdings.refresh returned _ }
+  claim if succeeds { db.Tx.one<Status> returned some(:draft) }
+
   (records, today) = (librarian.records, fields.today())
   title_id = error.found(tx.one<Int>("select title_id from {records.claims()} where id = {id}"))
   holdings.lock_title(records, edit tx, title_id)

@@ -157,6 +157,34 @@ fn save_review(
 // Brings a title's issues, delay and claims into line with its patterns, subscriptions and
 // arrivals, as of `today`. Every change to those ends with this.
 pub fn refresh(records: Records, edit tx: Tx, title_id: Int, today: Date) {
+  // The issues that are kept for their credits are just those whose claims are credited.
+  claim before issues.reconciled(_, _, _, kept) {
+    last current_claims returned loaded and every numbering: Numbering {
+      kept.has(numbering) == (loaded.get(numbering)?.status == Status.credited)
+    }
+  }
+
+  // The claims are reviewed as of today, against the issues as they were loaded and as they're
+  // saved.
+  claim before claims.review(given, was, now) {
+    now.today == today
+      and (last current_claims returned loaded and identical(given, loaded))
+      and (last load_issues returned stored and identical(was, stored))
+      and (last issues.reconciled returned decided and identical(now.issues, decided))
+  }
+
+  claim before save_issues(_, _, _, _, saved) {
+    last issues.reconciled returned decided and identical(saved, decided)
+  }
+
+  claim before save_review(_, _, _, _, saved, _) {
+    last claims.review returned decided and identical(saved, decided)
+  }
+
+  claim if succeeds {
+    save_issues(title_id: title_id) returned _ and save_review(title_id: title_id) returned _
+  }
+
   terms = tx.all<Term>("select * from {records.subscriptions()} where title_id = {title_id}")
   current = current_claims(records, edit tx, title_id)
   before = load_issues(records, edit tx, title_id)

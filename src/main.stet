@@ -19,6 +19,27 @@ import ./reports
 import ./subscriptions
 import ./titles
 
+// Only these write to the database. Those that change a title's records claim to end by refreshing
+// it.
+claim never uses Db.write except [
+  accounts.add_agency,
+  accounts.add_account,
+  accounts.replace_token,
+  accounts.revoke_token,
+  titles.add_title,
+  answers.promise_replacement,
+  answers.give_credit,
+  claiming.send_claim,
+  claiming.review_title,
+  titles.correct_title,
+  titles.enter_pattern,
+  subscriptions.subscribe,
+  subscriptions.correct_subscription,
+  subscriptions.remove_subscription,
+  check_in.check_in,
+  check_in.take_back,
+]
+
 fn add_routes(edit router: http.Router<Text>) {
   accounts.add_routes(edit router)
   titles.add_routes(edit router)

@@ -3,7 +3,7 @@ import error
 import json { Json }
 import sql { Row }
 import time { Date }
-import server/db { Page, Tx }
+import server/db { Db, Page, Tx }
 import server/http { Created }
 import server/row
 import server/row_ids { Id }
@@ -62,6 +62,9 @@ fn check_order(records: Records, edit tx: Tx, title_id: Int, order: Order, repla
 }
 
 fn subscribe(librarian: Librarian, edit tx: Tx, id: Int, order: Order) -> Created<Subscription> {
+  claim if succeeds { holdings.refresh(title_id: id) returned _ }
+  claim after holdings.refresh returned _ { Db.write never called }
+
   records = librarian.records
   holdings.lock_title(records, edit tx, id)
   check_order(records, edit tx, id, order, replacing: none)
@@ -98,6 +101,13 @@ fn correct_subscription(
   id: Int,
   patch: http.Patch<Order>,
 ) -> Subscription {
+  claim if succeeds {
+    last holdings.lock_title(_, _, locked) returned _
+      and holdings.refresh(title_id: locked) returned _
+  }
+
+  claim after holdings.refresh returned _ { Db.write never called }
+
   records = librarian.records
   current = find_and_lock(records, edit tx, id)
   order = patch.applied_to(current.order)
@@ -120,6 +130,13 @@ fn correct_subscription(
 
 // For one that was entered by mistake.
 fn remove_subscription(librarian: Librarian, edit tx: Tx, id: Int) {
+  claim if succeeds {
+    last holdings.lock_title(_, _, locked) returned _
+      and holdings.refresh(title_id: locked) returned _
+  }
+
+  claim after holdings.refresh returned _ { Db.write never called }
+
   records = librarian.records
   title_id = find_and_lock(records, edit tx, id).title_id
   its_issues = records.issues().where("title_id = {title_id} and subscription_id = {id}")

@@ -3,7 +3,7 @@ import error
 import json { Json }
 import sql { Row }
 import time { Date }
-import server/db { Page, Tx }
+import server/db { Db, Page, Tx }
 import server/http { Created }
 import server/row
 import server/row_ids { Id }
@@ -74,6 +74,9 @@ fn add_title(librarian: Librarian, edit tx: Tx, new: Details) -> Created<Title> 
 data Editable is Row { id: Int, details: Details }
 
 fn correct_title(librarian: Librarian, edit tx: Tx, id: Int, patch: http.Patch<Details>) -> Title {
+  claim if succeeds { holdings.refresh(title_id: id) returned _ }
+  claim after holdings.refresh returned _ { Db.write never called }
+
   records = librarian.records
   current = error.found(tx.find_for_update<Editable>(records.titles(), id))
   tx.save(records.titles(), current, Editable { id, details: patch.applied_to(current.details) })
@@ -106,6 +109,9 @@ fn list_patterns(staff: Staff, edit tx: Tx, id: Int) -> PatternList {
 }
 
 fn enter_pattern(librarian: Librarian, edit tx: Tx, id: Int, new: Pattern) -> Created<PatternList> {
+  claim if succeeds { holdings.refresh(title_id: id) returned _ }
+  claim after holdings.refresh returned _ { Db.write never called }
+
   records = librarian.records
   holdings.lock_title(records, edit tx, id)
   current = holdings.patterns(records, edit tx, id)
