@@ -11,12 +11,27 @@ const most_arrivals = 12
 
 data Journey { received_on: Date, days: Int }
 
+spec fn was_seen(days: Int, issues: Issues, replaced: Set<Numbering>) -> Bool {
+  any numbering, issue in issues {
+    issue.receipt is some(receipt)
+      and not replaced.has(numbering)
+      and days == max(time.days_between(issue.published_on, receipt.received_on), 0)
+  }
+}
+
 // Returns the median delay of the latest arrivals, or none if there are too few. An issue may come
 // before its cover date, but it's never expected before it. A replacement says nothing about the
 // usual post, so those are left out.
 pub fn learn(issues: Issues, replaced: Set<Numbering> = Set()) -> Int? {
+  // It's never negative, and it's how late some issue really was that wasn't a replacement.
+  claim if result is some(learned) { learned >= 0 and was_seen(learned, issues, replaced) }
+
   var by_arrival = Map<Int, Journey>()
   for numbering, issue in issues {
+    invariant every _, seen in by_arrival {
+      seen.days >= 0 and was_seen(seen.days, issues, replaced)
+    }
+
     if replaced.has(numbering) { continue }
     receipt = issue.receipt else continue
     days = max(time.days_between(issue.published_on, receipt.received_on), 0)

@@ -43,6 +43,13 @@ data Report is Json {
 }
 
 fn missing_issue(shelf: Shelf, numbering: Numbering, standing: Claim?) -> MissingIssue {
+  claim result.volume == numbering.volume and result.number == numbering.number
+
+  // The deadline's own day is still in time, and a claim that has been sent missed nothing.
+  claim result.missed_deadline
+    == ((standing is none or standing?.status == Status.draft)
+      and time.days_between(result.published_on, shelf.today) > shelf.timing.claim_window_days)
+
   published_on = shelf.issues[numbering].published_on
   claim_status = standing?.status
   MissingIssue {
@@ -57,6 +64,41 @@ fn missing_issue(shelf: Shelf, numbering: Numbering, standing: Claim?) -> Missin
 }
 
 fn report_on(records: Records, edit tx: Tx, subscription: Subscription) -> Report {
+  // It shows this subscription's tally, and the share of its price that goes with that.
+  claim if succeeds {
+    last tally.tally(_, _, tallied) returned found
+      and tallied == subscription.id.value
+      and result.expected == found.expected
+      and result.received == found.received
+      and result.missing.size == found.missing.size
+      and every at, listed in result.missing {
+        listed.volume == found.missing[at].volume and listed.number == found.missing[at].number
+      }
+  }
+
+  claim if succeeds {
+    last tally.missing_value(price, lacked, owed) returned value
+      and price == subscription.price
+      and lacked == result.missing.size
+      and owed == result.expected
+      and value == result.missing_value
+  }
+
+  // Each issue is counted once, and nothing that's been credited is asked for again.
+  claim if succeeds {
+    result.not_yet_due >= 0
+      and result.received + result.missing.size + result.not_yet_due == result.expected
+  }
+
+  claim if succeeds {
+    result.uncredited
+      == if result.credited < result.missing_value {
+        result.missing_value - result.credited
+      } else {
+        0
+      }
+  }
+
   (id, title_id) = (subscription.id.value, subscription.title_id)
   title = row.required(tx.one<Text>("select name from {records.titles()} where id = {title_id}"))
   credited = row.required(tx.one<Amount>("""

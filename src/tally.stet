@@ -17,6 +17,14 @@ pub fn tally(shelf: Shelf, standing: Claims, subscription_id: Int) -> Tally {
         and (shelf.is_missing(numbering) or standing.has(numbering)))
   }
 
+  // None is listed twice, or it would be charged for twice.
+  claim every numbering in result.missing { result.missing.count_of(numbering) == 1 }
+
+  claim result.expected
+    == shelf.issues.entry_list().count(entry => entry.value.subscription_id == subscription_id)
+  claim result.received == shelf.issues.entry_list().count(
+    entry => entry.value.subscription_id == subscription_id and entry.value.receipt is not none
+  )
   claim result.received + result.missing.size <= result.expected
 
   var counted = Tally { expected: 0, received: 0, missing: [] }
