@@ -189,5 +189,37 @@ pub Migrations is db.Schema {
         """,
     ),
     db.step("add_claim_moved_from", "alter table claim add moved_from date"),
+    // Agents see a claim once it has a sent_on, so that has to agree with its status.
+    db.step(
+      "add_claim_status_checks",
+      """
+        alter table claim
+          add constraint sent_unless_a_draft check (
+            status = 'withdrawn' or (status in ('draft', 'lapsed')) = (sent_on is null)),
+          add constraint promised_on_a_date check (
+            status <> 'replacement_promised' or promised_on is not null)
+        """,
+    ),
+    // Otherwise an issue could be credited again, or a claim could pass to another agency.
+    db_rules.on_delete("sent_claim_never_goes", "claim", "old.sent_on is null"),
+    db_rules.on_update(
+      "sent_claim_keeps_its_grounds",
+      "claim",
+      """
+        old.sent_on is null or (
+          new.sent_on = old.sent_on and new.subscription_id = old.subscription_id
+          and new.volume = old.volume and new.number = old.number
+          and new.published_on = old.published_on and new.deadline = old.deadline
+          and new.reason = old.reason)
+        """,
+    ),
+    db_rules.on_update(
+      "claimed_deal_is_fixed",
+      "subscription",
+      """
+        (new.agency_id = old.agency_id and new.currency = old.currency)
+        or not exists (select 1 from claim where subscription_id = old.id and sent_on is not null)
+        """,
+    ),
   ]
 }

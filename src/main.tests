@@ -868,6 +868,52 @@ test "an upgrade withdraws the claims that were left open without a cause" {
   })
 }
 
+// ## What the database refuses, whoever asks
+
+test "the database guards claims and credits from a statement that no route would send" {
+  with_monthly(() => {
+    _ = subscribe("2028-01-01", "2028-12-31", add_agency("Fromager"))
+    _ = check_in([4])
+    expect credit(add_agent("omar", 1), send_for(1)).status() == 200 and send_for(2) == 2
+    expect claim_states() == "1 credited, 2 sent, 3 draft"
+
+    refused: List<Sql> = [
+      "delete from claim where number = 1",
+      "delete from claim where number = 2",
+      "update claim set status = 'draft', sent_on = null where number = 2",
+      "update claim set sent_on = sent_on - 1 where number = 2",
+      "update claim set subscription_id = 2 where number = 2",
+      "update claim set volume = 13 where number = 2",
+      "update claim set number = 9 where number = 2",
+      "update claim set published_on = published_on + 1 where number = 2",
+      "update claim set deadline = deadline + 1 where number = 2",
+      "update claim set reason = 'overdue' where number = 2",
+      "update claim set status = 'replacement_promised' where number = 2",
+      "update claim set status = 'credited' where number = 2",
+      "update claim set status = 'credited', credit = 110000.01 where number = 2",
+      "update claim set is_void = true where number = 2",
+      "update claim set status = 'sent' where number = 3",
+      "update claim set sent_on = deadline where number = 3",
+      "update claim set status = 'sent', sent_on = deadline + 1 where number = 3",
+      "update claim set number = 1 where number = 3",
+      "update subscription set agency_id = 2 where id = 1",
+      "update subscription set currency = 'EUR' where id = 1",
+      "update subscription set price = 9999.99 where id = 1",
+      "update subscription set ends_on = '2028-01-01' where id = 1",
+    ]
+
+    for statement in refused { expect is_refused(statement) }
+
+    allowed: List<Sql> = [
+      "update claim set status = 'credited', credit = 110000 where number = 2",
+      "update claim set status = 'sent', sent_on = deadline where number = 3",
+      "update subscription set agency_id = 1, currency = 'EUR' where id = 2",
+    ]
+
+    for statement in allowed { expect not is_refused(statement) }
+  })
+}
+
 // ## The rules, over random histories
 // These queries restate the rules in SQL, and share nothing with the program.
 
