@@ -917,48 +917,143 @@ test "the database guards claims and credits from a statement that no route woul
 // ## The rules, over random histories
 // These queries restate the rules in SQL, and share nothing with the program.
 
-// Issues that we lack, and that are overdue or have been overtaken.
-const missing_issues: Sql = """
-  select issue.*, published_on + claim_window_days as deadline
-  from issue join title on title.id = title_id
-  where arrival_id is null and (
-    now()::date > published_on + coalesce(learned_delay_days, assumed_delay_days) + 14
-    or now()::date >= published_on + claim_window_days - 7
-    or exists (select from issue later where later.arrival_id is not null
-      and (later.volume, later.number) > (issue.volume, issue.number)))
+// The issues that patterns and terms predict. Histories only enter monthlies, of 12 to a volume.
+const predicted_issues: Sql = """
+  with start as (
+    select title_id, first_issue_on,
+      (details ->> 'volume')::int * 12 + (details ->> 'number')::int - 1 as place
+    from pattern),
+  dated as (
+    select title_id, first_issue_on, place + n as place,
+      (first_issue_on + n * interval '1 month')::date as published_on
+    from start, generate_series(0, 60) n)
+  select title_id, place / 12 as volume, place % 12 + 1 as number, id as subscription_id, published_on
+  from dated join subscription using (title_id)
+  where published_on between starts_on and ends_on and not exists (
+    select from start later
+    where later.title_id = dated.title_id and later.first_issue_on > dated.first_issue_on
+      and (later.first_issue_on <= dated.published_on or later.place <= dated.place))
   """
 
-fn check_rules() {
-  expect stored("select volume, number from issue where arrival_id is not null order by 1, 2")
-    == stored(
-      "select distinct volume, number from issue join arrival_number using (volume, number) order by 1, 2"
-    )
+// Issues that we lack, and that are overdue or have been overtaken.
+const missing_issues: Sql = """
+  select issue.*, published_on + claim_window_days as deadline,
+    case when is_overtaken then 'later_issue_arrived' else 'overdue' end as reason
+  from issue join title on title.id = title_id,
+    lateral (select exists (select from issue later
+      where later.title_id = issue.title_id and later.arrival_id is not null
+        and (later.volume, later.number) > (issue.volume, issue.number)) as is_overtaken) test
+  where arrival_id is null and (is_overtaken or (now()::date > published_on and (
+    now()::date > published_on + coalesce(learned_delay_days, assumed_delay_days) + 14
+    or now()::date >= published_on + claim_window_days - 7)))
+  """
 
-  expect stored("select volume, number from claim where status = 'draft' order by 1, 2")
-    == stored("""
-      select volume, number from ({missing_issues}) missing where now()::date <= deadline
-      except select volume, number from claim
-        where status in ('sent', 'replacement_promised', 'credited')
-      order by 1, 2
-      """)
+const this_issue: Sql = "title_id, volume, number"
+const is_open: Sql = "status in ('sent', 'replacement_promised')"
 
-  expect stored("""
-    select volume, number from claim where status = 'sent' and reason = 'later_issue_arrived'
-    except select volume, number from ({missing_issues}) missing
+fn expect_same(found: Sql, wanted: Sql) {
+  expect stored("select * from ({found}) listed order by listed")
+    == stored("select * from ({wanted}) listed order by listed")
+}
+
+fn expect_none(query: Sql) { expect stored(query) == "" }
+
+fn check_issues() {
+  // Each is matched just if one of its own title's arrivals covers it.
+  expect_same(
+    "select {this_issue} from issue where arrival_id is not null",
+    """
+      select distinct {this_issue}
+      from (select title_id, volume, number from arrival join arrival_number on arrival_id = id) came
+        join issue using ({this_issue})
+      """,
+  )
+
+  // Checked-in and credited issues stay, and all others are as predicted.
+  kept: Sql = """
+    select {this_issue} from issue where arrival_id is not null
+    union select {this_issue} from claim where status = 'credited'
+    """
+
+  expect_same(
+    "select {this_issue}, subscription_id, published_on from issue where ({this_issue}) not in ({kept})",
+    "select * from ({predicted_issues}) predicted where ({this_issue}) not in ({kept})",
+  )
+}
+
+fn check_claims() {
+  grounds: Sql = "{this_issue}, subscription_id, published_on, deadline, reason"
+  expect_same(
+    "select {grounds} from claim where status = 'draft'",
+    """
+      select {grounds} from ({missing_issues}) missing
+      where now()::date <= deadline and ({this_issue}) not in
+        (select {this_issue} from claim where ({is_open} or status = 'credited'))
+      """,
+  )
+
+  expect_none("""
+    select {this_issue} from claim where status = 'sent' and reason = 'later_issue_arrived'
+    except select {this_issue} from ({missing_issues}) missing
     """)
-    == ""
 
-  shown = report()
+  // An agent is only asked for an issue that we lack and that their own subscription owes.
+  expect_none("""
+    select {this_issue}, subscription_id from claim where {is_open}
+    except select {this_issue}, subscription_id from issue where arrival_id is null
+    """)
+
+  expect_none("""
+    select {this_issue}, subscription_id from claim where status = 'credited'
+    except select {this_issue}, subscription_id from issue
+    """)
+
+  expect_none("""
+    select {this_issue} from claim where status = 'supplied'
+    except select {this_issue} from issue where arrival_id is not null
+    """)
+}
+
+fn check_report(id: Int) {
+  shown = librarian().get("/subscriptions/{id}/report")
+  lacked: Sql = """
+    select issue.*, claim.id as claim_id, status,
+      sent_on is null and now()::date > issue.published_on + claim_window_days as missed_deadline
+    from issue join title on title.id = title_id
+      left join (select * from claim where status not in ('withdrawn', 'lapsed')) claim
+        using ({this_issue})
+    where issue.subscription_id = {id} and arrival_id is null and (sent_on is not null
+      or ({this_issue}) in (select {this_issue} from ({missing_issues}) missing))
+    """
+
   listed = List.filled_by(shown.int_at("missing.size"), at => {
-    "{shown.int_at("missing.{at}.volume")} {shown.int_at("missing.{at}.number")}"
+    ["volume", "number", "missed_deadline"]
+      .map(name => shown.json_at("missing.{at}.{name}"))
+      .join(" ")
   })
 
-  expect listed.join(", ") == stored("""
-    select volume, number from ({missing_issues}) missing
-    union select volume, number from issue join claim using (volume, number)
-      where arrival_id is null and status in ('sent', 'replacement_promised', 'credited')
-    order by 1, 2
+  expect listed.join(", ")
+    == stored("select volume, number, missed_deadline::text from ({lacked}) lacked order by 1, 2")
+
+  totals = ["expected", "received", "not_yet_due", "missing_value", "credited", "uncredited"]
+  expect totals.map(name => shown.json_at(name)).join(" ") == stored("""
+    select expected, received, expected - received - missing, worth, credited,
+      greatest(worth - credited, 0.00)
+    from subscription,
+      lateral (select count(*) as expected, count(arrival_id) as received
+        from issue where subscription_id = subscription.id) owed,
+      lateral (select coalesce(sum(credit), 0.00) as credited
+        from claim where subscription_id = subscription.id) answered,
+      (select count(*) as missing from ({lacked}) lacked) counted,
+      lateral (select coalesce(round(price * missing / nullif(expected, 0), 2), price) as worth) share
+    where id = {id}
     """)
+}
+
+fn check_rules() {
+  check_issues()
+  check_claims()
+  for id in ids("select id from subscription order by id") { check_report(id) }
 }
 
 fn ids(query: Sql) -> List<Int> { test_db.rows(query).filter_map(row => row[0]?.to_int()) }
