@@ -1163,6 +1163,197 @@ test "no claim outlasts its cause, or comes back, in a random history of slips" 
   })
 }
 
+// ## A year at the library
+// Two titles each have two subscriptions, through different agencies, and anything may be
+// corrected.
+
+// Agency 1 has subscriptions 1 and 4. The scene is given each agency's agent.
+fn with_two_titles(scene: fn([TestClient])) {
+  with_server(() => {
+    agents = ["Baobab", "Fromager"].map(name => add_agent(name, add_agency(name)))
+    for title_id in 1..=2 {
+      expect librarian().post("/titles", acta).status() == 201
+      expect librarian().post("/titles/{title_id}/patterns", monthly_from("2027-01-01")).status()
+        == 201
+      expect subscribe("2027-01-01", "2027-03-31", agency_id: title_id, title_id: title_id).status()
+        == 201
+      expect subscribe("2027-04-01", "2027-12-31", 3 - title_id, title_id).status() == 201
+    }
+
+    scene(agents)
+  })
+}
+
+fn pick(edit rng: random.Rng, choices: [Int]) -> Int {
+  rng.choice(choices) else panic("there's a choice")
+}
+
+fn is_true(condition: Sql) -> Bool { stored("select ({condition})::text") == "true" }
+
+fn days_from_now(days: Int) -> Text {
+  "{time.date(Clock.now()).plus_days(days) else panic("it's a date")}"
+}
+
+fn receive_something(edit rng: random.Rng, title_id: Int) {
+  first = 1 + rng.below(time.date(Clock.now()).month + 1)
+  covers = [first, first + pick(edit rng, [0, 0, 0, 1, 2])].map(number => {
+    json.object().put("volume", 12).put("number", number).finish()
+  })
+
+  body = "\{\"covers\":[{covers.join(",")}],\"received_on\":\"{days_from_now(-rng.below(20))}\"}"
+  expect librarian().post("/titles/{title_id}/arrivals", body).status() == 201
+}
+
+fn correct_timing(edit rng: random.Rng, title_id: Int) {
+  changes = if rng.below(3) == 0 {
+    json.object().put("assumed_delay_days", rng.below(90))
+  } else {
+    json.object().put("claim_window_days", pick(edit rng, [1, 7, 8, 30, 60, 90, 180, 365]))
+  }
+
+  expect librarian().patch("/titles/{title_id}", changes.finish()).status() == 200
+}
+
+// Usually a correction of the first pattern, which may be a slip or may mend one.
+fn change_pattern(edit rng: random.Rng, title_id: Int) {
+  pattern = match rng.below(6) {
+    0 => monthly_from("2027-01-01", volume: 21)
+    1 => monthly_from("2027-0{2 + rng.below(6)}-15", 1 + rng.below(6))
+    2 | 3 => monthly_from("2027-01-05")
+    else => monthly_from("2027-01-01")
+  }
+
+  reply = librarian().post("/titles/{title_id}/patterns", pattern)
+  expect reply.status() == 201 or reply.text_at("code") == "numbering_goes_back"
+}
+
+// Moves the day on which one subscription hands over to the next, which may leave a gap.
+fn correct_terms(edit rng: random.Rng, title_id: Int) {
+  month = 1 + rng.below(6)
+  (first, second) = (2 * title_id - 1, 2 * title_id)
+  for (id, field, day) in [
+    (first, "ends_on", "2027-01-01"),
+    (second, "starts_on", "2027-0{month + 1 + rng.below(2)}-01"),
+    (first, "ends_on", "2027-0{month}-28"),
+  ] {
+    changes = json.object().put(field, day).finish()
+    expect librarian().patch("/subscriptions/{id}", changes).status() == 200
+  }
+}
+
+fn correct_price(edit rng: random.Rng) {
+  (id, price) = (1 + rng.below(4), pick(edit rng, [0, 100, 1_000, 10_000, 99_999]))
+  covers_credits =
+    is_true("{price} >= (select coalesce(sum(credit), 0) from claim where subscription_id = {id})")
+  reply = librarian().patch("/subscriptions/{id}", json.object().put("price", price).finish())
+  expect reply.status() == if covers_credits { 200 } else { 409 }
+}
+
+// Both agents try to answer a claim, which may be in any state.
+fn answer_something(edit rng: random.Rng, agents: [TestClient]) {
+  wanted: Sql = if rng.below(4) == 0 { "true" } else { is_open }
+  id = rng.choice(ids("select id from claim where {wanted} order by id")) else return
+  amount = pick(edit rng, [0, 0, 100, 10_000, 120_000])  // 0 stands for a promise.
+  is_allowed = is_true(
+    if amount == 0 {
+      "select status = 'sent' from claim where id = {id}"
+    } else {
+      """
+        select {is_open} and price >= {amount} +
+          (select coalesce(sum(credit), 0) from claim where subscription_id = subscription.id)
+        from claim join subscription on subscription.id = subscription_id where claim.id = {id}
+        """
+    }
+  )
+
+  for at, agent in agents {
+    reply = if amount == 0 { promise(agent, id) } else { credit(agent, id, amount) }
+    expect reply.status()
+      == if not sent_to(at + 1).has(id) { 404 } else if is_allowed { 200 } else { 409 }
+  }
+}
+
+fn sent_to(agency_id: Int) -> List<Int> {
+  ids("""
+    select claim.id from claim join subscription on subscription.id = subscription_id
+    where sent_on is not null and agency_id = {agency_id} order by deadline, claim.id
+    """)
+}
+
+// Returns the arrival that it took back, if any.
+fn work_at_the_library(edit rng: random.Rng, agents: [TestClient]) -> Int? {
+  title_id = pick(edit rng, [1, 1, 1, 2])
+  match rng.below(16) {
+    0..=3 => receive_something(edit rng, title_id)
+    4 => if rng.choice(ids("select id from arrival order by id")) is some(id) {
+      take_back(id)
+      return id
+    }
+    5 | 6 => for id in ids("select id from claim where status = 'draft' order by id") {
+      if rng.below(3) > 0 { expect send(id).status() == 200 }
+    }
+    7 | 8 => answer_something(edit rng, agents)
+    9 | 10 => correct_timing(edit rng, title_id)
+    11 | 12 => change_pattern(edit rng, title_id)
+    13 => correct_terms(edit rng, title_id)
+    14 => correct_price(edit rng)
+    else => skip_to(days_from_now(1 + rng.below(40)))
+  }
+
+  none
+}
+
+// The median of each title's last 12 arrivals, once there are 3, apart from promised replacements.
+fn check_delays() {
+  expect_same(
+    "select id, learned_delay_days from title where learned_delay_days is not null",
+    """
+      select title_id, (array_agg(days order by days))[(count(*) / 2 + 1)::int]
+      from (
+        select *, row_number() over (partition by title_id order by received_on desc, days) as age
+        from (
+          select issue.title_id, received_on, greatest(received_on - max(published_on), 0) as days
+          from issue join arrival on arrival.id = arrival_id
+          where (issue.title_id, volume, number) not in
+            (select {this_issue} from claim where promised_on is not null)
+          group by issue.title_id, arrival_id, received_on) journey) ranked
+      where age <= 12 group by title_id having count(*) >= 3
+      """,
+  )
+}
+
+fn live_through_a_year(seed: u64) {
+  with_two_titles(agents => {
+    var rng = random.new(seed)
+    for _ in 0..60 {
+      held: Sql = "select arrival_id, issue.* from issue where arrival_id is not null"
+      credited: Sql = """
+        select claim.*, issue.subscription_id, issue.published_on
+        from claim join issue using ({this_issue}) where status = 'credited'
+        """
+      (was_held, was_credited) = (test_db.rows(held), test_db.rows(credited))
+      taken_back = work_at_the_library(edit rng, agents)
+
+      check_rules()
+      check_delays()
+      (still_held, still_credited) = (test_db.rows(held), test_db.rows(credited))
+      expect was_held.all(row => still_held.has(row) or row[0]?.to_int() == taken_back)
+      expect was_credited.all(row => still_credited.has(row))
+      for at, agent in agents {
+        seen = agent.get("/agency/claims")
+        expect List.filled_by(seen.int_at("items.size"), i => seen.int_at("items.{i}.id"))
+          == sent_to(at + 1)
+      }
+    }
+  })
+}
+
+// A year takes seconds, so the seeds are fixed. To search further, make the seed a parameter.
+test "the rules hold through a year of arrivals, answers and corrections" {
+  set_time_limit(5m)
+  live_through_a_year(u64(each(1..=12)))
+}
+
 // ## Access
 
 fn set_up_agency(name: Str) -> Customer {
