@@ -193,7 +193,12 @@ pub fn refresh(records: Records, edit tx: Tx, title_id: Int, today: Date) {
   after = issues.reconciled(before, predicted, load_arrivals(records, edit tx, title_id), credited)
   save_issues(records, edit tx, title_id, before, after)
 
-  replaced = Set.of(current.filter((_, each) => each.promised_on is not none).keys())
+  // The claim that got the promise may no longer be its issue's current one.
+  replaced = Set.of(tx.all<Numbering>("""
+    select volume, number from {records.claims()}
+    where title_id = {title_id} and promised_on is not null
+    """))
+
   tx.must_change("""
     update {records.titles()}
     set learned_delay_days = {delay.learn(after, replaced)},

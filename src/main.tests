@@ -489,6 +489,19 @@ test "a replacement closes its claim when it comes, and doesn't count toward the
   })
 }
 
+test "a promised replacement doesn't count toward the delay even if a draft has replaced its claim" {
+  with_monthly(() => {
+    _ = promise(add_agent("omar", 1), send_for(1))
+    _ = enter_pattern(monthly_from("2027-03-01"))
+    _ = (check_in([2]), check_in([3]))
+    expect claim_states() == "1 withdrawn, 1 draft"
+    _ = check_in([1])
+    expect not title().contains("learned_delay_days")
+    skip_to("2027-03-02")
+    expect not title().contains("learned_delay_days")
+  })
+}
+
 test "a credit is final, even if the pattern changes or the issue turns up" {
   with_monthly(() => {
     (omar, id) = (add_agent("omar", 1), send_for(1))
@@ -1352,6 +1365,11 @@ fn live_through_a_year(seed: u64) {
 test "the rules hold through a year of arrivals, answers and corrections" {
   set_time_limit(5m)
   live_through_a_year(u64(each(1..=12)))
+}
+
+test "the rules hold through the year in which a replacement once set the delay" {
+  set_time_limit(5m)
+  live_through_a_year(463_661_888_674_214_674)
 }
 
 // ## Access
