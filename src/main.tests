@@ -1107,7 +1107,7 @@ fn take_random_step(edit rng: random.Rng, agent: TestClient) {
 
 test "the rules hold after every step of a random history" {
   set_time_limit(5m)
-  seed = each(1..=4)
+  seed = each(1..=7)
   with_monthly(() => {
     omar = add_agent("omar", 1)
     var rng = random.new(u64(seed))
@@ -1156,7 +1156,7 @@ fn work_carelessly(edit rng: random.Rng, agent: TestClient) {
 
 test "no claim outlasts its cause, or comes back, in a random history of slips" {
   set_time_limit(5m)
-  seed = each(1..=4)
+  seed = each(1..=7)
   in_january(() => {
     omar = add_agent("omar", 1)
     var rng = random.new(u64(seed)), gone_for_good = List<Int>()
