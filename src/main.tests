@@ -12,6 +12,7 @@ import server/scenarios {
   Reply, TestClient, anonymous, as_user, kill, move_clock, served_routes, start, wait,
 }
 import server/test_db
+import server/two_worlds
 
 with scenarios
 
@@ -1410,6 +1411,42 @@ fn set_up_agency(name: Str) -> Customer {
 test "each route keeps agencies apart" {
   set_time_limit(5m)
   access_test.run(with_server, set_up_agency)
+}
+
+// Claims 1 and 2 are drafts for agency 1, and claims 3 and 4 for agency 2. Numbers 1 and 3 are
+// sent. Returns the two agencies' agents.
+fn share_a_title() -> (TestClient, TestClient) {
+  expect correct(`{"ends_on":"2027-02-28"}`).status() == 200
+  rival = add_agent("rival", add_agency("Fromager"))
+  expect subscribe("2027-03-01", "2027-12-31", agency_id: 2).status() == 201
+  _ = check_in([5])
+  expect send_for(1) == 1 and send_for(3) == 3
+  (add_agent("omar", 1), rival)
+}
+
+test "an agent can't tell that a claim was sent to another agency, or how it was answered" {
+  set_time_limit(5m)
+  is_answer = each(false, true)
+  two_worlds.run(with_monthly, worlds => {
+    (omar, rival) = share_a_title()
+    _ = worlds.secretly(owner: omar, outsiders: [rival], () => {
+      if is_answer { credit(omar, 1, 120_000) } else { send(2) }
+    })
+
+    for id in 1..=2 { _ = (promise(rival, id), credit(rival, id)) }
+
+    worlds.also_get(["/agency/claims?limit=1", "/agency/claims?status=credited&title_id=1"])
+  })
+}
+
+test "an agent can't tell a draft for their own agency from one that was withdrawn" {
+  set_time_limit(5m)
+  two_worlds.run(with_monthly, worlds => {
+    (omar, _) = share_a_title()
+    _ = worlds.secretly(owner: librarian(), outsiders: [omar], () => check_in([2]))
+    _ = (promise(omar, 2), credit(omar, 2), omar.delete("/subscriptions/1"))
+    worlds.also_get(["/agency/claims?status=draft", "/agency/claims?status=withdrawn"])
+  })
 }
 
 test "an assistant can check in, and can't do a librarian's work or an agent's" {
