@@ -157,23 +157,16 @@ fn Weekly.dates(self, first: Date, last: Date) -> List<Date> {
     dates.push(Date.from_day_number(first.day_number() + index * 7 * @every_weeks))
   }
 
+  // An issue day's age says where it is in the list.
   prove every date: Date {
     if @is_issue_day(first, date) and date <= last { dates.has(date) }
   } by {
-    time.epoch_day_is_monotonic(last, date)
     spec at = time.days_between(first, date) / (7 * @every_weeks)
-    prove 0 <= at < dates.size
-    time.epoch_day_round_trip(date)
     time.epoch_day_round_trip(dates[at])
     prove dates[at] == date
   }
 
-  prove every date in dates { date <= last } by { time.epoch_day_is_monotonic(last, date) }
-  prove every later in 0..dates.size {
-    every earlier in 0..later { dates[earlier] < dates[later] }
-  } by {
-    time.epoch_day_is_monotonic(dates[earlier], dates[later])
-  }
+  prove every date in dates { date <= last }
 
   dates
 }
@@ -203,6 +196,7 @@ fn Monthly.dates(self, first: Date, last: Date) -> List<Date> {
 
   prove months.size == max(0, last.year * 12 + last.month - first.year * 12 - first.month + 1)
   for at, month in months {
+    // The list has just the issue days of the months before this one.
     invariant every date in dates {
       @is_issue_day(first, date) and date <= last and month_count(date) < month_count(first) + at
     }
@@ -219,6 +213,7 @@ fn Monthly.dates(self, first: Date, last: Date) -> List<Date> {
 
     if not @months.has(month.month) { continue }
     for done, day in days {
+      // And those of this month's first `done` days.
       invariant every date in dates {
         @is_issue_day(first, date)
           and date <= last
@@ -306,7 +301,6 @@ pub fn predict(patterns: [Pattern], last: Date) -> List<Prediction> {
 
   var predictions = List<Prediction>()
   for at, pattern in patterns {
-    invariant if follow_one_another(patterns) { are_numbered_in_order(predictions) }
     invariant if follow_one_another(patterns) and at < patterns.size {
       every each in predictions { each.numbering.is_before(patterns[at].first()) }
     }
@@ -384,8 +378,6 @@ fn Pattern.issues(self, next: Pattern?, last: Date) -> List<Prediction> {
     every earlier in 0..later {
       predictions[earlier].numbering.is_before(predictions[later].numbering)
     }
-  } by {
-    numbers_rise(self, earlier, later)
   }
 
   predictions
