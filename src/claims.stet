@@ -20,7 +20,12 @@ pub table Status       | stands: Bool {
 pub Status is Json
 pub Status is Row
 
-pub data Grounds is Row { subscription_id: Int, published_on: Date, deadline: Date, reason: Reason }
+pub data Grounds is Json, Row {
+  subscription_id: Int,
+  published_on: Date,
+  deadline: Date,
+  reason: Reason,
+}
 
 pub data Claim is Row {
   id: Int,
@@ -113,6 +118,11 @@ pub fn Claim.reviewed(self, shelf: Shelf, numbering: Numbering, before: Issue?) 
   // Otherwise it lapses if the issue is still missing, and is withdrawn if it isn't.
   claim if @status == :draft and result.status != :draft {
     result.status == if shelf.is_missing(numbering) { Status.lapsed } else { Status.withdrawn }
+  }
+
+  // Only a draft's status and grounds can change.
+  claim if @status == :draft {
+    result == Claim { ..self, status: result.status, grounds: result.grounds }
   }
 
   // A draft's grounds are kept up to date. Those of any other claim never change.

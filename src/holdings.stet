@@ -1,6 +1,7 @@
 // Loads and saves what the library knows of one title.
 import error
-import json
+import format
+import json { Json }
 import sql { Row }
 import time { Date }
 import server/db { Tx }
@@ -137,6 +138,25 @@ data NewClaim is Row {
   drafted_on: Date,
 }
 
+// All that a review can change of a draft.
+data DraftChange is Json { status: Status, grounds: format.Flat<Grounds> }
+
+// One change can touch thousands of drafts, so they share a statement, which finds each by its id.
+fn save_drafts(records: Records, edit tx: Tx, drafts: [Claim]) {
+  changes = Map.of(drafts, each => {
+    ("{each.id}", DraftChange { status: each.status, grounds: format.Flat(each.grounds) })
+  })
+
+  // The innermost select has Postgres read the JSON once, and not for each row.
+  tx.execute("""
+    update {records.claims()}
+    set (status, subscription_id, published_on, deadline, reason) = (
+      select * from jsonb_to_record((select {json.AsText(changes)}::jsonb) -> claim.id::text)
+        as draft (status text, subscription_id bigint, published_on date, deadline date, reason text))
+    where id = any({drafts.map(each => each.id)})
+    """)
+}
+
 fn save_review(
   records: Records,
   edit tx: Tx,
@@ -145,7 +165,17 @@ fn save_review(
   review: Review,
   today: Date,
 ) {
-  for numbering, each in current { tx.save(records.claims(), each, review.reviewed[numbering]) }
+  var changed_drafts = List<Claim>()
+  for numbering, each in current {
+    reviewed = review.reviewed[numbering]
+    if each.status != :draft {
+      tx.save(records.claims(), each, reviewed)
+    } else if reviewed != each {
+      changed_drafts.push(reviewed)
+    }
+  }
+
+  if not changed_drafts.is_empty() { save_drafts(records, edit tx, changed_drafts) }
 
   drafts = review.drafts.map((numbering, grounds) => {
     NewClaim { title_id, numbering, grounds, status: :draft, drafted_on: today }
