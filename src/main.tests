@@ -449,6 +449,43 @@ test "a draft that takes a sent claim's place gives it back when it lapses" {
   })
 }
 
+// Agency 1 is paid for January, and agency 2 for the rest of the year.
+fn hand_over_in_february() {
+  expect correct(`{"ends_on":"2027-01-31"}`).status() == 200
+  expect subscribe("2027-02-01", "2027-12-31", add_agency("Fromager")).status() == 201
+}
+
+test "mending a slip restores a promise, in place of the draft that the slip caused" {
+  with_monthly(() => {
+    hand_over_in_february()
+    (omar, id) = (add_agent("omar", 1), send_for(1))
+    expect promise(omar, id).status() == 200
+    skip_to("2027-03-20")
+    _ = enter_pattern(monthly_from("2027-02-01"))
+    expect claim_states() == "1 withdrawn, 2 withdrawn, 1 draft"
+
+    _ = enter_pattern(monthly_from("2027-01-01"))
+    expect claim_states() == "1 replacement_promised, 2 withdrawn, 1 withdrawn, 2 draft"
+    expect credit(omar, id).status() == 200
+  })
+}
+
+test "mending a slip restores a claim, even if another was sent to the wrong agency meanwhile" {
+  with_monthly(() => {
+    hand_over_in_february()
+    (omar, id) = (add_agent("omar", 1), send_for(1))
+    _ = enter_pattern(monthly_from("2027-02-01"))
+    skip_to("2027-04-10")
+    _ = send_for(1)
+
+    _ = enter_pattern(monthly_from("2027-01-01"))
+    expect stored("select subscription_id, status from claim where number = 1 order by id")
+      == "1 sent, 2 withdrawn"
+    expect report().json_at("missing.0.missed_deadline") == "false"
+    expect credit(omar, id).status() == 200
+  })
+}
+
 test "a claim that's sent as its issue is checked in never stays open" {
   with_monthly(() => {
     replies = tasks.map_index(2, i => if i == 0 { send(1) } else { check_in([1]) })
