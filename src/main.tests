@@ -1048,6 +1048,15 @@ fn check_claims() {
     except select {this_issue} from ({missing_issues}) missing
     """)
 
+  // Whatever has happened since, an agency that was sent a claim has one to answer while that issue
+  // is missing, unless the claim is void or the issue has been credited.
+  expect_none("""
+    select {this_issue}, subscription_id
+    from claim join ({missing_issues}) missing using ({this_issue}, subscription_id, published_on)
+    where sent_on is not null and not is_void
+    except select {this_issue}, subscription_id from claim where ({is_open} or status = 'credited')
+    """)
+
   // An agent is only asked for an issue that we lack and that their own subscription owes.
   expect_none("""
     select {this_issue}, subscription_id from claim where {is_open}
@@ -1408,6 +1417,34 @@ test "the rules hold through a year of arrivals, answers and corrections" {
 test "the rules hold through the year in which a replacement once set the delay" {
   set_time_limit(5m)
   live_through_a_year(463_661_888_674_214_674)
+}
+
+// It starts in July, so that most issues are missing on whichever date a slip gives them.
+test "no sent claim is lost, however often its issue moves between subscriptions" {
+  set_time_limit(5m)
+  seed = each(1..=4)
+  with_two_titles(agents => {
+    var rng = random.new(u64(seed))
+    expect librarian().patch("/titles/1", `{"claim_window_days":240}`).status() == 200
+    skip_to("2027-07-01")
+    for _ in 0..30 {
+      match rng.below(9) {
+        0..=2 => {
+          month = pick(edit rng, [1, 1, 3, 4])
+          expect enter_pattern(monthly_from("2027-0{month}-01")).status() == 201
+        }
+        3 | 4 => for id in ids("select id from claim where status = 'draft' order by id") {
+          if rng.below(3) > 0 { expect send(id).status() == 200 }
+        }
+        5 => answer_something(edit rng, agents)
+        6 => correct_terms(edit rng, 1)
+        7 => receive_something(edit rng, 1)
+        else => skip_to(days_from_now(1 + rng.below(40)))
+      }
+
+      check_rules()
+    }
+  })
 }
 
 // ## Access
