@@ -54,9 +54,8 @@
   draft. An answered claim is never void.
 - A sent or promised claim is also withdrawn if its issue is dropped, moves to another subscription,
   or is postponed and no longer missing. Putting the issue back, on the date that it had when the
-  claim was sent or when it was withdrawn, restores the claim, unless it's then void or a newer claim
-  has taken its place. If that's a draft which is never sent, the next review after it ends restores
-  the claim.
+  claim was sent or when it was withdrawn, restores the claim and withdraws any draft, unless the claim
+  is then void or another that was sent still stands. Of several, the newest is restored.
 - A promised replacement isn't claimed again. The claim stays open until it comes or is credited.
 - A credited issue is kept through pattern changes, and can still be checked in. The credit stays.
 - A corrected term keeps its checked-in and credited issues. A subscription's agency and currency are

@@ -37,6 +37,10 @@ pub data Claim is Row {
   moved_from: Date?,  // It was withdrawn because its issue moved or was dropped, from this date.
 }
 
+// Each issue's claims, oldest first.
+pub type Histories = Map<Numbering, List<Claim>>
+
+// The claim that stands for each issue that has one.
 pub type Claims = Map<Numbering, Claim>
 
 spec fn is_claimable(shelf: Shelf, numbering: Numbering) -> Bool {
@@ -242,13 +246,74 @@ fn Claim.reviewed_once_sent(self, shelf: Shelf, numbering: Numbering, before: Is
   Claim { ..self, status, moved_from: none }
 }
 
-pub data Review { reviewed: Claims, drafts: Map<Numbering, Grounds> }
+fn Claim.stands_as_sent(self) -> Bool { @status.stands and @status != :draft }
+
+spec fn has_one_standing_at_most(history: [Claim]) -> Bool {
+  every later in 0..history.size {
+    every earlier in 0..later {
+      not (history[earlier].status.stands and history[later].status.stands)
+    }
+  }
+}
+
+// Reviews all of one issue's claims. If several could then stand, the one that's with an agent
+// stays, or else the newest that was sent is restored, in place of any draft.
+fn review_history(
+  history: [Claim],
+  shelf: Shelf,
+  numbering: Numbering,
+  before: Issue?,
+) -> List<Claim> {
+  // Each gets its own review, unless it would then stand beside one that has been sent.
+  claim result.size == history.size
+  claim every at, each in history {
+    alone = each.reviewed(shelf, numbering, before)
+    result[at] == alone
+      or (result[at] == Claim { ..each, status: :withdrawn }
+        and alone.status.stands
+        and result.any(other => other.stands_as_sent()))
+  }
+
+  // An issue is never left with two, and one that an agent has or has credited never gives way.
+  claim if has_one_standing_at_most(history) {
+    has_one_standing_at_most(result) and every at, each in history {
+      if each.stands_as_sent() { result[at] == each.reviewed(shelf, numbering, before) }
+    }
+  }
+
+  // No other claim can cost us one that was sent and has a cause: some claim that was sent stands.
+  claim every each in history {
+    if each.is_put_back(shelf, numbering) and each.has_cause(shelf, numbering) {
+      result.any(other => other.stands_as_sent())
+    }
+  }
+
+  reviewed = history.map(each => each.reviewed(shelf, numbering, before))
+  holder = history.find_where(each => each.stands_as_sent())
+  kept = if holder is some(at) and reviewed[at].stands_as_sent() {
+    at
+  } else {
+    reviewed.find_last_where(each => each.stands_as_sent()) else return reviewed
+  }
+
+  List.filled_by(history.size, at => {
+    gives_way = at != kept and reviewed[at].status.stands
+    if gives_way { Claim { ..history[at], status: :withdrawn } } else { reviewed[at] }
+  })
+}
+
+pub data Review { reviewed: Histories, drafts: Map<Numbering, Grounds> }
+
+spec fn has_standing(histories: Histories, numbering: Numbering) -> Bool {
+  histories.get(numbering) is some(history) and history.any(each => each.status.stands)
+}
 
 // Reviews a title's claims, and drafts new ones. `before` is its issues until this change.
-pub fn review(current: Claims, before: Issues, shelf: Shelf) -> Review {
+pub fn review(current: Histories, before: Issues, shelf: Shelf) -> Review {
   // Each claim is reviewed against its own issue, as that was and as it is.
-  claim every numbering, each in current {
-    result.reviewed.get(numbering) == each.reviewed(shelf, numbering, before.get(numbering))
+  claim every numbering, history in current {
+    result.reviewed.get(numbering)
+      == review_history(history, shelf, numbering, before.get(numbering))
   }
 
   claim every numbering, _ in result.reviewed { current.has(numbering) }
@@ -257,15 +322,14 @@ pub fn review(current: Claims, before: Issues, shelf: Shelf) -> Review {
   // No other issue gets a draft.
   claim every numbering: Numbering {
     result.drafts.has(numbering)
-      == (is_claimable(shelf, numbering)
-        and not (result.reviewed.get(numbering) is some(other) and other.status.stands))
+      == (is_claimable(shelf, numbering) and not has_standing(result.reviewed, numbering))
   }
 
   claim every numbering, grounds in result.drafts { grounds.are_true(shelf, numbering) }
 
-  var reviewed = Claims()
-  for numbering, each in current {
-    reviewed[numbering] = each.reviewed(shelf, numbering, before.get(numbering))
+  var reviewed = Histories()
+  for numbering, history in current {
+    reviewed[numbering] = review_history(history, shelf, numbering, before.get(numbering))
   }
 
   drafts = new_drafts(shelf, reviewed)
@@ -273,11 +337,10 @@ pub fn review(current: Claims, before: Issues, shelf: Shelf) -> Review {
 }
 
 // Returns the issues to draft claims for, given the claims that have been reviewed.
-fn new_drafts(shelf: Shelf, reviewed: Claims) -> Map<Numbering, Grounds> {
+fn new_drafts(shelf: Shelf, reviewed: Histories) -> Map<Numbering, Grounds> {
   claim every numbering: Numbering {
     result.has(numbering)
-      == (is_claimable(shelf, numbering)
-        and not (reviewed.get(numbering) is some(other) and other.status.stands))
+      == (is_claimable(shelf, numbering) and not has_standing(reviewed, numbering))
   }
 
   claim every numbering, grounds in result { grounds.are_true(shelf, numbering) }
@@ -287,7 +350,10 @@ fn new_drafts(shelf: Shelf, reviewed: Claims) -> Map<Numbering, Grounds> {
 
   var drafts = Map<Numbering, Grounds>()
   for numbering, _ in shelf.issues {
-    if reviewed.get(numbering) is some(other) and other.status.stands { continue }
+    if reviewed.get(numbering) is some(history) and history.any(each => each.status.stands) {
+      continue
+    }
+
     if grounds_for(shelf, numbering) is some(grounds) { drafts[numbering] = grounds }
   }
 

@@ -6,7 +6,7 @@ import sql { Row }
 import time { Date }
 import server/db { Tx }
 import ./access { Records }
-import ./claims { Claim, Claims, Grounds, Review, Status }
+import ./claims { Claim, Claims, Grounds, Histories, Review, Status }
 import ./delay
 import ./fields
 import ./issues { Arrival, Issue, Issues, Receipt, Term }
@@ -114,20 +114,30 @@ fn save_issues(records: Records, edit tx: Tx, title_id: Int, before: Issues, aft
 
 data ClaimRow is Row { numbering: Numbering, details: Claim }
 
-// Each issue's claim that stands, or else the last that was sent for it and isn't void.
-fn current_claims(records: Records, edit tx: Tx, title_id: Int) -> Claims {
-  standing = Status.all.filter(status => status.stands)
+fn standing_statuses() -> List<Status> { Status.all.filter(status => status.stands) }
+
+// The claims that stand, and those that were sent and may yet be restored.
+fn current_claims(records: Records, edit tx: Tx, title_id: Int) -> Histories {
   rows = tx.all<ClaimRow>("""
-    select distinct on (volume, number) * from {records.claims()}
-    where title_id = {title_id} and (status = any({standing}) or sent_on is not null) and not is_void
-    order by volume, number, status = any({standing}) desc, id desc
+    select * from {records.claims()}
+    where title_id = {title_id} and (status = any({standing_statuses()}) or sent_on is not null)
+      and not is_void
+    order by id
     """)
 
-  Map.of(rows, row => (row.numbering, row.details))
+  var histories = Histories()
+  for row in rows { histories.get_or_insert(row.numbering, []).push(row.details) }
+
+  histories
 }
 
 pub fn standing_claims(records: Records, edit tx: Tx, title_id: Int) -> Claims {
-  current_claims(records, edit tx, title_id).filter((_, each) => each.status.stands)
+  rows = tx.all<ClaimRow>("""
+    select * from {records.claims()}
+    where title_id = {title_id} and status = any({standing_statuses()})
+    """)
+
+  Map.of(rows, row => (row.numbering, row.details))
 }
 
 data NewClaim is Row {
@@ -161,21 +171,29 @@ fn save_review(
   records: Records,
   edit tx: Tx,
   title_id: Int,
-  current: Claims,
+  current: Histories,
   review: Review,
   today: Date,
 ) {
-  var changed_drafts = List<Claim>()
-  for numbering, each in current {
-    reviewed = review.reviewed[numbering]
-    if each.status != :draft {
-      tx.save(records.claims(), each, reviewed)
-    } else if reviewed != each {
-      changed_drafts.push(reviewed)
+  var changed_drafts = List<Claim>(), restored = List<(Claim, Claim)>()
+  for numbering, history in current {
+    for at, each in history {
+      reviewed = review.reviewed[numbering][at]
+      if reviewed == each { continue }
+      if each.status == :draft {
+        changed_drafts.push(reviewed)
+      } else if reviewed.status.stands and not each.status.stands {
+        restored.push((each, reviewed))
+      } else {
+        tx.save(records.claims(), each, reviewed)
+      }
     }
   }
 
   if not changed_drafts.is_empty() { save_drafts(records, edit tx, changed_drafts) }
+
+  // These wait until the claims that they replace are withdrawn, since two can never stand at once.
+  for (each, reviewed) in restored { tx.save(records.claims(), each, reviewed) }
 
   drafts = review.drafts.map((numbering, grounds) => {
     NewClaim { title_id, numbering, grounds, status: :draft, drafted_on: today }
@@ -190,7 +208,9 @@ pub fn refresh(records: Records, edit tx: Tx, title_id: Int, today: Date) {
   // The issues that are kept for their credits are just those whose claims are credited.
   claim before issues.reconciled(_, _, _, kept) {
     last current_claims returned loaded and every numbering: Numbering {
-      kept.has(numbering) == (loaded.get(numbering)?.status == Status.credited)
+      kept.has(numbering)
+        == (loaded.get(numbering) is some(history)
+          and history.any(each => each.status == :credited))
     }
   }
 
@@ -219,11 +239,12 @@ pub fn refresh(records: Records, edit tx: Tx, title_id: Int, today: Date) {
   current = current_claims(records, edit tx, title_id)
   before = load_issues(records, edit tx, title_id)
   predicted = issues.expected(patterns(records, edit tx, title_id), terms)
-  credited = Set.of(current.filter((_, each) => each.status == :credited).keys())
+  credited =
+    Set.of(current.filter((_, history) => history.any(each => each.status == :credited)).keys())
   after = issues.reconciled(before, predicted, load_arrivals(records, edit tx, title_id), credited)
   save_issues(records, edit tx, title_id, before, after)
 
-  // The claim that got the promise may no longer be its issue's current one.
+  // A promise counts even if its claim has since been withdrawn.
   replaced = Set.of(tx.all<Numbering>("""
     select volume, number from {records.claims()}
     where title_id = {title_id} and promised_on is not null

@@ -436,16 +436,30 @@ test "mending a slip restores a claim whose issue's date was corrected after it 
   })
 }
 
-test "a draft that takes a sent claim's place gives it back when it lapses" {
+test "a draft that takes a sent claim's place gives it back when the slip is mended" {
   with_monthly(() => {
     _ = send_for(1)
     _ = enter_pattern(monthly_from("2027-03-01"))
     _ = check_in([2])
-    _ = enter_pattern(monthly_from("2027-01-01"))
     expect claim_states() == "1 withdrawn, 1 draft"
-    skip_to("2027-04-02")
+    _ = enter_pattern(monthly_from("2027-01-01"))
+    expect claim_states() == "1 sent, 1 withdrawn"
     skip_to("2027-04-03")
-    expect claim_states() == "1 sent, 1 lapsed"
+    expect claim_states() == "1 sent, 1 withdrawn"
+  })
+}
+
+test "a newer claim that's with the same agency keeps its place when a slip is mended" {
+  with_monthly(() => {
+    _ = send_for(1)
+    _ = enter_pattern(monthly_from("2027-03-01"))
+    _ = check_in([2])
+    _ = send_for(1)
+    for volume in [12, 21, 12] {
+      _ = enter_pattern(monthly_from("2027-01-01", volume: volume))
+    }
+
+    expect claim_states() == "1 withdrawn, 1 sent"
   })
 }
 
