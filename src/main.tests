@@ -641,6 +641,25 @@ test "an issue whose check-in is taken back goes to its second copy" {
   })
 }
 
+test "an issue that goes to its second copy stays as it was checked in, whatever has changed" {
+  change = each(0..3)
+  with_monthly(() => {
+    first = check_in([3]).int_at("id")
+    _ = (check_in([3]), send_for(2))
+    reply = match change {
+      0 => enter_pattern(monthly_from("2027-03-01", volume: 13))
+      1 => enter_pattern(monthly_from("2027-03-20", 3))
+      else => correct(`{"ends_on":"2027-02-28"}`)
+    }
+
+    expect reply.status() is 200 | 201
+    take_back(first)
+    expect stored("select number, published_on, subscription_id from issue where arrival_id = 2")
+      == "3 2027-03-01 1"
+    expect report().int_at("received") == 1 and claimed("sent") == [2]
+  })
+}
+
 test "a corrected claim window moves the deadline of a draft" {
   with_monthly(() => {
     expect librarian().patch("/titles/1", `{"claim_window_days":0}`).status() == 400
