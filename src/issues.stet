@@ -77,6 +77,11 @@ pub fn reconciled(
     if issue.receipt is not none { result.get(numbering) == issue }
   }
 
+  // Nor does one move or remove an issue of which we have any copy.
+  claim every numbering, issue in current {
+    if has_come(arrivals, numbering) { is_placed_alike(result.get(numbering), issue) }
+  }
+
   // No predicted issue is lost.
   claim every numbering, _ in old predicted { result.has(numbering) }
 
@@ -93,7 +98,7 @@ pub fn reconciled(
 
   // An arrival satisfies every expected number that it covers.
   claim every numbering, issue in result {
-    if arrivals.any(arrival => arrival.covers.has(numbering)) { issue.receipt is not none }
+    if has_come(arrivals, numbering) { issue.receipt is not none }
   }
 
   // And it satisfies no others.
@@ -122,6 +127,10 @@ pub fn reconciled(
   for arrival in arrivals { check_in(edit issues, arrival) }
 
   issues
+}
+
+spec fn has_come(arrivals: [Arrival], numbering: Numbering) -> Bool {
+  arrivals.any(arrival => arrival.covers.has(numbering))
 }
 
 spec fn is_placed_alike(found: Issue?, issue: Issue) -> Bool {
