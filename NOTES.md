@@ -39,7 +39,8 @@
 - An unexpected number is kept, and is matched if a pattern or a subscription later predicts it. An
   arrival that covers no number, such as an index, needs a note. None may be dated in the future.
 - An assistant may take back only their own check-ins. That reopens any claim that it closed, unless
-  the claim is then void.
+  the claim is then void. If a second copy has come, the issue goes to that, and keeps its date and
+  subscription.
 - A new pattern replaces those that begin on or after its date, or with the same issue. So enter a
   title's history oldest first. An older pattern ends at the new one's date or number, whichever it
   reaches first.

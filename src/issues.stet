@@ -61,9 +61,9 @@ fn paid_for(predictions: [Prediction], terms: [Term]) -> Issues {
   issues
 }
 
-// Returns a title's issues as they should now be: those that are checked in or credited stay, and
-// the rest are as `predicted`. Each that we lack then goes to the first of `arrivals` that covers
-// it.
+// Returns a title's issues as they should now be: those that have come or are credited stay, and
+// the rest are as `predicted`. Each with no receipt then goes to the first of `arrivals` that
+// covers it.
 pub fn reconciled(
   current: Issues,
   take predicted: Issues,
@@ -92,7 +92,8 @@ pub fn reconciled(
 
   // Every other issue takes its predicted date and subscription, and goes if it isn't predicted.
   claim every numbering, issue in result {
-    (current.get(numbering) is some(was) and (was.receipt is not none or credited.has(numbering)))
+    (current.get(numbering) is some(was)
+        and (was.receipt is not none or has_come(arrivals, numbering) or credited.has(numbering)))
       or is_placed_alike((old predicted).get(numbering), issue)
   }
 
@@ -119,9 +120,13 @@ pub fn reconciled(
     }
   }
 
+  // An issue has no receipt if its check-in has just been taken back, but a second copy keeps it.
+  covered = Set.of(arrivals.flat_map(arrival => arrival.covers))
   var issues = predicted
   for numbering, issue in current {
-    if issue.receipt is not none or credited.has(numbering) { issues[numbering] = issue }
+    if issue.receipt is not none or covered.has(numbering) or credited.has(numbering) {
+      issues[numbering] = issue
+    }
   }
 
   for arrival in arrivals { check_in(edit issues, arrival) }
