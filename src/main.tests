@@ -554,6 +554,30 @@ test "a promised replacement doesn't count toward the delay even if a draft has 
   })
 }
 
+test "a combined issue is never timed from a number before its last" {
+  last_is = each("unexpected", "duplicate", "promised")
+  with_monthly(() => {
+    skip_to("2027-06-20")
+    _ = (check_in([1], "2027-01-06"), check_in([2], "2027-02-21"))
+    _ = if last_is == "duplicate" {
+      check_in([5], "2027-05-11")
+    } else {
+      check_in([3], "2027-03-11")
+    }
+
+    if last_is == "unexpected" { expect correct(`{"ends_on":"2027-04-30"}`).status() == 200 }
+    if last_is == "promised" {
+      expect promise(add_agent("omar", 1), send_for(5)).status() == 200
+    }
+
+    expect title().int_at("learned_delay_days") == 10
+
+    // That's 10 days after number 5 came out, and 40 after number 4.
+    expect check_in([4, 5], "2027-05-11").text_at("covers.0.outcome") == "matched"
+    expect title().int_at("learned_delay_days") == 10
+  })
+}
+
 test "a credit is final, even if the pattern changes or the issue turns up" {
   with_monthly(() => {
     (omar, id) = (add_agent("omar", 1), send_for(1))
