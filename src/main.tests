@@ -1421,6 +1421,7 @@ fn work_at_the_library(edit rng: random.Rng, agents: [TestClient]) -> Int? {
 }
 
 // The median of each title's last 12 arrivals, once there are 3, apart from promised replacements.
+// Each is timed by the highest number on its cover, and only if it's the piece that brought that.
 fn check_delays() {
   expect_same(
     "select id, learned_delay_days from title where learned_delay_days is not null",
@@ -1429,11 +1430,12 @@ fn check_delays() {
       from (
         select *, row_number() over (partition by title_id order by received_on desc, days) as age
         from (
-          select issue.title_id, received_on, greatest(received_on - max(published_on), 0) as days
+          select issue.title_id, received_on, greatest(received_on - published_on, 0) as days
           from issue join arrival on arrival.id = arrival_id
-          where (issue.title_id, volume, number) not in
-            (select {this_issue} from claim where promised_on is not null)
-          group by issue.title_id, arrival_id, received_on) journey) ranked
+          where (volume, number) >= all
+              (select volume, number from arrival_number where arrival_id = arrival.id)
+            and (issue.title_id, volume, number) not in
+              (select {this_issue} from claim where promised_on is not null)) journey) ranked
       where age <= 12 group by title_id having count(*) >= 3
       """,
   )
