@@ -32,8 +32,8 @@
   week before its deadline if that's sooner, but never on the day that it comes out.
 - The deadline is the issue's date plus the title's `claim_window_days`. That day is still in time.
 - The usual delay is the median of the last 12 arrivals, once there are 3, and is never negative. A
-  combined issue counts once, from its last number. An issue for which a replacement was ever promised
-  doesn't count.
+  combined issue counts once, as its last number. A number doesn't count if it's unexpected or a
+  duplicate, or if a replacement was ever promised for it.
 - "A later one" is a checked-in issue of the title with a higher volume and number, under any of its
   subscriptions. An unexpected number doesn't count, since it may be a slip.
 - An unexpected number is kept, and is matched if a pattern or a subscription later predicts it. An

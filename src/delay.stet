@@ -1,6 +1,6 @@
 // Learns how long a title usually takes to arrive.
 import time { Date }
-import ./issues { Issues }
+import ./issues { Arrival, Issues }
 import ./pattern { Numbering }
 
 // With fewer arrivals than this, a single stray one would set the delay.
@@ -11,42 +11,45 @@ const most_arrivals = 12
 
 data Journey { received_on: Date, days: Int }
 
-spec fn was_seen(days: Int, issues: Issues, replaced: Set<Numbering>) -> Bool {
-  any numbering, issue in issues {
-    issue.receipt is some(receipt)
+// The arrival brought the highest number on its cover that many days late, and not as a
+// replacement.
+spec fn was_seen(days: Int, arrival: Arrival, issues: Issues, replaced: Set<Numbering>) -> Bool {
+  any numbering in arrival.covers {
+    arrival.covers.all(
+      other => (other.volume, other.number) <= (numbering.volume, numbering.number)
+    )
       and not replaced.has(numbering)
-      and days == max(time.days_between(issue.published_on, receipt.received_on), 0)
+      and issues.get(numbering) is some(issue)
+      and issue.receipt?.arrival_id == arrival.id
+      and days == max(time.days_between(issue.published_on, arrival.received_on), 0)
   }
 }
 
+// A combined issue couldn't have been posted before its last number was due, so it counts as that
+// number. One that's unexpected, a second copy or a replacement says nothing about the usual post.
+fn journey_of(arrival: Arrival, issues: Issues, replaced: Set<Numbering>) -> Journey? {
+  claim if result is some(journey) { was_seen(journey.days, arrival, issues, replaced) }
+
+  last = try arrival.covers.max_by(each => (each.volume, each.number))
+  issue = try issues.get(last)
+  if issue.receipt?.arrival_id != arrival.id or replaced.has(last) { return none }
+  days = max(time.days_between(issue.published_on, arrival.received_on), 0)
+  Journey { received_on: arrival.received_on, days }
+}
+
 // Returns the median delay of the latest arrivals, or none if there are too few. An issue may come
-// before its cover date, but it's never expected before it. A replacement says nothing about the
-// usual post, so those are left out.
-pub fn learn(issues: Issues, replaced: Set<Numbering> = Set()) -> Int? {
-  // It's never negative, and it's how late some issue really was that wasn't a replacement.
-  claim if result is some(learned) { learned >= 0 and was_seen(learned, issues, replaced) }
-
-  var by_arrival = Map<Int, Journey>()
-  for numbering, issue in issues {
-    invariant every _, seen in by_arrival {
-      seen.days >= 0 and was_seen(seen.days, issues, replaced)
-    }
-
-    if replaced.has(numbering) { continue }
-    receipt = issue.receipt else continue
-    days = max(time.days_between(issue.published_on, receipt.received_on), 0)
-
-    // A combined issue counts once, and couldn't have been posted before its last number was due.
-    edit journey = by_arrival.get_or_insert(receipt.arrival_id, Journey {
-      received_on: receipt.received_on,
-      days,
-    })
-
-    journey.days = min(journey.days, days)
+// before its cover date, but it's never expected before it.
+pub fn learn(arrivals: [Arrival], issues: Issues, replaced: Set<Numbering> = Set()) -> Int? {
+  // It's never negative, and it's how late some arrival really was.
+  claim if result is some(learned) {
+    learned >= 0 and arrivals.any(arrival => was_seen(learned, arrival, issues, replaced))
   }
 
-  if by_arrival.size < fewest_arrivals { return none }
-  journeys = by_arrival.values().sorted_by(journey => (journey.received_on, -journey.days))
+  journeys = arrivals
+    .filter_map(arrival => journey_of(arrival, issues, replaced))
+    .sorted_by(journey => (journey.received_on, -journey.days))
+
+  if journeys.size < fewest_arrivals { return none }
   delays = journeys.last_items(most_arrivals).map(journey => journey.days).sorted()
   delays[delays.size / 2]
 }

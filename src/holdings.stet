@@ -241,7 +241,8 @@ pub fn refresh(records: Records, edit tx: Tx, title_id: Int, today: Date) {
   predicted = issues.expected(patterns(records, edit tx, title_id), terms)
   credited =
     Set.of(current.filter((_, history) => history.any(each => each.status == :credited)).keys())
-  after = issues.reconciled(before, predicted, load_arrivals(records, edit tx, title_id), credited)
+  arrivals = load_arrivals(records, edit tx, title_id)
+  after = issues.reconciled(before, predicted, arrivals, credited)
   save_issues(records, edit tx, title_id, before, after)
 
   // A promise counts even if its claim has since been withdrawn.
@@ -252,7 +253,7 @@ pub fn refresh(records: Records, edit tx: Tx, title_id: Int, today: Date) {
 
   tx.must_change("""
     update {records.titles()}
-    set learned_delay_days = {delay.learn(after, replaced)},
+    set learned_delay_days = {delay.learn(arrivals, after, replaced)},
       review_at = {today.start_of_day() + 24h}
     where id = {title_id}
     """)
