@@ -13,7 +13,24 @@
   owed. If a monthly turns quarterly, the price is spread over the issues that remain.
 - **What if a mistaken check-in shortened the learned delay, and so got a claim sent as `overdue`?**
   Taking it back only makes the delay grow, so we assume that rule 8 doesn't apply, and the claim
-  stays open.
+  stays open. The report then lists its issue as missing, while the title's list has it as `awaited`.
+- **Should correcting a term move its checked-in issues?** We assume not. But if two years were
+  entered as one subscription, the second year's arrivals stay with the first once they're split, and
+  the second's whole price is spread over the issues that haven't come. Taking those check-ins back
+  and entering them again moves them. The alternative is to move them with the term.
+- **Should a pattern be refused if it reuses numbers that have been checked in?** We assume that it's
+  a correction. But a new series that starts again with the title's first number replaces the old
+  pattern with no warning, and the old years' missing issues leave the report until that's re-entered.
+- **Should a claim survive when its issue's date is corrected?** It does while the issue is missing.
+  But if the new date is later, even by a day, the claim is withdrawn once the issue is no longer
+  missing, as when the delay grows, and even if a replacement was promised. And if a slip withdrew it,
+  mending that with a third date doesn't restore it, so past the deadline it's lost. The alternative
+  is to keep or restore it whenever the same subscription owes the issue.
+- **Should a credit have to match its issue's worth?** We assume not. An agent can close a claim for
+  good with 0.01, and the rest shows as `uncredited`. One credit can also use up the whole price.
+- **Should a librarian be able to undo a credit?** We assume not. But one that was given under a
+  mistaken volume number stays on the report as an extra missing issue, and the same issue can be
+  credited again under its right number.
 
 ## Rules that must always hold
 1. A combined issue satisfies every number it covers, and no others.
