@@ -246,7 +246,11 @@ fn Claim.reviewed_once_sent(self, shelf: Shelf, numbering: Numbering, before: Is
   Claim { ..self, status, moved_from: none }
 }
 
-fn Claim.stands_as_sent(self) -> Bool { @status.stands and @status != :draft }
+fn Claim.stands_as_sent(self) -> Bool {
+  claim result == (@is_with_agent() or @status == :credited)
+
+  @status.stands and @status != :draft
+}
 
 spec fn has_one_standing_at_most(history: [Claim]) -> Bool {
   every later in 0..history.size {
