@@ -1,19 +1,8 @@
 # Notes
 
 ## Open questions
-- **What if a title is usually later than its publisher's deadline?** The spec wants claims drafted
-  before the deadline, and none before an issue is overdue, but doesn't define overdue. Waiting out
-  the usual delay would forfeit every claim on such a title. So an issue counts as overdue a week
-  before its deadline at the latest, even if it may still be in the post.
-- **May a claim go out after the deadline?** We assume not. An unsent draft lapses, and the issue
-  stays on the renewal report as missing.
-- **Does the library take several copies of a title?** We assume one, so a title's subscriptions
-  can't overlap. Enter a second copy as a second title.
 - **Is the library owed the issues that a publisher drops?** We assume that the pattern says what's
   owed. If a monthly turns quarterly, the price is spread over the issues that remain.
-- **What if a mistaken check-in shortened the learned delay, and so got a claim sent as `overdue`?**
-  Taking it back only makes the delay grow, so we assume that rule 8 doesn't apply, and the claim
-  stays open. The report then lists its issue as missing, while the title's list has it as `awaited`.
 - **Should correcting a term move its checked-in issues?** We assume not. But if two years were
   entered as one subscription, the second year's arrivals stay with the first once they're split, and
   the second's whole price is spread over the issues that haven't come. Taking those check-ins back
@@ -26,11 +15,6 @@
   missing, as when the delay grows, and even if a replacement was promised. And if a slip withdrew it,
   mending that with a third date doesn't restore it, so past the deadline it's lost. The alternative
   is to keep or restore it whenever the same subscription owes the issue.
-- **Should a credit have to match its issue's worth?** We assume not. An agent can close a claim for
-  good with 0.01, and the rest shows as `uncredited`. One credit can also use up the whole price.
-- **Should a librarian be able to undo a credit?** We assume not. But one that was given under a
-  mistaken volume number stays on the report as an extra missing issue, and the same issue can be
-  credited again under its right number.
 
 ## Rules that must always hold
 1. A combined issue satisfies every number it covers, and no others.
@@ -39,15 +23,20 @@
 4. A missing issue gets a draft claim before the publisher's deadline, even if an earlier claim was
    withdrawn, and never has two claims open.
 5. The renewal report lists every issue that's missing, and none that we hold.
-6. No issue is credited twice, and credits never come to more than was paid.
+6. An issue never has two credits at once, and credits never come to more than was paid.
 7. An agent sees and answers only the claims that were sent to their own agency.
-8. No unanswered claim stays open on the strength of a check-in that has been taken back.
+8. No unanswered claim stays open on the strength of a later issue's check-in that has been taken
+   back.
+9. Only a librarian's take-back removes a credit, and nothing else changes one.
 
 ## Other rules
 - A day is a UTC day, as it is in Dakar. Dates that people enter are in the years 1900 to 2199.
 - An issue is overdue once it's more than 14 days past its date plus the title's usual delay, or a
   week before its deadline if that's sooner, but never on the day that it comes out.
 - The deadline is the issue's date plus the title's `claim_window_days`. That day is still in time.
+  No claim goes out after it, and the issue stays on the report as missing.
+- The library takes one copy of a title, so its subscriptions can't overlap. A second copy is entered
+  as a second title.
 - The usual delay is the median of the last 12 arrivals, once there are 3, and is never negative. A
   combined issue counts once, as its last number. A number doesn't count if it's unexpected or a
   duplicate, or if a replacement was ever promised for it.
@@ -65,7 +54,9 @@
 - A monthly pattern has at most 5 days. A day that a month lacks means its last day.
 - Drafts are made at each change to a title and just after each midnight, but only a librarian sends
   them. No mail goes out: agents fetch their claims.
-- A sent claim stays open past its deadline, and if it was sent as `overdue`, when the delay grows.
+- A sent claim stays open past its deadline, and if it was sent as `overdue`, when the delay grows,
+  even if a take-back made it grow. The report then has its issue as missing, and the title's list
+  as `awaited`.
 - An unanswered claim that was sent as `later_issue_arrived` is void as soon as no later issue is
   checked in and its own isn't overdue, even if that's because the delay has since grown. A void
   claim shows as `withdrawn` for good, even once its issue comes. If that goes missing, it gets a new
@@ -76,6 +67,10 @@
   is then void or another that was sent still stands. Of several, the newest is restored.
 - A promised replacement isn't claimed again. The claim stays open until it comes or is credited.
 - A credited issue is kept through pattern changes, and can still be checked in. The credit stays.
+- A credit needn't match its issue's worth. The rest shows as `uncredited`.
+- Taking back a credit removes its amount and its date, and leaves the agent's note. The claim is
+  `sent` again, or `replacement_promised` if it was promised, and its issue is no longer kept for it.
+  The other rules apply at once, so it may end up supplied, withdrawn or, unless it was promised, void.
 - A corrected term keeps its checked-in and credited issues. A subscription's agency and currency are
   fixed once a claim is sent. It can't be removed after that, or while an issue is checked in.
 - In the report, all of a subscription's issues are worth the same, and a credited issue that we lack
