@@ -976,6 +976,67 @@ test "an upgrade withdraws the claims that were left open without a cause" {
   })
 }
 
+// ## Split terms
+
+// On 2027-01-07, title 1 is a monthly with this window and this first pattern.
+fn with_title(window: Int, pattern: Str, scene: fn()) {
+  with_server(() => {
+    move_clock(-53 * 24h)
+    _ = add_agency("Baobab")
+    expect librarian().post("/titles", acta.replace("90", "{window}")).status() == 201
+    expect enter_pattern(pattern).status() == 201
+    scene()
+  })
+}
+
+// Volume 1 is 2025's. Each issue is received on the 20th of its month.
+fn receive_volume(volume: Int, except: Int? = none) {
+  for number in 1..=12 {
+    if except == number { continue }
+    arrival = check_in([number], "{2024 + volume}-{number.zero_pad(2)}-20", volume)
+    expect arrival.text_at("covers.0.outcome") == "matched"
+  }
+}
+
+// One subscription covers 2025 and 2026, and only volume 2, number 5 hasn't come.
+fn with_two_years_as_one(scene: fn()) {
+  with_title(365, monthly_from("2025-01-01", volume: 1), () => {
+    expect subscribe("2025-01-01", "2026-12-31").status() == 201
+    expect correct(`{"price":240000}`).status() == 200
+    receive_volume(1)
+    receive_volume(2, except: 5)
+    scene()
+  })
+}
+
+fn end_with_2025() {
+  expect correct(`{"ends_on":"2025-12-31","price":120000}`).status() == 200
+}
+
+// A subscription's report on one line.
+fn summary(id: Int) -> Text {
+  shown = librarian().get("/subscriptions/{id}/report")
+  missing = List.filled_by(shown.int_at("missing.size"), at => {
+    "{shown.int_at("missing.{at}.volume")}/{shown.int_at("missing.{at}.number")}"
+  })
+
+  counts = "{shown.int_at("received")} of {shown.int_at("expected")}"
+  "{counts}, lacks [{missing.join(" ")}] worth {shown.json_at("missing_value")}"
+}
+
+test "splitting a term moves its checked-in issues to the subscription that has their dates" {
+  with_two_years_as_one(() => {
+    dates: Sql = "select volume, number, published_on, arrival_id from issue order by 1, 2"
+    before = stored(dates)
+    end_with_2025()
+    expect summary(1) == "23 of 23, lacks [] worth 0.00"
+
+    expect subscribe("2026-01-01", "2026-12-31").status() == 201
+    expect summary(2) == "11 of 12, lacks [2/5] worth 10000.00"
+    expect summary(1) == "12 of 12, lacks [] worth 0.00" and stored(dates) == before
+  })
+}
+
 // ## What the database refuses, whoever asks
 
 test "the database guards claims and credits from a statement that no route would send" {
