@@ -1138,6 +1138,13 @@ fn check_issues() {
       """,
   )
 
+  // No report counts an issue that another subscription paid for, unless it has been credited.
+  expect_none("""
+    select {this_issue} from issue join subscription using (title_id)
+    where published_on between starts_on and ends_on and subscription_id <> subscription.id
+    except select {this_issue} from claim where status = 'credited'
+    """)
+
   // Checked-in and credited issues stay, and all others are as predicted.
   kept: Sql = """
     select {this_issue} from issue where arrival_id is not null
@@ -1506,12 +1513,15 @@ fn live_through_a_year(seed: u64) {
   with_two_titles(agents => {
     var rng = random.new(seed)
     for _ in 0..60 {
-      held: Sql = "select arrival_id, issue.* from issue where arrival_id is not null"
+      held: Sql =
+        "select arrival_id, {this_issue}, published_on from issue where arrival_id is not null"
+      placed: Sql = "select {this_issue}, subscription_id from issue"
       credited: Sql = """
         select claim.*, issue.subscription_id, issue.published_on
         from claim join issue using ({this_issue}) where status = 'credited'
         """
       (was_held, was_credited) = (test_db.rows(held), test_db.rows(credited))
+      was_placed = test_db.rows(placed)
       taken_back = work_at_the_library(edit rng, agents)
 
       check_rules()
@@ -1519,6 +1529,14 @@ fn live_through_a_year(seed: u64) {
       (still_held, still_credited) = (test_db.rows(held), test_db.rows(credited))
       expect was_held.all(row => still_held.has(row) or row[0]?.to_int() == taken_back)
       expect was_credited.all(row => still_credited.has(row))
+
+      // An issue whose date is in no term has stayed where it was.
+      in_no_term = test_db.rows("""
+        {placed} where not exists (select from subscription
+          where title_id = issue.title_id and published_on between starts_on and ends_on)
+        """)
+      expect in_no_term.all(row => was_placed.has(row))
+
       for at, agent in agents {
         seen = agent.get("/agency/claims")
         expect List.filled_by(seen.int_at("items.size"), i => seen.int_at("items.{i}.id"))
