@@ -3,10 +3,6 @@
 ## Open questions
 - **Is the library owed the issues that a publisher drops?** We assume that the pattern says what's
   owed. If a monthly turns quarterly, the price is spread over the issues that remain.
-- **Should correcting a term move its checked-in issues?** We assume not. But if two years were
-  entered as one subscription, the second year's arrivals stay with the first once they're split, and
-  the second's whole price is spread over the issues that haven't come. Taking those check-ins back
-  and entering them again moves them. The alternative is to move them with the term.
 - **Should a pattern be refused if it reuses numbers that have been checked in?** We assume that it's
   a correction. But a new series that starts again with the title's first number replaces the old
   pattern with no warning, and the old years' missing issues leave the report until that's re-entered.
@@ -71,8 +67,10 @@
 - Taking back a credit removes its amount and its date, and leaves the agent's note. The claim is
   `sent` again, or `replacement_promised` if it was promised, and its issue is no longer kept for it.
   The other rules apply at once, so it may end up supplied, withdrawn or, unless it was promised, void.
-- A corrected term keeps its checked-in and credited issues. A subscription's agency and currency are
-  fixed once a claim is sent. It can't be removed after that, or while an issue is checked in.
+- A checked-in issue keeps its date, and belongs to the subscription whose term has that date. If no
+  term has it, it stays where it was. A credited issue stays with the subscription that was credited.
+- A subscription's agency and currency are fixed once a claim is sent. It can't be removed after
+  that, or while an issue is checked in.
 - In the report, all of a subscription's issues are worth the same, and a credited issue that we lack
   is still missing. `uncredited` is the missing value less all credits, and never negative. If no
   issue is predicted at all, the whole price is missing.

@@ -221,5 +221,27 @@ pub Migrations is db.Schema {
         or not exists (select 1 from claim where subscription_id = old.id and sent_on is not null)
         """,
     ),
+    // While its arrival stands, all that an issue can do is move to the term that has its date.
+    db_rules.on_update(
+      "checked_in_only_follows_its_term",
+      "issue",
+      """
+        not exists (select 1 from arrival where id = old.arrival_id) or (
+          new.title_id = old.title_id and new.volume = old.volume and new.number = old.number
+          and new.published_on = old.published_on and new.arrival_id = old.arrival_id
+          and exists (select 1 from subscription
+            where id = new.subscription_id and new.published_on between starts_on and ends_on))
+        """,
+    ),
+    db_rules.drop("checked_in_never_changes"),
+    // Otherwise a change of pattern could be the review that moves an issue stranded by a split.
+    db.step(
+      "review_split_terms",
+      """
+        update title set review_at = now() where id in (
+          select title_id from issue join subscription using (title_id)
+          where published_on between starts_on and ends_on and subscription_id <> subscription.id)
+        """,
+    ),
   ]
 }

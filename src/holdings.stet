@@ -88,18 +88,43 @@ pub fn load_shelf(records: Records, edit tx: Tx, title_id: Int) -> Shelf {
   Shelf(load_issues(records, edit tx, title_id), timing, fields.today())
 }
 
-// An issue that has changed is deleted and added again, so that any number take two statements.
+fn issues_among(
+  records: Records,
+  title_id: Int,
+  numberings: [Numbering],
+) -> sql.Writable<access.Issues, sql.Everyone> {
+  (volumes, numbers) = (numberings.map(each => each.volume), numberings.map(each => each.number))
+  records.issues().where("""
+    title_id = {title_id} and (volume, number) in
+      (select * from unnest({volumes}::bigint[], {numbers}::bigint[]))
+    """)
+}
+
+// An issue that has changed is deleted and added again, so that any number take two statements. But
+// one that was checked in is never deleted, and only its subscription can have changed.
 fn save_issues(records: Records, edit tx: Tx, title_id: Int, before: Issues, after: Issues) {
-  stale = before.keys().filter(numbering => after.get(numbering) != before.get(numbering))
-  if not stale.is_empty() {
-    (volumes, numbers) = (stale.map(each => each.volume), stale.map(each => each.number))
-    tx.execute("""
-      delete from {records.issues()} where title_id = {title_id} and (volume, number) in
-        (select * from unnest({volumes}::bigint[], {numbers}::bigint[]))
-      """)
+  var stale = List<Numbering>(), moved_to = Map<Int, List<Numbering>>()
+  for numbering, issue in before {
+    if after.get(numbering) == issue { continue }
+    if issue.receipt is none {
+      stale.push(numbering)
+    } else {
+      moved_to.get_or_insert(after[numbering].subscription_id, []).push(numbering)
+    }
   }
 
-  fresh = after.filter((numbering, issue) => before.get(numbering) != issue)
+  for id, moved in moved_to {
+    tx.execute("update {issues_among(records, title_id, moved)} set subscription_id = {id}")
+  }
+
+  if not stale.is_empty() {
+    tx.execute("delete from {issues_among(records, title_id, stale)}")
+  }
+
+  fresh = after.filter((numbering, issue) => {
+    before.get(numbering) != issue and before.get(numbering)?.receipt is none
+  })
+
   _ = tx.insert_all(
     records.issues(),
     fresh.map((numbering, issue) => IssueRow {
@@ -214,17 +239,26 @@ pub fn refresh(records: Records, edit tx: Tx, title_id: Int, today: Date) {
     }
   }
 
+  // The same ones stay with their subscriptions, while the others follow the terms that were used
+  // to predict them.
+  claim before issues.refiled(given, followed, kept) {
+    (last issues.reconciled(_, _, _, credited) returned decided
+        and identical(given, decided)
+        and identical(kept, credited))
+      and (last issues.expected(_, paid) returned _ and followed == paid)
+  }
+
   // The claims are reviewed as of today, against the issues as they were loaded and as they're
   // saved.
   claim before claims.review(given, was, now) {
     now.today == today
       and (last current_claims returned loaded and identical(given, loaded))
       and (last load_issues returned stored and identical(was, stored))
-      and (last issues.reconciled returned decided and identical(now.issues, decided))
+      and (last issues.refiled returned decided and identical(now.issues, decided))
   }
 
   claim before save_issues(_, _, _, _, saved) {
-    last issues.reconciled returned decided and identical(saved, decided)
+    last issues.refiled returned decided and identical(saved, decided)
   }
 
   claim before save_review(_, _, _, _, saved, _) {
@@ -242,7 +276,7 @@ pub fn refresh(records: Records, edit tx: Tx, title_id: Int, today: Date) {
   credited =
     Set.of(current.filter((_, history) => history.any(each => each.status == :credited)).keys())
   arrivals = load_arrivals(records, edit tx, title_id)
-  after = issues.reconciled(before, predicted, arrivals, credited)
+  after = issues.refiled(issues.reconciled(before, predicted, arrivals, credited), terms, credited)
   save_issues(records, edit tx, title_id, before, after)
 
   // A promise counts even if its claim has since been withdrawn.

@@ -19,6 +19,10 @@ pub data Term is Row { id: Int, starts_on: Date, ends_on: Date }
 
 spec fn Term.pays_for(self, date: Date) -> Bool { not (date < @starts_on or date > @ends_on) }
 
+fn term_with(date: Date, terms: [Term]) -> Term? {
+  terms.first_where(term => term.starts_on <= date <= term.ends_on)
+}
+
 pub fn expected(patterns: [Pattern], terms: [Term]) -> Issues {
   claim every _, issue in result { issue.receipt is none }
   claim if terms.is_empty() { result.is_empty() }
@@ -53,8 +57,7 @@ fn paid_for(predictions: [Prediction], terms: [Term]) -> Issues {
 
   var issues = Issues()
   for each in predictions {
-    term =
-      terms.first_where(term => term.starts_on <= each.published_on <= term.ends_on) else continue
+    term = term_with(each.published_on, terms) else continue
     issues[each.numbering] = Issue { subscription_id: term.id, published_on: each.published_on }
   }
 
@@ -130,6 +133,35 @@ pub fn reconciled(
   }
 
   for arrival in arrivals { check_in(edit issues, arrival) }
+
+  issues
+}
+
+// Gives each checked-in issue to the subscription whose term has its date, as when a term is split.
+// One that's credited, or whose date is in no term, stays where it is.
+pub fn refiled(current: Issues, terms: [Term], credited: Set<Numbering>) -> Issues {
+  claim every numbering, _ in result { current.has(numbering) }
+
+  // No issue is lost, or gets another date or arrival.
+  claim every numbering, was in current {
+    result.get(numbering) is some(issue)
+      and issue.published_on == was.published_on
+      and issue.receipt == was.receipt
+      and if was.receipt is not none
+          and not credited.has(numbering)
+          and terms.any(term => term.pays_for(was.published_on)) {
+            terms.any(term => term.id == issue.subscription_id and term.pays_for(was.published_on))
+          } else {
+            issue.subscription_id == was.subscription_id
+          }
+  }
+
+  var issues = copy current
+  for numbering, issue in current {
+    if issue.receipt is none or credited.has(numbering) { continue }
+    term = term_with(issue.published_on, terms) else continue
+    issues[numbering] = Issue { ..issue, subscription_id: term.id }
+  }
 
   issues
 }

@@ -1037,6 +1037,60 @@ test "splitting a term moves its checked-in issues to the subscription that has 
   })
 }
 
+test "checked-in issues follow their terms back, and the database lets them go nowhere else" {
+  with_two_years_as_one(() => {
+    end_with_2025()
+    _ = subscribe("2026-01-01", "2026-12-31")
+    expect librarian().patch("/subscriptions/2", `{"starts_on":"2026-07-01"}`).status() == 200
+    expect summary(2) == "11 of 11, lacks [] worth 0.00"
+    expect correct(`{"ends_on":"2026-03-01"}`).status() == 200
+    expect summary(1) == "15 of 15, lacks [] worth 0.00"
+    expect summary(2) == "8 of 8, lacks [] worth 0.00"
+
+    changes: List<Sql> = [
+      "subscription_id = 2",
+      "published_on = published_on + 1",
+      "arrival_id = null",
+      "volume = 9",
+    ]
+
+    for change in changes {
+      expect is_refused("update issue set {change} where volume = 1 and number = 1")
+    }
+  })
+}
+
+test "a credited issue stays with the subscription that was credited, even once it has come" {
+  with_monthly(() => {
+    _ = check_in([3])
+    expect credit(add_agent("omar", 1), send_for(2)).status() == 200
+    _ = check_in([2])
+    hand_over_in_february()
+    expect stored("select number, subscription_id from issue where number <= 3 order by 1")
+      == "1 1, 2 1, 3 2"
+  })
+}
+
+test "an upgrade moves the issues that a split had stranded" {
+  // The title has had today's review. Number 2 is still with the first subscription.
+  old_rows: Sql = """
+    insert into agency (name) values ('Baobab');
+    insert into title (name, publisher, claim_window_days, review_at)
+      values ('Acta Sahelica', 'Teranga Press', 180, '2027-03-02');
+    insert into subscription (title_id, agency_id, starts_on, ends_on, price, currency)
+      values (1, 1, '2027-01-01', '2027-01-31', 10000, 'XOF'),
+        (1, 1, '2027-02-01', '2027-02-28', 10000, 'XOF');
+    insert into arrival (title_id, received_on, checked_in_by) values (1, '2027-02-20', 1);
+    insert into arrival_number values (1, 12, 1), (1, 12, 2);
+    insert into issue values (1, 12, 1, 1, '2027-01-01', 1), (1, 12, 2, 1, '2027-02-01', 1)
+    """
+
+  test_db.run(main, database.Migrations.steps[..25], inserts: [old_rows], () => {
+    wait(30s)
+    expect [1, 2].all(id => summary(id) == "1 of 1, lacks [] worth 0.00")
+  })
+}
+
 // ## What the database refuses, whoever asks
 
 test "the database guards claims and credits from a statement that no route would send" {
