@@ -1091,6 +1091,39 @@ test "an upgrade moves the issues that a split had stranded" {
   })
 }
 
+// ## A new series
+
+fn with_2025_paid_for(scene: fn()) {
+  with_title(365, monthly_from("2025-01-01", volume: 1), () => {
+    expect subscribe("2025-01-01", "2025-12-31").status() == 201
+    scene()
+  })
+}
+
+test "a pattern can't start again with a number that came long ago" {
+  with_2025_paid_for(() => {
+    receive_volume(1, except: 5)
+    for (number, named) in [(1, 1), (5, 6), (12, 12)] {
+      refusal = enter_pattern(monthly_from("2027-01-01", number, volume: 1))
+      expect refusal.status() == 409 and refusal.text_at("code") == "numbering_goes_back"
+      expect refusal.contains("Volume 1, number {named} was received")
+      expect refusal.contains("Enter a new series as a new title.")
+    }
+
+    expect summary(1) == "11 of 12, lacks [1/5] worth 10000.00"
+    expect enter_pattern(monthly_from("2027-01-01", volume: 3)).status() == 201
+  })
+}
+
+test "an issue may have come up to 180 days before the date that a pattern gives it" {
+  with_2025_paid_for(() => {
+    _ = check_in([1], "2025-01-20", volume: 1)
+    expect enter_pattern(monthly_from("2025-07-20", volume: 1)).status() == 409
+    expect enter_pattern(monthly_from("2025-07-19", volume: 1)).status() == 201
+    expect issue_list().text_at("items.0.published_on") == "2025-01-01"
+  })
+}
+
 // ## What the database refuses, whoever asks
 
 test "the database guards claims and credits from a statement that no route would send" {
