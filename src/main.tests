@@ -1124,6 +1124,35 @@ test "an issue may have come up to 180 days before the date that a pattern gives
   })
 }
 
+// Volume 2 is unexpected, and second copies may be dated before the first.
+test "a pattern is refused just when it would reuse the number of an issue that came long before" {
+  set_time_limit(5m)
+  seed = each(1..=3)
+  with_2025_paid_for(() => {
+    var rng = random.new(u64(seed)), refusals = 0
+    for _ in 0..25 {
+      age = rng.below(700)
+      _ = check_in([1 + rng.below(8)], days_from_now(-age), volume: 1 + rng.below(2))
+      day = days_from_now(pick(edit rng, [-200, 0, 180, 180, 181, 181, 400]) - age)
+      (volume, number) = (pick(edit rng, [1, 1, 1, 2]), 1 + rng.below(9))
+      received = stored("""
+        select min(received_on) + 180 from issue join arrival on arrival.id = arrival_id
+        where (volume, number) >= ({volume}, {number})
+        """)
+
+      is_reused = received != "null" and received < day
+      expect enter_pattern(monthly_from(day, number, volume)).status()
+        == if is_reused { 409 } else { 201 }
+      if is_reused { refusals += 1 }
+
+      // This replaces the new pattern, so that it's never the reason for a refusal.
+      expect enter_pattern(monthly_from("2024-01-01", volume: 0)).status() == 201
+    }
+
+    expect 0 < refusals < 25
+  })
+}
+
 // ## What the database refuses, whoever asks
 
 test "the database guards claims and credits from a statement that no route would send" {
