@@ -3,9 +3,6 @@
 ## Open questions
 - **Is the library owed the issues that a publisher drops?** We assume that the pattern says what's
   owed. If a monthly turns quarterly, the price is spread over the issues that remain.
-- **Should a pattern be refused if it reuses numbers that have been checked in?** We assume that it's
-  a correction. But a new series that starts again with the title's first number replaces the old
-  pattern with no warning, and the old years' missing issues leave the report until that's re-entered.
 - **Should a claim survive when its issue's date is corrected?** It does while the issue is missing.
   But if the new date is later, even by a day, the claim is withdrawn once the issue is no longer
   missing, as when the delay grows, and even if a replacement was promised. And if a slip withdrew it,

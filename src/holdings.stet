@@ -10,7 +10,7 @@ import ./claims { Claim, Claims, Grounds, Histories, Review, Status }
 import ./delay
 import ./fields
 import ./issues { Arrival, Issue, Issues, Receipt, Term }
-import ./pattern { Numbering, Pattern }
+import ./pattern { CheckedIn, Numbering, Pattern }
 import ./shelf { Shelf, Timing }
 
 // Every change to a title's records begins with this, so that they take turns.
@@ -29,6 +29,15 @@ pub fn patterns(records: Records, edit tx: Tx, title_id: Int) -> List<Pattern> {
     """)
 
   saved.map(each => each.value)
+}
+
+// Lowest first. Unexpected numbers and duplicates aren't among them.
+pub fn checked_in(records: Records, edit tx: Tx, title_id: Int) -> List<CheckedIn> {
+  tx.all<CheckedIn>("""
+    select volume, number, received_on
+    from {records.issues()} join {records.arrivals()} on arrival.id = arrival_id
+    where issue.title_id = {title_id} order by volume, number
+    """)
 }
 
 data CoveredNumber is Row { arrival_id: Int, received_on: Date, numbering: Numbering }

@@ -225,6 +225,7 @@ test "an issue that came before its renewal was entered is matched then" {
 
 test "a new pattern leaves checked-in issues as they were, and so does the database" {
   with_monthly(() => {
+    skip_to("2027-05-01")
     _ = check_in([2, 9])
     before = (issue_list().json_at("items.1"), issue_list().json_at("items.8"))
     _ = enter_pattern(monthly_from("2027-10-20"))

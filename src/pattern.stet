@@ -247,7 +247,18 @@ fn Monthly.dates(self, first: Date, last: Date) -> List<Date> {
 
 spec fn month_count(date: Date) -> Int { date.year * 12 + date.month }
 
-pub type Refusal = first_issue_off_schedule | numbering_goes_back
+pub type Refusal = first_issue_off_schedule | numbering_goes_back | reuses_number(Numbering)
+
+// If an issue came more than this many days before a pattern that would give its number again, the
+// pattern is a new series and not a correction.
+pub const most_days_early = 180
+
+pub data CheckedIn is Row { numbering: Numbering, received_on: Date }
+
+spec fn Pattern.reuses(self, issue: CheckedIn) -> Bool {
+  (issue.numbering.volume, issue.numbering.number) >= (@volume, @number)
+    and time.days_between(issue.received_on, @first_issue_on) > 180
+}
 
 // Both the dates and the numbers that they begin with rise.
 spec fn follow_one_another(patterns: [Pattern]) -> Bool {
@@ -265,9 +276,10 @@ spec fn Pattern.replaces(self, other: Pattern) -> Bool {
 
 // Returns a title's patterns once `new` has been entered. It replaces any that begin with the same
 // issue, or no earlier.
-pub fn amended(patterns: [Pattern], new: Pattern) -> List<Pattern> {
+pub fn amended(patterns: [Pattern], new: Pattern, held: [CheckedIn] = []) -> List<Pattern> {
   claim succeeds
     == (new.is_issue_day(new.first_issue_on)
+      and not held.any(issue => new.reuses(issue))
       and every each in patterns { new.replaces(each) or each.first().is_before(new.first()) })
 
   claim if succeeds {
@@ -277,6 +289,13 @@ pub fn amended(patterns: [Pattern], new: Pattern) -> List<Pattern> {
   claim if succeeds and follow_one_another(patterns) { follow_one_another(result) }
 
   if new.dates(new.first_issue_on).is_empty() { fail Refusal.first_issue_off_schedule }
+  for issue in held {
+    if not issue.numbering.is_before(new.first())
+        and time.days_between(issue.received_on, new.first_issue_on) > most_days_early {
+      fail Refusal.reuses_number(issue.numbering)
+    }
+  }
+
   kept = patterns.filter(each => {
     each.first_issue_on < new.first_issue_on and each.first() != new.first()
   })

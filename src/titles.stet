@@ -115,15 +115,20 @@ fn enter_pattern(librarian: Librarian, edit tx: Tx, id: Int, new: Pattern) -> Cr
   records = librarian.records
   holdings.lock_title(records, edit tx, id)
   current = holdings.patterns(records, edit tx, id)
-  amended = pattern.amended(current, new) catch refusal {
+  held = holdings.checked_in(records, edit tx, id)
+  amended = pattern.amended(current, new, held) catch refusal {
     fail match refusal {
       :first_issue_off_schedule => error.bad_request(
         "first_issue_on must be on one of the pattern's days, in one of its months.",
-        code: "{refusal}",
+        code: "first_issue_off_schedule",
       )
       :numbering_goes_back => error.conflict(
         "An earlier pattern begins with a higher number. Enter a new series as a new title.",
-        code: "{refusal}",
+        code: "numbering_goes_back",
+      )
+      :reuses_number(issue) => error.conflict(
+        "Volume {issue.volume}, number {issue.number} was received more than {pattern.most_days_early} days before first_issue_on. Enter a new series as a new title.",
+        code: "numbering_goes_back",
       )
     }
   }
