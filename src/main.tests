@@ -1154,6 +1154,70 @@ test "a pattern is refused just when it would reuse the number of an issue that 
   })
 }
 
+// ## Corrected dates
+
+fn redate(first_issue_on: Str) {
+  expect enter_pattern(monthly_from(first_issue_on, volume: 1)).status() == 201
+}
+
+fn first_issues_claims() -> Text {
+  stored("select status from claim where volume = 1 and number = 1 order by id")
+}
+
+// Claim 1 has been sent for volume 1, number 1, as overdue. The scene is given its agent.
+fn with_claim_for(first_issue_on: Str, scene: fn(TestClient)) {
+  with_title(180, monthly_from(first_issue_on, volume: 1), () => {
+    assume_delay(10)
+    expect subscribe("2026-09-01", "2027-08-31").status() == 201
+    expect send(1).text_at("published_on") == first_issue_on
+    scene(add_agent("omar", 1))
+  })
+}
+
+fn shorten_window() {
+  expect librarian().patch("/titles/1", `{"claim_window_days":60}`).status() == 200
+}
+
+test "a claim that a later date left open stays open when the delay grows" {
+  with_claim_for("2026-11-28", omar => {
+    promised = promise(omar, 1)
+    redate("2026-11-29")
+    expect first_issues_claims() == "replacement_promised"
+    for days in [60, 10] {
+      assume_delay(days)
+      expect first_issues_claims() == "replacement_promised"
+    }
+
+    expect omar.get("/agency/claims").json_at("items.0") == promised.body
+  })
+}
+
+test "mending a slip restores a claim on any date that leaves its issue missing" {
+  slipped = each(monthly_from("2027-01-27", volume: 1), monthly_from("2026-09-29", volume: 21))
+  mended = each("2026-09-30", "2026-09-28")
+  with_claim_for("2026-09-29", omar => {
+    shorten_window()
+    expect enter_pattern(slipped).status() == 201 and first_issues_claims() == "withdrawn"
+    redate(mended)
+    expect first_issues_claims() == "sent"
+    expect report().json_at("missing.0.missed_deadline") == "false"
+    expect credit(omar, 1).status() == 200
+  })
+}
+
+test "a postponed issue that only becomes overdue as days pass gets a new draft" {
+  with_claim_for("2026-09-29", _ => {
+    shorten_window()
+    redate("2027-01-27")
+    skip_to("2027-02-21")
+    expect first_issues_claims() == "withdrawn, draft"
+    redate("2027-01-27")
+    expect first_issues_claims() == "withdrawn, draft"
+    redate("2027-01-26")
+    expect first_issues_claims() == "sent, withdrawn"
+  })
+}
+
 // ## What the database refuses, whoever asks
 
 test "the database guards claims and credits from a statement that no route would send" {
