@@ -392,6 +392,32 @@ pub proof fn mending_restores(open: Claim, right: Shelf, slipped: Shelf, numberi
   }
 }
 
+// While its issue stays where it is, and doesn't come, no delay, window or day costs us a claim
+// that was promised or sent as overdue, whatever date it was sent with.
+pub proof fn stays_open_in_place(open: Claim, shelf: Shelf, numbering: Numbering) {
+  require open.status is :sent | :replacement_promised
+  require open.promised_on is not none or open.grounds.reason == :overdue
+
+  claim if open.is_owed(shelf, numbering) {
+    open.reviewed(shelf, numbering, shelf.issues.get(numbering)).status is :sent
+      | :replacement_promised
+  }
+}
+
+// A correction that leaves an issue missing under a sent claim's subscription leaves that claim
+// open, on any date, whatever had become of it short of a credit or being void.
+pub proof fn any_date_mends(sent: Claim, shelf: Shelf, numbering: Numbering, before: Issue?) {
+  require sent.sent_on is not none and not sent.is_void
+  require sent.status is :sent | :replacement_promised | :supplied | :withdrawn
+
+  spec after = shelf.issues.get(numbering)
+  spec is_corrected =
+    before?.subscription_id != after?.subscription_id or before?.published_on != after?.published_on
+  claim if is_corrected and sent.is_owed(shelf, numbering) and shelf.is_missing(numbering) {
+    sent.reviewed(shelf, numbering, before).status is :sent | :replacement_promised
+  }
+}
+
 // Reviewing a claim a second time changes nothing, so the daily review can't undo a request's.
 pub proof fn reviews_settle(first: Claim, shelf: Shelf, numbering: Numbering, before: Issue?) {
   require first.status != :draft or first.sent_on is none

@@ -1766,6 +1766,60 @@ test "no sent claim is lost, however often its issue moves between subscriptions
   })
 }
 
+// Most corrections are by a few days, and the rest postpone the issues or drop them.
+fn shift_dates_or_delay(edit rng: random.Rng, agents: [TestClient]) {
+  match rng.below(10) {
+    0..=3 => {
+      day = "2027-0{pick(edit rng, [1, 1, 1, 4, 6])}-0{1 + rng.below(5)}"
+      volume = pick(edit rng, [12, 12, 12, 12, 21])
+      expect enter_pattern(monthly_from(day, volume: volume)).status() == 201
+    }
+    4 | 5 => for id in ids("select id from claim where status = 'draft' order by id") {
+      if rng.below(3) > 0 { expect send(id).status() == 200 }
+    }
+    6 => answer_something(edit rng, agents)
+    7 | 8 => assume_delay(pick(edit rng, [0, 0, 90, 200]))
+    else => skip_to(days_from_now(1 + rng.below(40)))
+  }
+}
+
+test "only a correction withdraws or restores an overdue claim, and any date can restore it" {
+  set_time_limit(5m)
+  seed = each(1..=4)
+  with_two_titles(agents => {
+    var rng = random.new(u64(seed))
+    expect librarian().patch("/titles/1", `{"claim_window_days":240}`).status() == 200
+    skip_to("2027-06-01")
+    for _ in 0..30 {
+      placed: Sql = """
+        select claim.id, issue.subscription_id, issue.published_on
+        from claim left join issue using ({this_issue}) where sent_on is not null
+        """
+      withdrawn: Sql = "select id from claim where status = 'withdrawn' and sent_on is not null"
+      (was_placed, was_withdrawn) = (test_db.rows(placed), ids(withdrawn))
+      shift_dates_or_delay(edit rng, agents)
+      check_rules()
+
+      // These are withdrawn, though their issues are missing and no agent has a claim to answer.
+      unclaimed = ids("""
+        select id from claim join ({missing_issues}) missing using ({this_issue}, subscription_id)
+        where sent_on is not null and ({this_issue}) not in
+          (select {this_issue} from claim where ({is_open} or status = 'credited'))
+        """)
+
+      (now_placed, now_withdrawn) = (test_db.rows(placed), ids(withdrawn))
+      for row in was_placed {
+        id = row[0]?.to_int() else panic("it's an id")
+        if now_placed.has(row) {
+          expect now_withdrawn.has(id) == was_withdrawn.has(id)
+        } else {
+          expect not unclaimed.has(id)
+        }
+      }
+    }
+  })
+}
+
 // ## Access
 
 fn set_up_agency(name: Str) -> Customer {
