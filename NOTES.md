@@ -3,11 +3,11 @@
 ## Open questions
 - **Is the library owed the issues that a publisher drops?** We assume that the pattern says what's
   owed. If a monthly turns quarterly, the price is spread over the issues that remain.
-- **Should a claim survive when its issue's date is corrected?** It does while the issue is missing.
-  But if the new date is later, even by a day, the claim is withdrawn once the issue is no longer
-  missing, as when the delay grows, and even if a replacement was promised. And if a slip withdrew it,
-  mending that with a third date doesn't restore it, so past the deadline it's lost. The alternative
-  is to keep or restore it whenever the same subscription owes the issue.
+- **Should an earlier date count against a claim?** The ticket treats a claim as sent for any new date
+  that leaves it open. So after a slip to an earlier date, mending it is a postponement, and withdraws
+  the claim if the delay has grown so that the issue isn't missing. It's drafted again in time. We
+  make one exception, since mending a slip should restore: the date that the claim was really sent
+  with is never a postponement, and still restores it. The alternative is to count only later dates.
 
 ## Rules that must always hold
 1. A combined issue satisfies every number it covers, and no others.
@@ -55,9 +55,13 @@
   claim shows as `withdrawn` for good, even once its issue comes. If that goes missing, it gets a new
   draft. An answered claim is never void.
 - A sent or promised claim is also withdrawn if its issue is dropped, moves to another subscription,
-  or is postponed and no longer missing. Putting the issue back, on the date that it had when the
-  claim was sent or when it was withdrawn, restores the claim and withdraws any draft, unless the claim
-  is then void or another that was sent still stands. Of several, the newest is restored.
+  or is postponed and no longer missing. One that a new date leaves open is from then on treated as
+  if sent for that date, but still shows the date and deadline that it was sent with.
+- A withdrawn claim that was sent comes back when its issue is put back under its subscription, on
+  the date that it had when the claim was sent or withdrawn. Any other date will do if a correction
+  changes the issue's date or subscription, or predicts it again, and leaves it missing. Any draft
+  gives way, but another sent claim that stands doesn't, and a void claim never returns. Of several,
+  the newest does. A postponed issue that only becomes overdue as days pass gets a new draft.
 - A promised replacement isn't claimed again. The claim stays open until it comes or is credited.
 - A credited issue is kept through pattern changes, and can still be checked in. The credit stays.
 - A credit needn't match its issue's worth. The rest shows as `uncredited`.

@@ -82,35 +82,41 @@ spec fn Claim.is_owed(self, shelf: Shelf, numbering: Numbering) -> Bool {
 }
 
 // Its subscription still owes the issue, and that's either missing today, or was overdue or
-// promised and hasn't been postponed since.
-spec fn Claim.has_cause(self, shelf: Shelf, numbering: Numbering) -> Bool {
-  issue = shelf.issues.get(numbering) else return false
+// promised and hasn't just been postponed.
+spec fn Claim.has_cause(self, shelf: Shelf, numbering: Numbering, before: Issue?) -> Bool {
   was_due = @grounds.reason == :overdue or @promised_on is not none
-  @is_owed(shelf, numbering)
-    and (shelf.is_missing(numbering) or (was_due and issue.published_on <= @grounds.published_on))
+  is_postponed = @is_just_postponed(before, shelf.issues.get(numbering))
+  @is_owed(shelf, numbering) and (shelf.is_missing(numbering) or (was_due and not is_postponed))
 }
 
 // It was sent, and it's neither credited nor withdrawn.
 spec fn Claim.is_with_agent(self) -> Bool { @status is :sent | :replacement_promised | :supplied }
 
-// It was sent and then withdrawn, but not for good, and its issue is back where it was when the
-// claim was sent, or when it was withdrawn.
-spec fn Claim.is_put_back(self, shelf: Shelf, numbering: Numbering) -> Bool {
+// It was sent and then withdrawn, but not for good, and its issue is back with its subscription.
+// That's on the date that it had when the claim was sent or withdrawn, or on any date if the change
+// that's being reviewed put it there, and it's missing.
+spec fn Claim.is_put_back(self, shelf: Shelf, numbering: Numbering, before: Issue?) -> Bool {
   issue = shelf.issues.get(numbering) else return false
+  was_there = before is some(was)
+    and was.subscription_id == issue.subscription_id
+    and was.published_on == issue.published_on
   @status == :withdrawn
     and @sent_on is not none
     and not @is_void
     and issue.subscription_id == @grounds.subscription_id
-    and (issue.published_on == @grounds.published_on or @moved_from == issue.published_on)
+    and (issue.published_on == @grounds.published_on
+      or @moved_from == issue.published_on
+      or (not was_there and shelf.is_missing(numbering)))
 }
 
-// The change that's being reviewed gave the issue a new date, which is later than the claimed one.
-// Putting an issue back doesn't count.
+// The change that's being reviewed gave the issue a later date than it had. Putting an issue back
+// doesn't count, and nor does giving it the very date that the claim was sent with.
 spec fn Claim.is_just_postponed(self, before: Issue?, after: Issue?) -> Bool {
   issue = after else return false
   @is_with_agent()
-    and issue.published_on > @grounds.published_on
-    and not (before is some(was) and was.published_on == issue.published_on)
+    and issue.published_on != @grounds.published_on
+    and before is some(was)
+    and issue.published_on > was.published_on
 }
 
 // Returns the claim as it should be today. `before` is its issue as it was until the change that's
@@ -143,8 +149,8 @@ pub fn Claim.reviewed(self, shelf: Shelf, numbering: Numbering, before: Issue?) 
 
   // A claim that's with its agent, or whose issue is put back, is open just while it has a cause,
   // and supplied just while we hold the issue. Any other that isn't a draft stays as it is.
-  claim if @is_with_agent() or @is_put_back(shelf, numbering) {
-    if @has_cause(shelf, numbering) {
+  claim if @is_with_agent() or @is_put_back(shelf, numbering, before) {
+    if @has_cause(shelf, numbering, before) {
       result.status is :sent | :replacement_promised
     } else if shelf.issues.get(numbering)?.receipt is not none {
       result.status == :supplied
@@ -175,7 +181,7 @@ pub fn Claim.reviewed(self, shelf: Shelf, numbering: Numbering, before: Issue?) 
   // cause away. No other claim is, and nothing brings a void claim back.
   claim if not @is_void {
     result.is_void
-      == ((@is_with_agent() or @is_put_back(shelf, numbering))
+      == ((@is_with_agent() or @is_put_back(shelf, numbering, before))
         and @promised_on is none
         and @grounds.reason == :later_issue_arrived
         and @is_owed(shelf, numbering)
@@ -185,7 +191,7 @@ pub fn Claim.reviewed(self, shelf: Shelf, numbering: Numbering, before: Issue?) 
 
   claim if @status == :withdrawn and @is_void { result == self }
 
-  // The only other date that can restore a claim is the one its issue had when it was withdrawn.
+  // The only date that a claim remembers is the one that its issue had when it was withdrawn.
   claim result.moved_from is none
     or result.moved_from == @moved_from
     or (@is_with_agent() and result.moved_from == before?.published_on)
@@ -208,38 +214,42 @@ pub fn Claim.reviewed(self, shelf: Shelf, numbering: Numbering, before: Issue?) 
     // If a slip in a pattern or a term withdrew it, mending the slip restores it. By then it may be
     // too late to draft another.
     :withdrawn
-        if @sent_on is not none and not @is_void and @is_for(shelf.issues.get(numbering)) => {
+        if @sent_on is not none and not @is_void and @is_mended(shelf, numbering, before) => {
       @reviewed_once_sent(shelf, numbering, before: shelf.issues.get(numbering))
     }
     :credited | :withdrawn | :lapsed => self
   }
 }
 
-fn Claim.is_for(self, issue: Issue?) -> Bool {
-  found = issue else return false
-  found.subscription_id == @grounds.subscription_id
-    and (found.published_on == @grounds.published_on or @moved_from == found.published_on)
+fn Claim.is_mended(self, shelf: Shelf, numbering: Numbering, before: Issue?) -> Bool {
+  issue = shelf.issues.get(numbering) else return false
+  if issue.subscription_id != @grounds.subscription_id { return false }
+  if issue.published_on == @grounds.published_on or @moved_from == issue.published_on {
+    return true
+  }
+
+  // On any other date it takes a correction, so an issue that just falls overdue gets a new draft.
+  is_corrected =
+    before?.subscription_id != issue.subscription_id or before?.published_on != issue.published_on
+  is_corrected and shelf.why_missing(numbering) is not none
 }
 
 // A claim that has been sent outlives its deadline. It's withdrawn if its issue has been dropped,
 // moved to another subscription, or postponed so that it's no longer missing. It's void if it's
 // unanswered, and rests on a later issue that's no longer checked in.
 fn Claim.reviewed_once_sent(self, shelf: Shelf, numbering: Numbering, before: Issue?) -> Claim {
-  withdrawn = Claim { ..self, status: :withdrawn, moved_from: none }
-  moved = Claim { ..withdrawn, moved_from: before?.published_on }
+  moved = Claim { ..self, status: :withdrawn, moved_from: before?.published_on }
   issue = shelf.issues.get(numbering) else return moved
   if issue.receipt is not none { return Claim { ..self, status: :supplied, moved_from: none } }
   if issue.subscription_id != @grounds.subscription_id { return moved }
   if shelf.why_missing(numbering) is none {
-    is_postponed = issue.published_on > @grounds.published_on
-
-    // If it's a postponement that has just taken its cause away, that may yet be mended.
-    if is_postponed and before?.published_on != issue.published_on { return moved }
+    // The issue's last date left the claim open, so the claim counts as sent for that date. Going
+    // back to the one that it really was sent with mends a slip, and postpones nothing.
+    is_later = before is some(was) and issue.published_on > was.published_on
+    if is_later and issue.published_on != @grounds.published_on { return moved }
     if @promised_on is none and @grounds.reason == :later_issue_arrived {
-      return Claim { ..withdrawn, is_void: true }
+      return Claim { ..self, status: :withdrawn, is_void: true, moved_from: none }
     }
-
-    if is_postponed { return withdrawn }
   }
 
   status: Status = if @promised_on is none { :sent } else { :replacement_promised }
@@ -287,7 +297,7 @@ fn review_history(
 
   // No other claim can cost us one that was sent and has a cause: some claim that was sent stands.
   claim every each in history {
-    if each.is_put_back(shelf, numbering) and each.has_cause(shelf, numbering) {
+    if each.is_put_back(shelf, numbering, before) and each.has_cause(shelf, numbering, before) {
       result.any(other => other.stands_as_sent())
     }
   }
@@ -386,7 +396,12 @@ pub proof fn mending_restores(open: Claim, right: Shelf, slipped: Shelf, numberi
   spec is_moved =
     was?.subscription_id != wrong?.subscription_id or was?.published_on != wrong?.published_on
   spec meanwhile = open.reviewed(slipped, numbering, was)
-  claim if is_moved and not meanwhile.is_void {
+
+  // A slip to an earlier date leaves the claim open, as if sent for that date. Mending it is then a
+  // postponement, unless it goes back to the date that the claim was sent with.
+  spec is_postponed_by_mending =
+    meanwhile.is_just_postponed(wrong, was) and not right.is_missing(numbering)
+  claim if is_moved and not meanwhile.is_void and not is_postponed_by_mending {
     mended = meanwhile.reviewed(right, numbering, wrong)
     mended.status == open.status and mended.grounds == open.grounds
   }

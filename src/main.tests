@@ -1193,8 +1193,12 @@ test "a claim that a later date left open stays open when the delay grows" {
 }
 
 test "mending a slip restores a claim on any date that leaves its issue missing" {
-  slipped = each(monthly_from("2027-01-27", volume: 1), monthly_from("2026-09-29", volume: 21))
-  mended = each("2026-09-30", "2026-09-28")
+  (slipped, mended) = each(
+    (monthly_from("2027-01-27", volume: 1), "2026-09-30"),
+    (monthly_from("2027-01-27", volume: 1), "2026-09-28"),
+    (monthly_from("2026-09-29", volume: 21), "2026-09-28"),
+  )
+
   with_claim_for("2026-09-29", omar => {
     shorten_window()
     expect enter_pattern(slipped).status() == 201 and first_issues_claims() == "withdrawn"
@@ -1214,6 +1218,49 @@ test "a postponed issue that only becomes overdue as days pass gets a new draft"
     redate("2027-01-27")
     expect first_issues_claims() == "withdrawn, draft"
     redate("2027-01-26")
+    expect first_issues_claims() == "sent, withdrawn"
+  })
+}
+
+test "a claim counts as sent for the last date that left it open, if that's earlier too" {
+  (next, status) = each(("2026-11-05", "sent"), ("2026-11-20", "withdrawn"))
+  with_claim_for("2026-11-28", _ => {
+    assume_delay(90)
+    redate("2026-11-10")
+    expect first_issues_claims() == "sent"
+    redate(next)
+    expect first_issues_claims() == status
+
+    // The date that it was sent with always mends a slip.
+    redate("2026-11-28")
+    expect first_issues_claims() == "sent"
+  })
+}
+
+test "a corrected claim comes back on its corrected date, though its issue is no longer missing" {
+  with_claim_for("2026-11-28", _ => {
+    redate("2026-11-29")
+    assume_delay(60)
+    for day in ["2026-12-20", "2026-11-30"] {
+      redate(day)
+      expect first_issues_claims() == "withdrawn"
+    }
+
+    redate("2026-11-29")
+    wait(24h)
+    expect first_issues_claims() == "sent"
+  })
+}
+
+test "a corrected term restores a claim whose issue was given another date meanwhile" {
+  with_claim_for("2026-09-29", _ => {
+    expect correct(`{"starts_on":"2026-10-01"}`).status() == 200
+    expect subscribe("2026-09-01", "2026-09-30", add_agency("Fromager")).status() == 201
+    redate("2026-09-20")
+    expect first_issues_claims() == "withdrawn, draft"
+
+    expect librarian().patch("/subscriptions/2", `{"ends_on":"2026-09-10"}`).status() == 200
+    expect correct(`{"starts_on":"2026-09-11"}`).status() == 200
     expect first_issues_claims() == "sent, withdrawn"
   })
 }
@@ -1770,9 +1817,15 @@ test "no sent claim is lost, however often its issue moves between subscriptions
 fn shift_dates_or_delay(edit rng: random.Rng, agents: [TestClient]) {
   match rng.below(10) {
     0..=3 => {
-      day = "2027-0{pick(edit rng, [1, 1, 1, 4, 6])}-0{1 + rng.below(5)}"
+      (month, day) = (pick(edit rng, [1, 1, 1, 4, 6]), 1 + rng.below(5))
       volume = pick(edit rng, [12, 12, 12, 12, 21])
-      expect enter_pattern(monthly_from(day, volume: volume)).status() == 201
+      goes_back = is_true("""
+        exists (select from pattern where title_id = 1 and (details ->> 'volume')::int > {volume}
+          and first_issue_on < make_date(2027, {month}::int, {day}::int))
+        """)
+
+      reply = enter_pattern(monthly_from("2027-0{month}-0{day}", volume: volume))
+      expect reply.status() == if goes_back { 409 } else { 201 }
     }
     4 | 5 => for id in ids("select id from claim where status = 'draft' order by id") {
       if rng.below(3) > 0 { expect send(id).status() == 200 }
