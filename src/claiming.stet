@@ -1,7 +1,7 @@
 // The library's side of claims.
 import error
 import sql { Row }
-import server/db { Page, Tx }
+import server/db { Db, Page, Tx }
 import server/http
 import server/verbs { Verbs }
 import ./access { ClaimView, Librarian }
@@ -12,6 +12,7 @@ import ./holdings
 pub fn add_routes(edit router: http.Router<Text>) {
   router.read("GET /claims", list_claims)
   router.change("POST /claims/:id/send", send_claim)
+  router.change("DELETE /claims/:id/credit", take_back_credit)
   router.background(review_titles_daily)
 }
 
@@ -61,5 +62,32 @@ fn send_claim(librarian: Librarian, edit tx: Tx, id: Int) -> ClaimView {
   tx.must_change(
     "update {records.claims()} set status = {Status.sent}, sent_on = {today} where id = {id}"
   )
+  error.found(tx.find<ClaimView>(records.claim_views(), id))
+}
+
+// Takes back a mistaken credit. The claim is open again, unless the review then closes it.
+fn take_back_credit(librarian: Librarian, edit tx: Tx, id: Int) -> ClaimView {
+  claim if succeeds {
+    last holdings.lock_title(_, _, locked) returned _
+      and holdings.refresh(title_id: locked) returned _
+  }
+
+  claim after holdings.refresh returned _ { Db.write never called }
+
+  records = librarian.records
+  title_id = error.found(tx.one<Int>("select title_id from {records.claims()} where id = {id}"))
+  holdings.lock_title(records, edit tx, title_id)
+  current = error.found(tx.find<ClaimView>(records.claim_views(), id))
+  if current.status != :credited {
+    fail error.conflict("This claim has no credit to take back.", code: "not_credited")
+  }
+
+  status: Status = if current.promised_on is none { :sent } else { :replacement_promised }
+  tx.must_change("""
+    update {records.claims()} set status = {status}, credit = null, credited_on = null
+    where id = {id}
+    """)
+
+  holdings.refresh(records, edit tx, title_id, fields.today())
   error.found(tx.find<ClaimView>(records.claim_views(), id))
 }

@@ -168,7 +168,7 @@ pub fn Claim.reviewed(self, shelf: Shelf, numbering: Numbering, before: Issue?) 
 
   claim if result.status is :supplied { shelf.issues.get(numbering)?.receipt is not none }
 
-  // A credit is final, and only an agent gives one.
+  // A review neither gives a credit nor takes one back.
   claim (result.status == :credited) == (@status == :credited)
 
   // If a later issue's arrival was the only cause for a claim, no agent is left to answer it unless

@@ -243,5 +243,18 @@ pub Migrations is db.Schema {
           where published_on between starts_on and ends_on and subscription_id <> subscription.id)
         """,
     ),
+    // All that can happen to a credited claim is that it goes back to how it was.
+    db_rules.on_update(
+      "credit_is_only_taken_back",
+      "claim",
+      """
+        old.credit is null or (
+          new.credit is null and new.credited_on is null
+          and new.promised_on is not distinct from old.promised_on
+          and new.status =
+            case when old.promised_on is null then 'sent' else 'replacement_promised' end)
+        """,
+    ),
+    db_rules.drop("credit_is_final"),
   ]
 }

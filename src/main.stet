@@ -30,6 +30,7 @@ claim never uses Db.write except [
   answers.promise_replacement,
   answers.give_credit,
   claiming.send_claim,
+  claiming.take_back_credit,
   claiming.review_title,
   titles.correct_title,
   titles.enter_pattern,

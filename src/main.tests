@@ -579,7 +579,7 @@ test "a combined issue is never timed from a number before its last" {
   })
 }
 
-test "a credit is final, even if the pattern changes or the issue turns up" {
+test "a credit stays, even if the pattern changes or the issue turns up" {
   with_monthly(() => {
     (omar, id) = (add_agent("omar", 1), send_for(1))
     expect credit(omar, id, 0).status() == 400 and promise(omar, id).status() == 200
@@ -1265,6 +1265,98 @@ test "a corrected term restores a claim whose issue was given another date meanw
   })
 }
 
+// ## Taking back a credit
+
+fn take_back_credit(id: Int, by: TestClient = librarian()) -> Reply {
+  by.delete("/claims/{id}/credit")
+}
+
+// What subscription 1's report has as credited, and as uncredited.
+fn balance() -> Text {
+  "{report().json_at("credited")} {report().json_at("uncredited")}"
+}
+
+// Claim 1 has been sent for this volume's number 1. The scene is given its agent.
+fn with_claim_in(volume: Int, scene: fn(TestClient)) {
+  with_title(365, monthly_from("2026-11-08", volume: volume), () => {
+    expect subscribe("2026-11-08", "2027-11-07").status() == 201
+    expect send(1).int_at("number") == 1
+    scene(add_agent("omar", 1))
+  })
+}
+
+test "a librarian takes back a credit, and the agent answers again" {
+  with_claim_in(12, omar => {
+    promised = promise(omar, 1)
+    expect omar.post("/agency/claims/1/credit", `{"amount":0.01}`).status() == 200
+    for other in [omar, add_assistant()] { expect take_back_credit(1, by: other).status() == 403 }
+
+    expect balance() == "0.01 9999.99"
+    reopened = take_back_credit(1)
+    expect reopened.status() == 200 and reopened.text_at("status") == "replacement_promised"
+    expect reopened.body == promised.body and balance() == "0.00 10000.00"
+
+    again = take_back_credit(1)
+    expect again.status() == 409 and again.text_at("code") == "not_credited"
+    expect take_back_credit(99).status() == 404
+    expect credit(omar, 1).status() == 200 and balance() == "10000.00 0.00"
+  })
+}
+
+test "an issue that was credited under a mistyped volume goes with its credit" {
+  with_claim_in(21, omar => {
+    expect credit(omar, 1).status() == 200
+    _ = enter_pattern(monthly_from("2026-11-08"))
+    expect report().int_at("expected") == 13
+    expect take_back_credit(1).text_at("status") == "withdrawn"
+    expect summary(1) == "0 of 12, lacks [12/1] worth 10000.00" and balance() == "0.00 10000.00"
+  })
+}
+
+test "an issue that its credit kept through a split moves when that's taken back" {
+  with_two_years_as_one(() => {
+    id = send(librarian().get("/claims?status=draft").int_at("items.0.id")).int_at("id")
+    expect credit(add_agent("omar", 1), id).status() == 200
+    end_with_2025()
+    _ = subscribe("2026-01-01", "2026-12-31")
+    expect report().int_at("expected") == 13 and report().json_at("credited") == "10000.00"
+    expect summary(2) == "11 of 11, lacks [] worth 0.00"
+
+    expect take_back_credit(id).text_at("status") == "withdrawn"
+    expect summary(1) == "12 of 12, lacks [] worth 0.00" and balance() == "0.00 0.00"
+    expect summary(2) == "11 of 12, lacks [2/5] worth 10000.00"
+    expect stored("select volume, number, subscription_id from claim where status = 'draft'")
+      == "2 5 2"
+  })
+}
+
+test "a claim whose credit is taken back is sent, supplied or void, as the usual rules say" {
+  status = each("sent", "supplied", "withdrawn")
+  in_january(() => {
+    arrival_id = slip()
+    expect credit(add_agent("omar", 1), 2).status() == 200
+    if status == "supplied" { _ = check_in([2]) }
+    if status == "withdrawn" { take_back(arrival_id) }
+    expect take_back_credit(2).text_at("status") == status
+    expect ids("select id from claim where id = 2 and is_void").is_empty()
+      == (status != "withdrawn")
+  })
+}
+
+test "a credit that two librarians take back as the agent credits again is taken back once" {
+  with_claim_in(12, omar => {
+    expect credit(omar, 1, 1).status() == 200
+    replies = tasks.map_index(3, i => if i == 1 { credit(omar, 1) } else { take_back_credit(1) })
+    expect replies.all(reply => reply.status() is 200 | 409)
+
+    // Each take-back that succeeded removed a credit of its own.
+    (taken_back, given) = ([0, 2].count(i => replies[i].status() == 200), replies[1].status())
+    expect (taken_back, given, stored("select status, credit from claim")) is (1, 409, "sent null")
+      | (1, 200, "credited 10000.00")
+      | (2, 200, "sent null")
+  })
+}
+
 // ## What the database refuses, whoever asks
 
 test "the database guards claims and credits from a statement that no route would send" {
@@ -1277,6 +1369,9 @@ test "the database guards claims and credits from a statement that no route woul
     refused: List<Sql> = [
       "delete from claim where number = 1",
       "delete from claim where number = 2",
+      "update claim set credited_on = credited_on - 1 where number = 1",
+      "update claim set status = 'sent', credit = null where number = 1",
+      "update claim set status = 'withdrawn', credit = null, credited_on = null where number = 1",
       "update claim set status = 'draft', sent_on = null where number = 2",
       "update claim set sent_on = sent_on - 1 where number = 2",
       "update claim set subscription_id = 2 where number = 2",
