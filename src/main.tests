@@ -1832,10 +1832,26 @@ fn check_delays() {
   )
 }
 
-fn live_through_a_year(seed: u64) {
+// Answers a claim, or tries to take back the credit of a claim that may be in any state.
+fn give_or_take_back_credit(edit rng: random.Rng, agents: [TestClient]) {
+  if rng.below(2) == 0 { return answer_something(edit rng, agents) }
+  wanted: Sql = if rng.below(4) == 0 { "true" } else { "status = 'credited'" }
+  id = rng.choice(ids("select id from claim where {wanted} order by id")) else return
+  others: Sql =
+    "select id, credit, credited_on from claim where credit > 0 and id <> {id} order by 1"
+  (before, is_credited) =
+    (stored(others), is_true("select status = 'credited' from claim where id = {id}"))
+  expect take_back_credit(id).status() == if is_credited { 200 } else { 409 }
+  expect stored("select credit, credited_on from claim where id = {id}") == "null null"
+  expect stored(others) == before
+  check_rules()
+}
+
+fn live_through_a_year(seed: u64, takes_back_credits: Bool = false) {
   with_two_titles(agents => {
     var rng = random.new(seed)
     for _ in 0..60 {
+      if takes_back_credits and rng.below(2) == 0 { give_or_take_back_credit(edit rng, agents) }
       held: Sql =
         "select arrival_id, {this_issue}, published_on from issue where arrival_id is not null"
       placed: Sql = "select {this_issue}, subscription_id from issue"
@@ -1878,6 +1894,11 @@ test "the rules hold through a year of arrivals, answers and corrections" {
 test "the rules hold through the year in which a replacement once set the delay" {
   set_time_limit(5m)
   live_through_a_year(463_661_888_674_214_674)
+}
+
+test "the rules hold through a year in which credits are taken back, and nothing else removes one" {
+  set_time_limit(5m)
+  live_through_a_year(u64(each(1..=4)), takes_back_credits: true)
 }
 
 // It starts in July, so that most issues are missing on whichever date a slip gives them.

@@ -15,11 +15,11 @@ PORTS = [int(os.environ["PORT"]) + copy for copy in range(2)]
 TODAY = datetime.datetime.now(datetime.timezone.utc).date()
 
 
-def call(method, path, body=None, status=200, copy=0):
+def call(method, path, body=None, status=200, copy=0, token=TOKEN):
     request = urllib.request.Request(
         f"http://127.0.0.1:{PORTS[copy % 2]}{path}",
         data=None if body is None else json.dumps(body).encode(),
-        headers={"authorization": f"Bearer {TOKEN}", "content-type": "application/json"},
+        headers={"authorization": f"Bearer {token}", "content-type": "application/json"},
         method=method,
     )
     try:
@@ -94,8 +94,27 @@ def largest_title():
     assert len(call("GET", f"/titles/{title_id}/arrivals")["items"][0]["covers"]) == len(bound)
     draft = call("GET", f"/claims?status=draft&title_id={title_id}")["items"][-1]
     call("POST", f"/claims/{draft['id']}/send")
+    agent = call("POST", "/accounts", {"name": "Omar", "role": "agent", "agency_id": 1}, 201)
+    token = call("POST", f"/accounts/{agent['id']}/token", status=201)["token"]
+    call("POST", f"/agency/claims/{draft['id']}/credit", {"amount": 1}, token=token)
+    assert call("DELETE", f"/claims/{draft['id']}/credit")["status"] == "sent"
     call("DELETE", f"/arrivals/{arrival['id']}", status=204)
     assert call("GET", "/reports/renewal")["items"][-1]["received"] == 0
+
+
+def largest_split():
+    """Every issue of such a title is checked in, and all but one year's then change subscription."""
+    days = {"type": "monthly", "days": [1, 7, 13, 19, 25]}
+    title_id, first = subscribe("1900-01-01", "2199-12-31", days)
+    for start in range(1, 301, 30):
+        check_in(title_id, [(volume, number) for volume in range(start, start + 30) for number in range(1, 61)])
+
+    call("PATCH", f"/subscriptions/{first}", {"ends_on": "1900-12-31"})
+    order = {"agency_id": 1, "starts_on": "1901-01-01", "ends_on": "2199-12-31", "price": 1, "currency": "XOF"}
+    second = call("POST", f"/titles/{title_id}/subscriptions", order, 201)["id"]
+    assert [call("GET", f"/subscriptions/{id}/report")["received"] for id in (first, second)] == [60, 17_940]
+    refusal = call("POST", f"/titles/{title_id}/patterns", pattern("2199-01-01", days), 409)
+    assert refusal["code"] == "numbering_goes_back"
 
 
 servers = [
@@ -106,7 +125,7 @@ try:
     for port in PORTS:
         wait_until_up(port)
     call("POST", "/agencies", {"name": "Baobab"}, 201)
-    for scene in (busy_desk, largest_title):
+    for scene in (busy_desk, largest_title, largest_split):
         began = time.monotonic()
         scene()
         print(f"{scene.__name__}: {time.monotonic() - began:.1f} s")
