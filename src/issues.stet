@@ -141,29 +141,34 @@ pub fn reconciled(
 // One that's credited, or whose date is in no term, stays where it is.
 pub fn refiled(current: Issues, terms: [Term], credited: Set<Numbering>) -> Issues {
   claim every numbering, _ in result { current.has(numbering) }
-
-  // No issue is lost, or gets another date or arrival.
   claim every numbering, was in current {
-    result.get(numbering) is some(issue)
-      and issue.published_on == was.published_on
-      and issue.receipt == was.receipt
-      and if was.receipt is not none
-          and not credited.has(numbering)
-          and terms.any(term => term.pays_for(was.published_on)) {
-            terms.any(term => term.id == issue.subscription_id and term.pays_for(was.published_on))
-          } else {
-            issue.subscription_id == was.subscription_id
-          }
+    result.get(numbering) is some(issue) and is_refiled(was, issue, terms, credited.has(numbering))
   }
 
-  var issues = copy current
+  var issues = Issues()
   for numbering, issue in current {
-    if issue.receipt is none or credited.has(numbering) { continue }
-    term = term_with(issue.published_on, terms) else continue
-    issues[numbering] = Issue { ..issue, subscription_id: term.id }
+    can_move = issue.receipt is not none and not credited.has(numbering)
+    issues[numbering] = if can_move and term_with(issue.published_on, terms) is some(term) {
+      Issue { ..issue, subscription_id: term.id }
+    } else {
+      issue
+    }
   }
 
   issues
+}
+
+// It has the same date and arrival. If it's checked in, isn't credited and a term has its date,
+// it's with that subscription, and otherwise with the one that it had.
+spec fn is_refiled(was: Issue, issue: Issue, terms: [Term], is_credited: Bool) -> Bool {
+  is_paid_for = terms.any(term => term.pays_for(was.published_on))
+  is_with_its_term = if was.receipt is not none and not is_credited and is_paid_for {
+    terms.any(term => term.id == issue.subscription_id and term.pays_for(was.published_on))
+  } else {
+    issue.subscription_id == was.subscription_id
+  }
+
+  issue.published_on == was.published_on and issue.receipt == was.receipt and is_with_its_term
 }
 
 spec fn has_come(arrivals: [Arrival], numbering: Numbering) -> Bool {
