@@ -275,7 +275,7 @@ spec fn Pattern.replaces(self, other: Pattern) -> Bool {
 }
 
 // Returns a title's patterns once `new` has been entered. It replaces any that begin with the same
-// issue, or no earlier.
+// issue, or no earlier. `held` is the title's checked-in issues.
 pub fn amended(patterns: [Pattern], new: Pattern, held: [CheckedIn] = []) -> List<Pattern> {
   claim succeeds
     == (new.is_issue_day(new.first_issue_on)
