@@ -1,13 +1,12 @@
 # Notes
 
 ## Open questions
-- **Is the library owed the issues that a publisher drops?** We assume that the pattern says what's
-  owed. If a monthly turns quarterly, the price is spread over the issues that remain.
-- **Should an earlier date count against a claim?** The ticket treats a claim as sent for any new date
-  that leaves it open. So after a slip to an earlier date, mending it is a postponement, and withdraws
-  the claim if the delay has grown so that the issue isn't missing. It's drafted again in time. We
-  make one exception, since mending a slip should restore: the date that the claim was really sent
-  with is never a postponement, and still restores it. The alternative is to count only later dates.
+- **May an issue be claimed after it was refunded as short?** A refund's credit stays if the issues
+  appear after all, and it names no issue. So if one of them then goes missing, we claim it as usual,
+  and the agency could pay for it twice. The report's `uncredited` allows for the refund, the price
+  still limits the total, and a librarian can take either credit back.
+- **Should a refund ask for less if claims were credited with more than their worth?** We ask for all
+  that's due, as the ticket defines it, even if the price's limit leaves the agent room for less.
 
 ## Rules that must always hold
 1. A combined issue satisfies every number it covers, and no others.
@@ -16,11 +15,17 @@
 4. A missing issue gets a draft claim before the publisher's deadline, even if an earlier claim was
    withdrawn, and never has two claims open.
 5. The renewal report lists every issue that's missing, and none that we hold.
-6. An issue never has two credits at once, and credits never come to more than was paid.
-7. An agent sees and answers only the claims that were sent to their own agency.
+6. An issue never has two credits at once, and a subscription's credits, on claims and refunds
+   together, never exceed its price.
+7. An agent sees and answers only the claims and refunds that were sent to their own agency.
 8. No unanswered claim stays open on the strength of a later issue's check-in that has been taken
    back.
 9. Only a librarian's take-back removes a credit, and nothing else changes one.
+10. No change of pattern makes an issue that we paid for by volume vanish. It's still one of the
+    title's issues, or it's short, and never both.
+11. No open refund asks for more than is due.
+12. One slip and its mending leave an open claim as it was, unless the slip made it void or another
+    was sent meanwhile.
 
 ## Other rules
 - A day is a UTC day, as it is in Dakar. Dates that people enter are in the years 1900 to 2199.
@@ -28,8 +33,11 @@
   week before its deadline if that's sooner, but never on the day that it comes out.
 - The deadline is the issue's date plus the title's `claim_window_days`. That day is still in time.
   No claim goes out after it, and the issue stays on the report as missing.
-- The library takes one copy of a title, so its subscriptions can't overlap. A second copy is entered
-  as a second title.
+- The library takes one copy of a title, so its subscriptions can't share a day or a volume. If they'd
+  share both, the refusal is `terms_overlap`. A second copy is entered as a second title.
+- A subscription with `pays_for` pays for the issues of those volumes, up to the end of 2199, and no
+  others. One without it pays for those dated in its term, unless another pays for their volume.
+- No issue dated after a title's `ceased_on` is predicted, as if a new pattern had dropped it.
 - The usual delay is the median of the last 12 arrivals, once there are 3, and is never negative. A
   combined issue counts once, as its last number. A number doesn't count if it's unexpected or a
   duplicate, or if a replacement was ever promised for it.
@@ -55,23 +63,33 @@
   claim shows as `withdrawn` for good, even once its issue comes. If that goes missing, it gets a new
   draft. An answered claim is never void.
 - A sent or promised claim is also withdrawn if its issue is dropped, moves to another subscription,
-  or is postponed and no longer missing. One that a new date leaves open is from then on treated as
-  if sent for that date, but still shows the date and deadline that it was sent with.
+  or is postponed and no longer missing. It's treated as sent for the latest date that has left it
+  open, so only a date after that one postpones it. It still shows the date and deadline that it was
+  sent with.
 - A withdrawn claim that was sent comes back when its issue is put back under its subscription, on
-  the date that it had when the claim was sent or withdrawn. Any other date will do if a correction
-  changes the issue's date or subscription, or predicts it again, and leaves it missing. Any draft
-  gives way, but another sent claim that stands doesn't, and a void claim never returns. Of several,
-  the newest does. A postponed issue that only becomes overdue as days pass gets a new draft.
+  the date that it had when the claim was sent or withdrawn, or the latest that left the claim open.
+  Any other date will do if a correction changes the issue's date or subscription, or predicts it
+  again, and leaves it missing. Any draft gives way, but another sent claim that stands doesn't, and a
+  void claim never returns. Of several, the newest does. A postponed issue that only becomes overdue
+  as days pass gets a new draft.
 - A promised replacement isn't claimed again. The claim stays open until it comes or is credited.
 - A credited issue is kept through pattern changes, and can still be checked in. The credit stays.
 - A credit needn't match its issue's worth. The rest shows as `uncredited`.
-- Taking back a credit removes its amount and its date, and leaves the agent's note. The claim is
-  `sent` again, or `replacement_promised` if it was promised, and its issue is no longer kept for it.
-  The other rules apply at once, so it may end up supplied, withdrawn or, unless it was promised, void.
-- A checked-in issue keeps its date, and belongs to the subscription whose term has that date. If no
-  term has it, it stays where it was. A credited issue stays with the subscription that was credited.
-- A subscription's agency and currency are fixed once a claim is sent. It can't be removed after
-  that, or while an issue is checked in.
+- Taking back a credit removes its amount and its date, and leaves the agent's note. A claim is `sent`
+  again, or `replacement_promised` if it was promised, and its issue is no longer kept for it. The
+  other rules apply at once, so it may end up supplied, withdrawn or, unless it was promised, void.
+- A checked-in issue keeps its date, and belongs to the subscription that pays for it. If none does,
+  it stays where it was. A credited issue stays with the subscription that was credited.
+- A subscription's agency and currency are fixed once a claim or a refund is sent. It can't be removed
+  after that, or while an issue is checked in.
 - In the report, all of a subscription's issues are worth the same, and a credited issue that we lack
-  is still missing. `uncredited` is the missing value less all credits, and never negative. If no
-  issue is predicted at all, the whole price is missing.
+  is still missing. `uncredited` is the missing value less all credits, and never negative. By date,
+  if no issue is predicted at all, the whole price is missing.
+- By volume, an issue is worth the price divided by `paid_for`, and the missing value is that of the
+  missing and short issues together, up to the price. `short` is `paid_for` less the title's issues in
+  those volumes, under any subscription, and never negative. An unexpected number isn't an issue, so
+  it's short until a pattern predicts it.
+- What's due as a refund is the worth of the short issues, less the credits on that subscription's
+  refunds. A refund asks for all of it, has no deadline, and is withdrawn for good as soon as less is
+  due, or if its credit is taken back. A subscription has one open at most.
+- A refund's credit may be for more or less than was asked, and stays if the issues appear after all.
