@@ -35,6 +35,7 @@ pub data Claim is Row {
   promised_on: Date?,
   is_void: Bool,      // It's withdrawn for good, since the check-in that caused it was taken back.
   moved_from: Date?,  // It was withdrawn because its issue moved or was dropped, from this date.
+  redated_to: Date?,  // The latest date that has left it open, if that's after the one it shows.
 }
 
 // Each issue's claims, oldest first.
@@ -93,8 +94,8 @@ spec fn Claim.has_cause(self, shelf: Shelf, numbering: Numbering, before: Issue?
 spec fn Claim.is_with_agent(self) -> Bool { @status is :sent | :replacement_promised | :supplied }
 
 // It was sent and then withdrawn, but not for good, and its issue is back with its subscription.
-// That's on the date that it had when the claim was sent or withdrawn, or on any date if the change
-// that's being reviewed put it there, and it's missing.
+// That's on the date that it had when the claim was sent or withdrawn, or the latest that left the
+// claim open, or on any date if the change that's being reviewed put it there, and it's missing.
 spec fn Claim.is_put_back(self, shelf: Shelf, numbering: Numbering, before: Issue?) -> Bool {
   issue = shelf.issues.get(numbering) else return false
   was_there = before is some(was)
@@ -106,15 +107,21 @@ spec fn Claim.is_put_back(self, shelf: Shelf, numbering: Numbering, before: Issu
     and issue.subscription_id == @grounds.subscription_id
     and (issue.published_on == @grounds.published_on
       or @moved_from == issue.published_on
+      or @redated_to == issue.published_on
       or (not was_there and shelf.is_missing(numbering)))
 }
 
-// The change that's being reviewed gave the issue a later date than it had. Putting an issue back
-// doesn't count, and nor does giving it the very date that the claim was sent with.
+// It's treated as sent for this date, or for a later one.
+spec fn Claim.reaches(self, date: Date) -> Bool {
+  date <= @grounds.published_on or (@redated_to is some(latest) and date <= latest)
+}
+
+// The change that's being reviewed gave the issue a later date than any that has left the claim
+// open, including the one that it had until now. Putting an issue back doesn't count.
 spec fn Claim.is_just_postponed(self, before: Issue?, after: Issue?) -> Bool {
   issue = after else return false
   @is_with_agent()
-    and issue.published_on != @grounds.published_on
+    and not @reaches(issue.published_on)
     and before is some(was)
     and issue.published_on > was.published_on
 }
@@ -191,7 +198,20 @@ pub fn Claim.reviewed(self, shelf: Shelf, numbering: Numbering, before: Issue?) 
 
   claim if @status == :withdrawn and @is_void { result == self }
 
-  // The only date that a claim remembers is the one that its issue had when it was withdrawn.
+  // Once sent, it's treated as sent for the latest date that has left it open, and no later one.
+  claim every date: Date {
+    if @status != :draft and @reaches(date) { result.reaches(date) }
+  }
+
+  claim if result.status is :sent | :replacement_promised {
+    shelf.issues.get(numbering) is some(issue) and result.reaches(issue.published_on)
+  }
+
+  claim result.redated_to == @redated_to
+    or (@is_with_agent() and result.redated_to == before?.published_on)
+    or (result.is_with_agent() and result.redated_to == shelf.issues.get(numbering)?.published_on)
+
+  // The only other date that it remembers is the one that its issue had when it was withdrawn.
   claim result.moved_from is none
     or result.moved_from == @moved_from
     or (@is_with_agent() and result.moved_from == before?.published_on)
@@ -215,7 +235,7 @@ pub fn Claim.reviewed(self, shelf: Shelf, numbering: Numbering, before: Issue?) 
     // too late to draft another.
     :withdrawn
         if @sent_on is not none and not @is_void and @is_mended(shelf, numbering, before) => {
-      @reviewed_once_sent(shelf, numbering, before: shelf.issues.get(numbering))
+      @reviewed_once_sent(shelf, numbering, before: none)
     }
     :credited | :withdrawn | :lapsed => self
   }
@@ -224,9 +244,8 @@ pub fn Claim.reviewed(self, shelf: Shelf, numbering: Numbering, before: Issue?) 
 fn Claim.is_mended(self, shelf: Shelf, numbering: Numbering, before: Issue?) -> Bool {
   issue = shelf.issues.get(numbering) else return false
   if issue.subscription_id != @grounds.subscription_id { return false }
-  if issue.published_on == @grounds.published_on or @moved_from == issue.published_on {
-    return true
-  }
+  date = issue.published_on
+  if date == @grounds.published_on or @moved_from == date or @redated_to == date { return true }
 
   // On any other date it takes a correction, so an issue that just falls overdue gets a new draft.
   is_corrected =
@@ -234,26 +253,35 @@ fn Claim.is_mended(self, shelf: Shelf, numbering: Numbering, before: Issue?) -> 
   is_corrected and shelf.why_missing(numbering) is not none
 }
 
+// The date that it's treated as sent for.
+fn Claim.sent_for(self) -> Date {
+  max(@grounds.published_on, @redated_to else @grounds.published_on)
+}
+
+fn Claim.left_open_by(self, issue: Issue?) -> Claim {
+  date = issue?.published_on else return self
+  if date > @sent_for() { Claim { ..self, redated_to: date } } else { self }
+}
+
 // A claim that has been sent outlives its deadline. It's withdrawn if its issue has been dropped,
 // moved to another subscription, or postponed so that it's no longer missing. It's void if it's
-// unanswered, and rests on a later issue that's no longer checked in.
+// unanswered, and rests on a later issue that's no longer checked in. `before` is none if the claim
+// is being restored.
 fn Claim.reviewed_once_sent(self, shelf: Shelf, numbering: Numbering, before: Issue?) -> Claim {
-  moved = Claim { ..self, status: :withdrawn, moved_from: before?.published_on }
+  sent = @left_open_by(before)
+  moved = Claim { ..sent, status: :withdrawn, moved_from: before?.published_on }
   issue = shelf.issues.get(numbering) else return moved
-  if issue.receipt is not none { return Claim { ..self, status: :supplied, moved_from: none } }
+  kept = Claim { ..sent.left_open_by(issue), moved_from: none }
+  if issue.receipt is not none { return Claim { ..kept, status: :supplied } }
   if issue.subscription_id != @grounds.subscription_id { return moved }
   if shelf.why_missing(numbering) is none {
-    // The issue's last date left the claim open, so the claim counts as sent for that date. Going
-    // back to the one that it really was sent with mends a slip, and postpones nothing.
-    is_later = before is some(was) and issue.published_on > was.published_on
-    if is_later and issue.published_on != @grounds.published_on { return moved }
+    if before is not none and issue.published_on > sent.sent_for() { return moved }
     if @promised_on is none and @grounds.reason == :later_issue_arrived {
-      return Claim { ..self, status: :withdrawn, is_void: true, moved_from: none }
+      return Claim { ..sent, status: :withdrawn, is_void: true, moved_from: none }
     }
   }
 
-  status: Status = if @promised_on is none { :sent } else { :replacement_promised }
-  Claim { ..self, status, moved_from: none }
+  Claim { ..kept, status: if @promised_on is none { :sent } else { :replacement_promised } }
 }
 
 fn Claim.stands_as_sent(self) -> Bool {
@@ -389,19 +417,14 @@ pub proof fn no_deadline_passes_unnoticed(shelf: Shelf, numbering: Numbering) {
 // mending the slip gives the claim the status and the grounds that it had.
 pub proof fn mending_restores(open: Claim, right: Shelf, slipped: Shelf, numbering: Numbering) {
   require open.status is :sent | :replacement_promised and open.sent_on is not none
-  require open.reviewed(right, numbering, right.issues.get(numbering)) == open
+  require open.reviewed(right, numbering, right.issues.get(numbering)).status == open.status
 
   spec was = right.issues.get(numbering)
   spec wrong = slipped.issues.get(numbering)
   spec is_moved =
     was?.subscription_id != wrong?.subscription_id or was?.published_on != wrong?.published_on
   spec meanwhile = open.reviewed(slipped, numbering, was)
-
-  // A slip to an earlier date leaves the claim open, as if sent for that date. Mending it is then a
-  // postponement, unless it goes back to the date that the claim was sent with.
-  spec is_postponed_by_mending =
-    meanwhile.is_just_postponed(wrong, was) and not right.is_missing(numbering)
-  claim if is_moved and not meanwhile.is_void and not is_postponed_by_mending {
+  claim if is_moved and not meanwhile.is_void {
     mended = meanwhile.reviewed(right, numbering, wrong)
     mended.status == open.status and mended.grounds == open.grounds
   }

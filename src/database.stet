@@ -256,5 +256,13 @@ pub Migrations is db.Schema {
         """,
     ),
     db_rules.drop("credit_is_final"),
+    // A claim that's still with its agent learns this at its next review, from its issue's date.
+    db.step(
+      "add_claim_redated_to",
+      """
+        alter table claim add redated_to date;
+        update claim set redated_to = moved_from where moved_from > published_on and not is_void
+        """,
+    ),
   ]
 }

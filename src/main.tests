@@ -1222,8 +1222,8 @@ test "a postponed issue that only becomes overdue as days pass gets a new draft"
   })
 }
 
-test "a claim counts as sent for the last date that left it open, if that's earlier too" {
-  (next, status) = each(("2026-11-05", "sent"), ("2026-11-20", "withdrawn"))
+test "an earlier date doesn't count against a claim" {
+  (next, status) = each(("2026-11-05", "sent"), ("2026-11-20", "sent"), ("2026-11-29", "withdrawn"))
   with_claim_for("2026-11-28", _ => {
     assume_delay(90)
     redate("2026-11-10")
@@ -1234,6 +1234,64 @@ test "a claim counts as sent for the last date that left it open, if that's earl
     // The date that it was sent with always mends a slip.
     redate("2026-11-28")
     expect first_issues_claims() == "sent"
+  })
+}
+
+test "a claim counts as sent for the latest date that has left it open" {
+  with_claim_for("2026-11-28", omar => {
+    expect promise(omar, 1).status() == 200
+    redate("2026-11-29")
+    expect first_issues_claims() == "replacement_promised"
+    assume_delay(60)
+    expect first_issues_claims() == "replacement_promised"
+    for day in ["2026-11-20", "2026-11-29"] {
+      redate(day)
+      expect first_issues_claims() == "replacement_promised"
+    }
+
+    redate("2026-11-30")
+    expect first_issues_claims() == "withdrawn"
+  })
+}
+
+test "a claim comes back on the latest date that left it open, though it last had another" {
+  with_claim_for("2026-11-28", _ => {
+    redate("2026-11-29")
+    assume_delay(60)
+    for day in ["2026-11-20", "2026-12-20"] { redate(day) }
+
+    expect first_issues_claims() == "withdrawn"
+    redate("2026-11-29")
+    expect first_issues_claims() == "sent"
+  })
+}
+
+test "after an upgrade, a claim counts as sent for the date that last left it open" {
+  // Both were sent for the 1st of a month, and left open by the 10th. The second was then
+  // withdrawn.
+  old_rows: Sql = """
+    insert into agency (name) values ('Baobab');
+    insert into title (name, publisher, claim_window_days, assumed_delay_days, review_at)
+      values ('Acta Sahelica', 'Teranga Press', 180, 90, '2027-03-02');
+    insert into subscription (title_id, agency_id, starts_on, ends_on, price, currency)
+      values (1, 1, '2027-01-01', '2027-02-28', 20000, 'XOF');
+    insert into issue values (1, 1, 1, 1, '2027-01-10'), (1, 1, 2, 1, '2027-02-20');
+    insert into claim (title_id, volume, number, subscription_id, published_on, deadline, reason,
+        status, drafted_on, sent_on, moved_from)
+      values
+        (1, 1, 1, 1, '2027-01-01', '2027-06-30', 'overdue', 'sent', '2027-02-25', '2027-02-25', null),
+        (1, 1, 2, 1, '2027-02-01', '2027-07-31', 'overdue', 'withdrawn', '2027-02-25', '2027-02-25',
+          '2027-02-10')
+    """
+
+  test_db.run(main, database.Migrations.steps[..30], inserts: [old_rows], () => {
+    for day in ["2027-01-01", "2027-01-10"] {
+      redate(day)
+      expect claimed("sent") == [1, 2]
+    }
+
+    redate("2027-01-11")
+    expect claimed("withdrawn") == [1, 2]
   })
 }
 
