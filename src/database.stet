@@ -264,5 +264,6 @@ pub Migrations is db.Schema {
         update claim set redated_to = moved_from where moved_from > published_on and not is_void
         """,
     ),
+    db.step("add_title_ceased_on", "alter table title add ceased_on date"),
   ]
 }

@@ -254,7 +254,7 @@ pub fn refresh(records: Records, edit tx: Tx, title_id: Int, today: Date) {
     (last issues.reconciled(_, _, _, credited) returned decided
         and identical(given, decided)
         and identical(kept, credited))
-      and (last issues.expected(_, paid) returned _ and followed == paid)
+      and (last issues.expected(_, paid, _) returned _ and followed == paid)
   }
 
   // The claims are reviewed as of today, against the issues as they were loaded and as they're
@@ -281,7 +281,11 @@ pub fn refresh(records: Records, edit tx: Tx, title_id: Int, today: Date) {
   terms = tx.all<Term>("select * from {records.subscriptions()} where title_id = {title_id}")
   current = current_claims(records, edit tx, title_id)
   before = load_issues(records, edit tx, title_id)
-  predicted = issues.expected(patterns(records, edit tx, title_id), terms)
+  ceased_on = tx.one<Date>("""
+    select ceased_on from {records.titles()} where id = {title_id} and ceased_on is not null
+    """)
+
+  predicted = issues.expected(patterns(records, edit tx, title_id), terms, ceased_on)
   credited =
     Set.of(current.filter((_, history) => history.any(each => each.status == :credited)).keys())
   arrivals = load_arrivals(records, edit tx, title_id)

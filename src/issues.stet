@@ -23,19 +23,25 @@ fn term_with(date: Date, terms: [Term]) -> Term? {
   terms.first_where(term => term.starts_on <= date <= term.ends_on)
 }
 
-pub fn expected(patterns: [Pattern], terms: [Term]) -> Issues {
+pub fn expected(patterns: [Pattern], terms: [Term], ceased_on: Date? = none) -> Issues {
   claim every _, issue in result { issue.receipt is none }
   claim if terms.is_empty() { result.is_empty() }
 
-  // The patterns are followed to the end of the last term.
+  // The patterns are followed to the end of the last term, or until the title ceased.
   claim every last in terms {
     if terms.all(term => term.ends_on <= last.ends_on) {
-      are_paid_for(result, pattern.predict(patterns, last.ends_on), terms)
+      end = if ceased_on is some(day) and day < last.ends_on { day } else { last.ends_on }
+      are_paid_for(result, pattern.predict(patterns, end), terms)
     }
   }
 
-  latest = terms.max_by(term => term.ends_on) else return Issues()
-  paid_for(pattern.predict(patterns, latest.ends_on), terms)
+  // Nothing is awaited from a title after it has ceased.
+  claim if ceased_on is some(day) {
+    every _, issue in result { issue.published_on <= day }
+  }
+
+  latest = terms.max_by(term => term.ends_on)?.ends_on else return Issues()
+  paid_for(pattern.predict(patterns, min(latest, ceased_on else latest)), terms)
 }
 
 // Every prediction in a term is an issue. Every issue is as predicted, and its subscription's term

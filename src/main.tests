@@ -1415,6 +1415,35 @@ test "a credit that two librarians take back as the agent credits again is taken
   })
 }
 
+// ## A title that stops
+
+fn cease(day: Str?) {
+  changes = day.map(last => json.object().put("ceased_on", last).finish()) else `{"ceased_on":null}`
+  reply = librarian().patch("/titles/1", changes)
+  expect reply.status() == 200 and reply.contains("ceased_on") == (day is not none)
+}
+
+test "nothing is predicted after a title has ceased, but what has come is kept" {
+  with_monthly(() => {
+    _ = (check_in([5]), send_for(3))
+    cease("2027-02-01")
+    expect numbers_in(issue_list(), "items") == [1, 2, 5]
+    expect claim_states() == "1 draft, 2 draft, 3 withdrawn, 4 withdrawn"
+    expect librarian().patch("/titles/1", `{"name":"Acta"}`).text_at("ceased_on") == "2027-02-01"
+
+    cease(none)
+    expect issue_list().int_at("items.size") == 12 and claimed("sent") == [3]
+  })
+}
+
+test "a title can be entered as having ceased" {
+  with_server(() => {
+    ceased = acta.replace("90", `90,"ceased_on":"2026-06-30"`)
+    expect librarian().post("/titles", ceased).text_at("ceased_on") == "2026-06-30"
+    expect librarian().post("/titles", ceased.replace("2026", "0226")).status() == 400
+  })
+}
+
 // ## What the database refuses, whoever asks
 
 test "the database guards claims and credits from a statement that no route would send" {

@@ -9,7 +9,7 @@ import server/row
 import server/row_ids { Id }
 import server/verbs { Verbs }
 import ./access { Librarian, Staff, Titles }
-import ./fields { Name, Paging }
+import ./fields { Day, Name, Paging }
 import ./holdings
 import ./pattern { Pattern }
 import ./shelf { ClaimWindow }
@@ -49,6 +49,7 @@ data Details is Json, Row {
   issn: Issn?,
   claim_window_days: ClaimWindow,
   assumed_delay_days: AssumedDelay = 30,
+  ceased_on: Day? = none,  // No issue dated after it is predicted.
 }
 
 data Title is Json, Row {
@@ -59,14 +60,15 @@ data Title is Json, Row {
   claim_window_days: Int,
   assumed_delay_days: Int,
   learned_delay_days: Int?,
+  ceased_on: Date?,
 }
 
 fn add_title(librarian: Librarian, edit tx: Tx, new: Details) -> Created<Title> {
   Created(row.required(tx.execute_one<Title>("""
     insert into {librarian.records.titles()}
-      (name, publisher, issn, claim_window_days, assumed_delay_days)
+      (name, publisher, issn, claim_window_days, assumed_delay_days, ceased_on)
     values ({new.name}, {new.publisher}, {new.issn}, {new.claim_window_days},
-      {new.assumed_delay_days})
+      {new.assumed_delay_days}, {new.ceased_on})
     returning *
     """)))
 }
