@@ -265,5 +265,35 @@ pub Migrations is db.Schema {
         """,
     ),
     db.step("add_title_ceased_on", "alter table title add ceased_on date"),
+    db.step(
+      "add_subscription_volumes",
+      """
+        alter table subscription
+          add pays_for jsonb,
+          add constraint one_copy_of_a_volume exclude using gist (
+            int8range(title_id, title_id, '[]') with &&,
+            numrange((pays_for -> 'first_volume')::numeric, (pays_for -> 'last_volume')::numeric, '[]')
+              with &&) where (pays_for is not null)
+        """,
+    ),
+    // While its arrival stands, all that an issue can do is move to the subscription that pays for
+    // it.
+    db_rules.on_update(
+      "checked_in_only_follows_its_payer",
+      "issue",
+      """
+        not exists (select 1 from arrival where id = old.arrival_id) or (
+          new.title_id = old.title_id and new.volume = old.volume and new.number = old.number
+          and new.published_on = old.published_on and new.arrival_id = old.arrival_id
+          and new.subscription_id = coalesce(
+            (select id from subscription
+              where title_id = new.title_id and new.volume between
+                (pays_for -> 'first_volume')::bigint and (pays_for -> 'last_volume')::bigint),
+            (select id from subscription
+              where id = new.subscription_id and pays_for is null
+                and new.published_on between starts_on and ends_on)))
+        """,
+    ),
+    db_rules.drop("checked_in_only_follows_its_term"),
   ]
 }

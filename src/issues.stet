@@ -1,7 +1,8 @@
 // Which issues a title's subscriptions should bring, and which of those have come.
+import json { Json }
 import sql { Row }
 import time { Date }
-import ./pattern { Numbering, Pattern, Prediction }
+import ./pattern { Count, Numbering, Pattern, Prediction }
 
 // One physical piece. A combined issue covers several numbers, and a supplement may cover none.
 pub data Arrival { id: Int, received_on: Date, covers: List<Numbering> }
@@ -14,23 +15,68 @@ pub data Issue { subscription_id: Int, published_on: Date, receipt: Receipt? = n
 // All of one title's.
 pub type Issues = Map<Numbering, Issue>
 
-// A subscription pays for the issues dated from `starts_on` to `ends_on`, including both.
-pub data Term is Row { id: Int, starts_on: Date, ends_on: Date }
+pub type IssueCount = Int where 1 <= it <= 20_000
 
-spec fn Term.pays_for(self, date: Date) -> Bool { not (date < @starts_on or date > @ends_on) }
+// The volumes that a subscription bought, and how many issues they were sold as having in all.
+pub data Volumes { first_volume: Count, last_volume: Count, issues: IssueCount }
+  where @first_volume <= @last_volume, "last_volume can't be before first_volume"
 
-fn term_with(date: Date, terms: [Term]) -> Term? {
-  terms.first_where(term => term.starts_on <= date <= term.ends_on)
+pub Volumes is Json { is_saved = true }
+
+pub fn Volumes.has(self, numbering: Numbering) -> Bool {
+  claim result == not (numbering.volume < @first_volume or numbering.volume > @last_volume)
+
+  @first_volume <= numbering.volume <= @last_volume
+}
+
+// A subscription pays for its volumes, if it has any. Otherwise it pays for the issues dated from
+// `starts_on` to `ends_on`, including both, apart from those of another's volumes.
+pub data Term is Row {
+  id: Int,
+  starts_on: Date,
+  ends_on: Date,
+  pays_for: json.AsText<Volumes>? = none,
+}
+
+fn Term.has_volume(self, numbering: Numbering) -> Bool {
+  @pays_for is some(volumes) and volumes.value.has(numbering)
+}
+
+spec fn Term.is_payer(self, numbering: Numbering, date: Date, terms: [Term]) -> Bool {
+  if @pays_for is some(volumes) { return volumes.value.has(numbering) }
+  not (date < @starts_on or date > @ends_on)
+    and not terms.any(other => other.pays_for is some(volumes) and volumes.value.has(numbering))
+}
+
+fn payer(numbering: Numbering, date: Date, terms: [Term]) -> Term? {
+  claim (result is not none) == terms.any(term => term.is_payer(numbering, date, terms))
+  claim if result is some(term) { terms.has(term) and term.is_payer(numbering, date, terms) }
+
+  terms.first_where(term => term.has_volume(numbering))
+    else terms.first_where(term => term.pays_for is none and term.starts_on <= date <= term.ends_on)
+}
+
+const last_day: Date = Date.of(2199, 12, 31) else panic("it's a date")
+
+// It pays for no issue that's dated later.
+fn Term.horizon(self) -> Date {
+  claim if @pays_for is none {
+    result == @ends_on
+  } else {
+    (result.year, result.month, result.day) == (2199, 12, 31)
+  }
+
+  if @pays_for is none { @ends_on } else { last_day }
 }
 
 pub fn expected(patterns: [Pattern], terms: [Term], ceased_on: Date? = none) -> Issues {
   claim every _, issue in result { issue.receipt is none }
   claim if terms.is_empty() { result.is_empty() }
 
-  // The patterns are followed to the end of the last term, or until the title ceased.
+  // The patterns are followed as far as any subscription pays, or until the title ceased.
   claim every last in terms {
-    if terms.all(term => term.ends_on <= last.ends_on) {
-      end = if ceased_on is some(day) and day < last.ends_on { day } else { last.ends_on }
+    if terms.all(term => term.horizon() <= last.horizon()) {
+      end = if ceased_on is some(day) and day < last.horizon() { day } else { last.horizon() }
       are_paid_for(result, pattern.predict(patterns, end), terms)
     }
   }
@@ -40,20 +86,25 @@ pub fn expected(patterns: [Pattern], terms: [Term], ceased_on: Date? = none) -> 
     every _, issue in result { issue.published_on <= day }
   }
 
-  latest = terms.max_by(term => term.ends_on)?.ends_on else return Issues()
+  latest = terms.map(term => term.horizon()).max() else return Issues()
   paid_for(pattern.predict(patterns, min(latest, ceased_on else latest)), terms)
 }
 
-// Every prediction in a term is an issue. Every issue is as predicted, and its subscription's term
-// has its date.
+// Every prediction that's paid for is an issue. Every issue is as predicted, and its subscription
+// pays for it.
 spec fn are_paid_for(issues: Issues, predictions: [Prediction], terms: [Term]) -> Bool {
   has_all = every each in predictions {
-    if terms.any(term => term.pays_for(each.published_on)) { issues.has(each.numbering) }
+    if terms.any(term => term.is_payer(each.numbering, each.published_on, terms)) {
+      issues.has(each.numbering)
+    }
   }
 
   has_all and every numbering, issue in issues {
     predictions.has(Prediction { numbering, published_on: issue.published_on })
-      and terms.any(term => term.id == issue.subscription_id and term.pays_for(issue.published_on))
+      and terms.any(
+        term => term.id == issue.subscription_id
+          and term.is_payer(numbering, issue.published_on, terms)
+      )
   }
 }
 
@@ -63,7 +114,7 @@ fn paid_for(predictions: [Prediction], terms: [Term]) -> Issues {
 
   var issues = Issues()
   for each in predictions {
-    term = term_with(each.published_on, terms) else continue
+    term = payer(each.numbering, each.published_on, terms) else continue
     issues[each.numbering] = Issue { subscription_id: term.id, published_on: each.published_on }
   }
 
@@ -143,18 +194,19 @@ pub fn reconciled(
   issues
 }
 
-// Gives each checked-in issue to the subscription whose term has its date, as when a term is split.
-// One that's credited, or whose date is in no term, stays where it is.
+// Gives each checked-in issue to the subscription that pays for it, as when a term is split. One
+// that's credited, or that none pays for, stays where it is.
 pub fn refiled(current: Issues, terms: [Term], credited: Set<Numbering>) -> Issues {
   claim every numbering, _ in result { current.has(numbering) }
   claim every numbering, was in current {
-    result.get(numbering) is some(issue) and is_refiled(was, issue, terms, credited.has(numbering))
+    result.get(numbering) is some(issue)
+      and is_refiled(numbering, was, issue, terms, credited.has(numbering))
   }
 
   var issues = Issues()
   for numbering, issue in current {
     can_move = issue.receipt is not none and not credited.has(numbering)
-    issues[numbering] = if can_move and term_with(issue.published_on, terms) is some(term) {
+    issues[numbering] = if can_move and payer(numbering, issue.published_on, terms) is some(term) {
       Issue { ..issue, subscription_id: term.id }
     } else {
       issue
@@ -164,17 +216,25 @@ pub fn refiled(current: Issues, terms: [Term], credited: Set<Numbering>) -> Issu
   issues
 }
 
-// It has the same date and arrival. If it's checked in, isn't credited and a term has its date,
-// it's with that subscription, and otherwise with the one that it had.
-spec fn is_refiled(was: Issue, issue: Issue, terms: [Term], is_credited: Bool) -> Bool {
-  is_paid_for = terms.any(term => term.pays_for(was.published_on))
-  is_with_its_term = if was.receipt is not none and not is_credited and is_paid_for {
-    terms.any(term => term.id == issue.subscription_id and term.pays_for(was.published_on))
+// It has the same date and arrival. If it's checked in, isn't credited and a subscription pays for
+// it, it's with that one, and otherwise with the one that it had.
+spec fn is_refiled(
+  numbering: Numbering,
+  was: Issue,
+  issue: Issue,
+  terms: [Term],
+  is_credited: Bool,
+) -> Bool {
+  is_paid_for = terms.any(term => term.is_payer(numbering, was.published_on, terms))
+  is_with_its_payer = if was.receipt is not none and not is_credited and is_paid_for {
+    terms.any(
+      term => term.id == issue.subscription_id and term.is_payer(numbering, was.published_on, terms)
+    )
   } else {
     issue.subscription_id == was.subscription_id
   }
 
-  issue.published_on == was.published_on and issue.receipt == was.receipt and is_with_its_term
+  issue.published_on == was.published_on and issue.receipt == was.receipt and is_with_its_payer
 }
 
 spec fn has_come(arrivals: [Arrival], numbering: Numbering) -> Bool {

@@ -1444,6 +1444,152 @@ test "a title can be entered as having ceased" {
   })
 }
 
+// ## Paying by volume
+
+fn volumes(first: Int, last: Int, issues: Int = 12) -> Text {
+  json.object().put("first_volume", first).put("last_volume", last).put("issues", issues).finish()
+}
+
+fn pay_for(id: Int, pays_for: Str) -> Reply {
+  librarian().patch("/subscriptions/{id}", "\{\"pays_for\":{pays_for}}")
+}
+
+fn receive_in_2026(number: Int, month: Int) {
+  expect check_in([number], "2026-{month.zero_pad(2)}-20").text_at("covers.0.outcome") == "matched"
+}
+
+// Subscription 1 covers 2026, and pays for 12 issues of volume 12. None has come.
+fn with_volume_paid_for(scene: fn()) {
+  with_title(365, monthly_from("2026-01-01"), () => {
+    order = `{"agency_id":1,"reference":"B-12","starts_on":"2026-01-01","ends_on":"2026-12-31",`
+      + `"price":120000,"currency":"XOF","pays_for":`
+      + "{volumes(12, 12)}}"
+    expect librarian().post("/titles/1/subscriptions", order).json_at("pays_for") == volumes(12, 12)
+    scene()
+  })
+}
+
+fn with_half_a_volume(scene: fn()) {
+  with_volume_paid_for(() => {
+    for number in 1..=6 { receive_in_2026(number, month: number) }
+
+    scene()
+  })
+}
+
+fn fall_behind() {
+  expect enter_pattern(monthly_from("2026-12-01", 7)).status() == 201
+  receive_in_2026(7, month: 12)
+}
+
+// How many issues a subscription has, and its first and its last.
+fn span(id: Int) -> Text {
+  listed = librarian().get("/titles/1/issues?subscription_id={id}")
+  count = listed.int_at("items.size")
+  ends = [0, count - 1].map(at => {
+    numbering = "{listed.int_at("items.{at}.volume")}/{listed.int_at("items.{at}.number")}"
+    "{numbering} on {listed.text_at("items.{at}.published_on")}"
+  })
+
+  "{count}, {ends.join(" to ")}"
+}
+
+test "a volume that falls behind is still owed by the subscription that paid for it" {
+  with_half_a_volume(() => {
+    fall_behind()
+    expect summary(1) == "7 of 12, lacks [] worth 0.00" and report().int_at("not_yet_due") == 5
+    expect span(1) == "12, 12/1 on 2026-01-01 to 12/12 on 2027-05-01"
+    skip_to("2027-02-04")
+    expect stored("select number, subscription_id from claim where status = 'draft'") == "8 1"
+
+    expect subscribe("2027-01-01", "2027-12-31").status() == 201
+    expect span(2) == "7, 13/1 on 2027-06-01 to 13/7 on 2027-12-01"
+    refusal = pay_for(2, volumes(12, 13))
+    expect refusal.status() == 409 and refusal.text_at("code") == "volumes_overlap"
+    expect pay_for(2, volumes(13, 13)).status() == 200
+    expect span(2) == "12, 13/1 on 2027-06-01 to 13/12 on 2028-05-01"
+
+    // Terms still can't overlap, and still narrow the report.
+    expect correct(`{"ends_on":"2027-01-01"}`).text_at("code") == "terms_overlap"
+    expect librarian().get("/reports/renewal?ends_to=2026-12-31").int_at("items.size") == 1
+  })
+}
+
+test "a checked-in issue moves to the subscription that pays for its volume, and back" {
+  with_half_a_volume(() => {
+    expect not pay_for(1, "null").contains("pays_for")
+    fall_behind()
+    expect subscribe("2027-01-01", "2027-12-31").status() == 201
+    expect check_in([8]).text_at("covers.0.outcome") == "matched"
+    eighth: Sql = "select published_on, arrival_id from issue where volume = 12 and number = 8"
+    before = stored(eighth)
+    by_date = ["7 of 7, lacks [] worth 0.00", "1 of 12, lacks [] worth 0.00"]
+    expect [summary(1), summary(2)] == by_date
+
+    expect pay_for(1, volumes(12, 12)).status() == 200 and stored(eighth) == before
+    expect [summary(1), summary(2)]
+      == ["8 of 12, lacks [] worth 0.00", "0 of 7, lacks [] worth 0.00"]
+    expect is_refused("update issue set subscription_id = 2 where volume = 12 and number = 8")
+
+    expect pay_for(1, "null").status() == 200 and stored(eighth) == before
+    expect [summary(1), summary(2)] == by_date
+  })
+}
+
+test "a claim follows its issue's volume, and a credited or unpaid issue stays where it is" {
+  with_monthly(() => {
+    _ = check_in([3])
+    expect credit(add_agent("omar", 1), send_for(1)).status() == 200 and send_for(2) == 2
+    _ = subscribe("2028-01-01", "2028-12-31", add_agency("Fromager"))
+    placed: Sql =
+      "select subscription_id from issue where volume = 12 and number <= 3 order by number"
+    expect pay_for(2, volumes(12, 12)).status() == 200
+    expect stored(placed) == "1, 2, 2" and claim_states() == "1 credited, 2 withdrawn, 2 draft"
+
+    expect pay_for(1, volumes(11, 11)).status() == 200 and pay_for(2, "null").status() == 200
+    expect stored(placed) == "1, 2"
+    expect is_refused("update issue set subscription_id = 1 where volume = 12 and number = 3")
+
+    expect pay_for(1, volumes(12, 12)).status() == 200
+    expect stored(placed) == "1, 1, 1" and claim_states() == "1 credited, 2 sent, 2 withdrawn"
+  })
+}
+
+test "volumes are followed to the end of 2199, and refused if they can't be right" {
+  with_volume_paid_for(() => {
+    for refused in [
+      volumes(13, 12),
+      volumes(-1, 12),
+      volumes(12, 12, 0),
+      volumes(12, 12, 20_001),
+      `{"first_volume":13}`,
+      `{"issues":null}`,
+    ] {
+      expect pay_for(1, refused).status() == 400
+    }
+
+    expect pay_for(1, `{"issues":1}`).json_at("pays_for") == volumes(12, 12, 1)
+    expect pay_for(1, volumes(185, Int.max_value(), 20_000)).status() == 200
+    expect span(1) == "12, 185/1 on 2199-01-01 to 185/12 on 2199-12-01"
+
+    _ = subscribe("2027-01-01", "2027-12-31")
+    expect pay_for(2, `{"issues":12}`).status() == 400
+    expect is_refused("update subscription set pays_for = {volumes(1, 185)}::jsonb where id = 2")
+    expect not is_refused(
+      "update subscription set pays_for = {volumes(1, 184)}::jsonb where id = 2"
+    )
+  })
+}
+
+test "two subscriptions that ask for one volume at once can't both have it" {
+  with_monthly(() => {
+    _ = subscribe("2028-01-01", "2028-12-31")
+    replies = tasks.map_index(2, i => pay_for(i + 1, volumes(13, 13)))
+    expect replies.count(reply => reply.status() == 200) == 1
+    expect replies.count(reply => reply.contains("volumes_overlap")) == 1
+  })
+}
+
 // ## What the database refuses, whoever asks
 
 test "the database guards claims and credits from a statement that no route would send" {

@@ -1,4 +1,4 @@
-// What the library has paid for: one title, for a term, through an agency.
+// What the library has paid for: one title, for a term or some volumes, through an agency.
 import error
 import json { Json }
 import sql { Row }
@@ -12,6 +12,7 @@ import ./access { Librarian, Records, Subscriptions }
 import ./accounts
 import ./fields { Day, Money, Name, Paging }
 import ./holdings
+import ./issues { Volumes }
 
 pub fn add_routes(edit router: http.Router<Text>) {
   router.change("POST /titles/:id/subscriptions", subscribe)
@@ -32,6 +33,7 @@ data Order is Json, Row {
   ends_on: Day,
   price: Money,
   currency: Currency,
+  pays_for: json.AsText<Volumes>?,
 } where @starts_on <= @ends_on, "ends_on can't be before starts_on"
 
 pub data Subscription is Json, Row {
@@ -43,6 +45,7 @@ pub data Subscription is Json, Row {
   ends_on: Date,
   price: Money,
   currency: Text,
+  pays_for: json.AsText<Volumes>?,
 }
 
 // `replacing` is the subscription that the order corrects, if any.
@@ -59,6 +62,20 @@ fn check_order(records: Records, edit tx: Tx, title_id: Int, order: Order, repla
       code: "terms_overlap",
     )
   }
+
+  volumes = order.pays_for?.value else return
+  sharing = tx.all<Int>("""
+    select id from {records.subscriptions()} where title_id = {title_id}
+      and (pays_for -> 'first_volume')::bigint <= {volumes.last_volume}
+      and (pays_for -> 'last_volume')::bigint >= {volumes.first_volume}
+    """)
+
+  if sharing.any(id => replacing != id) {
+    fail error.conflict(
+      "Another subscription to this title pays for some of those volumes.",
+      code: "volumes_overlap",
+    )
+  }
 }
 
 fn subscribe(librarian: Librarian, edit tx: Tx, id: Int, order: Order) -> Created<Subscription> {
@@ -70,9 +87,9 @@ fn subscribe(librarian: Librarian, edit tx: Tx, id: Int, order: Order) -> Create
   check_order(records, edit tx, id, order, replacing: none)
   added = row.required(tx.execute_one<Subscription>("""
     insert into {records.subscriptions()}
-      (title_id, agency_id, reference, starts_on, ends_on, price, currency)
+      (title_id, agency_id, reference, starts_on, ends_on, price, currency, pays_for)
     values ({id}, {order.agency_id}, {order.reference}, {order.starts_on}, {order.ends_on},
-      {order.price}, {order.currency})
+      {order.price}, {order.currency}, {order.pays_for})
     returning *
     """))
 
