@@ -1498,6 +1498,7 @@ test "a volume that falls behind is still owed by the subscription that paid for
   with_half_a_volume(() => {
     fall_behind()
     expect summary(1) == "7 of 12, lacks [] worth 0.00" and report().int_at("not_yet_due") == 5
+    expect report().int_at("short") == 0
     expect span(1) == "12, 12/1 on 2026-01-01 to 12/12 on 2027-05-01"
     skip_to("2027-02-04")
     expect stored("select number, subscription_id from claim where status = 'draft'") == "8 1"
@@ -1587,6 +1588,55 @@ test "two subscriptions that ask for one volume at once can't both have it" {
     replies = tasks.map_index(2, i => pay_for(i + 1, volumes(13, 13)))
     expect replies.count(reply => reply.status() == 200) == 1
     expect replies.count(reply => reply.contains("volumes_overlap")) == 1
+  })
+}
+
+// ## Short issues
+
+// From September, volume 12 has 8 issues, and the seventh has come.
+fn turn_quarterly() {
+  quarterly = monthly_from("2026-09-01", 7)
+    .replace(`"issues_per_volume":12`, `"issues_per_volume":8`)
+    .replace(`"monthly"`, `"monthly","months":[3,6,9,12]`)
+  expect enter_pattern(quarterly).status() == 201
+  receive_in_2026(7, month: 9)
+}
+
+test "a volume that brings fewer issues than were paid for is short" {
+  with_half_a_volume(() => {
+    turn_quarterly()
+    expect report().int_at("paid_for") == 12 and report().int_at("short") == 4
+    expect summary(1) == "7 of 8, lacks [12/8] worth 50000.00"
+    receive_in_2026(8, month: 12)
+    expect summary(1) == "8 of 8, lacks [] worth 40000.00"
+    expect correct(`{"price":100000}`).status() == 200
+    expect summary(1) == "8 of 8, lacks [] worth 33333.33"
+
+    expect pay_for(1, "null").status() == 200
+    expect summary(1) == "8 of 8, lacks [] worth 0.00" and report().int_at("short") == 0
+    expect not report().contains("paid_for")
+  })
+}
+
+test "a volume that has more issues than were paid for is never worth more than the price" {
+  with_volume_paid_for(() => {
+    expect correct(`{"price":100000,"pays_for":{"issues":10}}`).status() == 200
+    assume_delay(10)
+    expect ["expected", "missing.size", "short"].map(name => report().int_at(name)) == [12, 12, 0]
+    expect report().json_at("missing_value") == "100000.00"
+    _ = check_in([1, 2, 3, 4, 6, 7, 8, 9, 10, 11, 12])
+    expect summary(1) == "11 of 12, lacks [12/5] worth 10000.00"
+  })
+}
+
+test "an issue that's kept under another subscription isn't short" {
+  with_monthly(() => {
+    expect credit(add_agent("omar", 1), send_for(1)).status() == 200
+    _ = subscribe("2028-01-01", "2028-12-31")
+    expect pay_for(2, volumes(12, 12)).status() == 200
+    expect summary(2) == "0 of 11, lacks [] worth 0.00"
+    cease("2026-12-31")
+    expect summary(2) == "0 of 0, lacks [] worth 110000.00"
   })
 }
 

@@ -33,10 +33,12 @@ data MissingIssue is Json {
 data Report is Json {
   subscription: Subscription,
   title: Text,
+  paid_for: Int?,
   expected: Int,
   received: Int,
   not_yet_due: Int,
   missing: List<MissingIssue>,
+  short: Int,
   missing_value: Amount,
   credited: Amount,
   uncredited: Amount,
@@ -77,10 +79,16 @@ fn report_on(records: Records, edit tx: Tx, subscription: Subscription) -> Repor
   }
 
   claim if succeeds {
+    (last holdings.load_shelf returned loaded
+        and result.short == tally.short(subscription.pays_for?.value, loaded.issues))
+      and result.paid_for == subscription.pays_for?.value.issues
+  }
+
+  claim if succeeds {
     last tally.missing_value(price, lacked, owed) returned value
       and price == subscription.price
-      and lacked == result.missing.size
-      and owed == result.expected
+      and owed == (result.paid_for else result.expected)
+      and lacked == min(result.missing.size + result.short, owed)
       and value == result.missing_value
   }
 
@@ -108,16 +116,24 @@ fn report_on(records: Records, edit tx: Tx, subscription: Subscription) -> Repor
   shelf = holdings.load_shelf(records, edit tx, title_id)
   standing = holdings.standing_claims(records, edit tx, title_id)
   counted = tally.tally(shelf, standing, id)
-  missing_value = tally.missing_value(subscription.price, counted.missing.size, counted.expected)
+  volumes = subscription.pays_for?.value
+  short = tally.short(volumes, shelf.issues)
+
+  // Volumes may have more issues than were paid for, but no more than the price is ever missing.
+  owed: Size = volumes?.issues else counted.expected
+  missing_value =
+    tally.missing_value(subscription.price, min(counted.missing.size + short, owed), owed)
   Report {
     subscription,
     title,
+    paid_for: volumes?.issues,
     expected: counted.expected,
     received: counted.received,
     not_yet_due: counted.expected - counted.received - counted.missing.size,
     missing: counted.missing.map(
       numbering => missing_issue(shelf, numbering, standing.get(numbering))
     ),
+    short,
     missing_value,
     credited,
     // An agency that has credited more than is missing owes nothing.

@@ -1,6 +1,7 @@
 // Works out what a subscription was paid to bring, and never did.
 import ./claims { Claims }
 import ./fields { Amount, Money }
+import ./issues { Issues, Volumes }
 import ./pattern { Numbering }
 import ./shelf { Shelf }
 
@@ -39,6 +40,27 @@ pub fn tally(shelf: Shelf, standing: Claims, subscription_id: Int) -> Tally {
   }
 
   counted
+}
+
+// How many of a title's issues are in these volumes, under any subscription.
+pub spec fn count_in(volumes: Volumes, issues: Issues) -> Int {
+  issues.entry_list()
+    .count(entry => volumes.first_volume <= entry.key.volume <= volumes.last_volume)
+}
+
+// How many issues were paid for by volume, and aren't among the title's.
+pub fn short(volumes: Volumes?, issues: Issues) -> Size {
+  claim result
+    == if volumes is some(paid) { max(paid.issues - count_in(paid, issues), 0) } else { 0 }
+
+  // Whatever the patterns predict, none that was paid for vanishes, and none is also short.
+  claim if volumes is some(paid) {
+    count_in(paid, issues) + result >= paid.issues
+      and (result == 0 or count_in(paid, issues) + result == paid.issues)
+  }
+
+  paid = volumes else return 0
+  max(paid.issues - issues.count((numbering, _) => paid.has(numbering)), 0)
 }
 
 // The part of the price that bought nothing. Every issue is worth the same.
