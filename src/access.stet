@@ -14,6 +14,7 @@ import server/tables
 import server/verbs { NoDatabase }
 import ./claims { Status }
 import ./fields { Money }
+import ./refunds
 import ./shelf { Reason }
 
 // ## Callers
@@ -225,3 +226,41 @@ pub fn Agent.claims(self) -> Writable<Claims, Everyone> {
 }
 
 pub fn Agent.claim_views(self) -> sql.Rows<ClaimView> { views_of(@claims()) }
+
+pub type Refunds {}
+Refunds is tables.Shared { name = "refund" }
+
+pub Refunds is row_ids.Table {
+  Key = Int
+  fn column() -> row_ids.Column { Refunds.whole().ids_in("id") }
+}
+
+pub fn Records.refunds(self) -> Writable<Refunds, Everyone> { Refunds.rows() }
+
+// `short` and `asked` are as they were when it was sent.
+pub data RefundView is Json, Row {
+  id: Id<Refunds>,
+  status: refunds.Status,
+  title_id: Id<Titles>,
+  title: Text,
+  subscription_id: Id<Subscriptions>,
+  reference: Text?,
+  sent_on: Date,
+  short: Int,
+  asked: Money,
+  credited_on: Date?,
+  credit: Money?,
+  currency: Text,
+  agent_note: Text?,
+}
+
+fn refund_views_of(rows: Writable<Refunds, Everyone>) -> sql.Rows<RefundView> {
+  """
+    select refund.*, title.name as title, reference, currency
+    from {rows}
+      join {Titles.rows()} on title.id = refund.title_id
+      join {Subscriptions.rows()} on subscription.id = subscription_id
+    """
+}
+
+pub fn Records.refund_views(self) -> sql.Rows<RefundView> { refund_views_of(@refunds()) }

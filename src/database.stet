@@ -295,5 +295,46 @@ pub Migrations is db.Schema {
         """,
     ),
     db_rules.drop("checked_in_only_follows_its_term"),
+    db.step(
+      "create_refund",
+      """
+        create table refund (
+          id bigserial primary key,
+          title_id bigint not null,
+          subscription_id bigint not null,
+          status text not null,
+          sent_on date not null,
+          short int not null check (short > 0),
+          asked numeric(15, 2) not null check (asked > 0),
+          credited_on date,
+          credit numeric(15, 2) check (credit > 0),
+          agent_note text,
+          constraint refunded_with_an_amount check (
+            (status = 'credited') = (credit is not null) and (credit is null) = (credited_on is null)),
+          foreign key (title_id, subscription_id) references subscription (title_id, id));
+        create unique index one_refund_is_open on refund (subscription_id) where status = 'sent';
+        create index refund_by_subscription on refund (subscription_id);
+        create index refund_by_title on refund (title_id, id)
+        """,
+    ),
+    db_rules.on_delete("refund_never_goes", "refund", "false"),
+    // It keeps what it was sent with. Once it's closed, all it can do is lose its credit.
+    db_rules.on_update(
+      "refund_never_reopens",
+      "refund",
+      """
+        new.subscription_id = old.subscription_id and new.sent_on = old.sent_on
+        and new.short = old.short and new.asked = old.asked
+        and (old.status = 'sent' or (old.status = 'credited' and new.status = 'withdrawn'))
+        """,
+    ),
+    db_rules.on_update(
+      "refunded_deal_is_fixed",
+      "subscription",
+      """
+        (new.agency_id = old.agency_id and new.currency = old.currency)
+        or not exists (select 1 from refund where subscription_id = old.id)
+        """,
+    ),
   ]
 }

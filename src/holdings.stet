@@ -11,6 +11,7 @@ import ./delay
 import ./fields
 import ./issues { Arrival, Issue, Issues, Receipt, Term }
 import ./pattern { CheckedIn, Numbering, Pattern }
+import ./refunds { OpenRefund }
 import ./shelf { Shelf, Timing }
 
 // Every change to a title's records begins with this, so that they take turns.
@@ -75,7 +76,7 @@ fn DatedIssueRow.issue(self) -> Issue {
   Issue { subscription_id: @stored.subscription_id, published_on: @stored.published_on, receipt }
 }
 
-fn load_issues(records: Records, edit tx: Tx, title_id: Int) -> Issues {
+pub fn load_issues(records: Records, edit tx: Tx, title_id: Int) -> Issues {
   rows = tx.all<DatedIssueRow>("""
     select issue.*, received_on
     from {records.issues()} left join {records.arrivals()} on arrival.id = arrival_id
@@ -236,7 +237,31 @@ fn save_review(
   _ = tx.insert_all(records.claims(), drafts)
 }
 
-// Brings a title's issues, delay and claims into line with its patterns, subscriptions and
+pub data PaymentRow is Row { subscription_id: Int, payment: refunds.Payment }
+
+pub fn payments(records: Records) -> sql.Rows<PaymentRow> {
+  """
+    select id as subscription_id, price, pays_for, coalesce(
+      (select sum(credit) from {records.refunds()} where subscription_id = subscription.id), 0) as refunded
+    from {records.subscriptions()}
+    """
+}
+
+fn open_refunds(records: Records, edit tx: Tx, title_id: Int) -> List<OpenRefund> {
+  tx.all<OpenRefund>("""
+    select * from {records.refunds()} join {payments(records)} using (subscription_id)
+    where title_id = {title_id} and status = {refunds.Status.sent}
+    """)
+}
+
+fn withdraw_refunds(records: Records, edit tx: Tx, ids: [Int]) {
+  if ids.is_empty() { return }
+  tx.execute(
+    "update {records.refunds()} set status = {refunds.Status.withdrawn} where id = any({ids})"
+  )
+}
+
+// Brings a title's issues, delay, claims and refunds into line with its patterns, subscriptions and
 // arrivals, as of `today`. Every change to those ends with this.
 pub fn refresh(records: Records, edit tx: Tx, title_id: Int, today: Date) {
   // The issues that are kept for their credits are just those whose claims are credited.
@@ -274,6 +299,21 @@ pub fn refresh(records: Records, edit tx: Tx, title_id: Int, today: Date) {
     last claims.review returned decided and identical(saved, decided)
   }
 
+  // The open refunds are reviewed against those issues too, and any that asks too much is
+  // withdrawn.
+  claim before refunds.asking_too_much(given, now) {
+    (last open_refunds returned loaded and given == loaded)
+      and (last issues.refiled returned decided and identical(now, decided))
+  }
+
+  claim before withdraw_refunds(_, _, withdrawn) {
+    last refunds.asking_too_much returned decided and withdrawn == decided
+  }
+
+  claim if succeeds {
+    open_refunds(title_id: title_id) returned _ and withdraw_refunds returned _
+  }
+
   claim if succeeds {
     save_issues(title_id: title_id) returned _ and save_review(title_id: title_id) returned _
   }
@@ -291,6 +331,8 @@ pub fn refresh(records: Records, edit tx: Tx, title_id: Int, today: Date) {
   arrivals = load_arrivals(records, edit tx, title_id)
   after = issues.refiled(issues.reconciled(before, predicted, arrivals, credited), terms, credited)
   save_issues(records, edit tx, title_id, before, after)
+  open = open_refunds(records, edit tx, title_id)
+  withdraw_refunds(records, edit tx, refunds.asking_too_much(open, after))
 
   // A promise counts even if its claim has since been withdrawn.
   replaced = Set.of(tx.all<Numbering>("""

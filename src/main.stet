@@ -15,6 +15,7 @@ import ./answers
 import ./check_in
 import ./claiming
 import ./database
+import ./refunding
 import ./reports
 import ./subscriptions
 import ./titles
@@ -32,6 +33,7 @@ claim never uses Db.write except [
   claiming.send_claim,
   claiming.take_back_credit,
   claiming.review_title,
+  refunding.ask_for_refund,
   titles.correct_title,
   titles.enter_pattern,
   subscriptions.subscribe,
@@ -47,6 +49,7 @@ fn add_routes(edit router: http.Router<Text>) {
   subscriptions.add_routes(edit router)
   check_in.add_routes(edit router)
   claiming.add_routes(edit router)
+  refunding.add_routes(edit router)
   answers.add_routes(edit router)
   reports.add_routes(edit router)
   router.health("/healthz", () => true)

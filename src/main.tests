@@ -1624,6 +1624,7 @@ test "a volume that has more issues than were paid for is never worth more than 
     assume_delay(10)
     expect ["expected", "missing.size", "short"].map(name => report().int_at(name)) == [12, 12, 0]
     expect report().json_at("missing_value") == "100000.00"
+    expect conflict(ask_refund()) == "nothing_to_refund"
     _ = check_in([1, 2, 3, 4, 6, 7, 8, 9, 10, 11, 12])
     expect summary(1) == "11 of 12, lacks [12/5] worth 10000.00"
   })
@@ -1637,6 +1638,124 @@ test "an issue that's kept under another subscription isn't short" {
     expect summary(2) == "0 of 11, lacks [] worth 0.00"
     cease("2026-12-31")
     expect summary(2) == "0 of 0, lacks [] worth 110000.00"
+  })
+}
+
+// ## Refunds
+
+fn ask_refund(id: Int = 1, by: TestClient = librarian()) -> Reply {
+  by.post("/subscriptions/{id}/refunds", "")
+}
+
+fn conflict(reply: Reply) -> Text {
+  expect reply.status() == 409
+  reply.text_at("code")
+}
+
+fn refund_states() -> Text { stored("select status, asked from refund order by id") }
+
+// Volume 12's eight issues have all come, so four are short. The scene is given agency 1's agent.
+fn with_four_short(scene: fn(TestClient)) {
+  with_half_a_volume(() => {
+    turn_quarterly()
+    receive_in_2026(8, month: 12)
+    scene(add_agent("omar", 1))
+  })
+}
+
+test "a librarian asks once for the money of the issues that are short" {
+  with_four_short(_ => {
+    expect ask_refund(by: add_assistant()).status() == 403 and ask_refund(99).status() == 404
+    asked = ask_refund()
+    expect asked.status() == 201
+      and asked.body
+        == `{"id":1,"status":"sent","title_id":1,"title":"Acta Sahelica","subscription_id":1,`
+          + `"reference":"B-12","sent_on":"2027-01-07","short":4,"asked":40000.00,"currency":"XOF"}`
+    expect conflict(ask_refund()) == "refund_open"
+
+    // It stays as it was sent if more falls due, and has no deadline.
+    expect pay_for(1, `{"issues":16}`).status() == 200
+    skip_to("2029-01-07")
+    expect librarian().get("/refunds").json_at("items") == "[{asked.body}]"
+
+    expect pay_for(1, "null").status() == 200 and refund_states() == "withdrawn 40000.00"
+    expect conflict(ask_refund()) == "nothing_to_refund"
+  })
+}
+
+test "a title that ceases is short of all that isn't kept, until that's cleared" {
+  with_half_a_volume(() => {
+    expect credit(add_agent("omar", 1), send_for(7)).status() == 200
+    _ = send_for(8)
+    cease("2026-06-30")
+    expect stored("select number, status from claim where number > 6 order by 1")
+      == "7 credited, 8 withdrawn, 9 withdrawn, 10 withdrawn, 11 withdrawn, 12 withdrawn"
+    expect summary(1) == "6 of 7, lacks [12/7] worth 60000.00" and report().int_at("short") == 5
+    expect balance() == "10000.00 50000.00" and ask_refund().json_at("asked") == "50000.00"
+
+    cease(none)
+    expect refund_states() == "withdrawn 50000.00" and claimed("sent") == [8]
+    expect report().int_at("short") == 0
+  })
+}
+
+test "a refund is withdrawn for good once less is due, and can be asked again" {
+  with_four_short(_ => {
+    expect ask_refund().json_at("asked") == "40000.00"
+    for price in [90_000, 120_000] {
+      expect correct(json.object().put("price", price).finish()).status() == 200
+      expect refund_states() == "withdrawn 40000.00"
+    }
+
+    expect conflict(correct(`{"currency":"EUR"}`)) == "in_use"
+    expect ask_refund().json_at("asked") == "40000.00"
+  })
+}
+
+test "any refund fixes its subscription's agency and currency, and prevents its removal" {
+  with_volume_paid_for(() => {
+    _ = add_agency("Fromager")
+    cease("2025-12-31")
+    expect ask_refund().json_at("asked") == "120000.00"
+    if each(true, false) { cease(none) }
+    expect conflict(correct(`{"agency_id":2}`)) == "in_use"
+    expect conflict(correct(`{"currency":"EUR"}`)) == "in_use"
+    expect conflict(librarian().delete("/subscriptions/1")) == "in_use"
+  })
+}
+
+fn ids_in(page: Reply) -> List<Int> {
+  List.filled_by(page.int_at("items.size"), at => page.int_at("items.{at}.id"))
+}
+
+test "refunds are listed oldest first, by status and by title" {
+  with_two_titles(_ => {
+    for id in [3, 1, 4] {
+      expect pay_for(id, volumes(id, id)).status() == 200 and ask_refund(id).status() == 201
+    }
+
+    expect pay_for(3, "null").status() == 200
+    for (query, listed) in [("status=sent", [2, 3]), ("title_id=2", [1, 3]), ("limit=2", [1, 2])] {
+      expect ids_in(librarian().get("/refunds?{query}")) == listed
+    }
+
+    next = librarian().get("/refunds?limit=2").text_at("next")
+    expect ids_in(librarian().get("/refunds?after={next}")) == [3]
+  })
+}
+
+test "librarians who ask at once, as the price is cut, leave no refund that asks too much" {
+  first = each(0..3)
+  with_four_short(_ => {
+    replies =
+      tasks.map_index(3, i => if i == first { correct(`{"price":90000}`) } else { ask_refund() })
+    expect replies[first].status() == 200
+    expect (replies.count(reply => reply.contains("refund_open")), refund_states()) is (
+      1,
+      "sent 30000.00",
+    )
+      | (1, "withdrawn 40000.00")
+      | (0, "withdrawn 40000.00, sent 30000.00")
   })
 }
 

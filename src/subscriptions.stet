@@ -105,9 +105,12 @@ fn find_and_lock(records: Records, edit tx: Tx, id: Int) -> Editable {
   found
 }
 
-fn has_sent_claims(records: Records, edit tx: Tx, id: Int) -> Bool {
+// Whether its agency has ever been sent a claim or a refund.
+fn has_asked_agency(records: Records, edit tx: Tx, id: Int) -> Bool {
   tx.one<Int>("""
-    select id from {records.claims()} where subscription_id = {id} and sent_on is not null limit 1
+    select id from {records.claims()} where subscription_id = {id} and sent_on is not null
+    union all select id from {records.refunds()} where subscription_id = {id}
+    limit 1
     """)
     is not none
 }
@@ -133,9 +136,9 @@ fn correct_subscription(
   // One agency's claims and credits would otherwise pass to another, or change their worth.
   is_same_deal =
     order.agency_id == current.order.agency_id and order.currency == current.order.currency
-  if not is_same_deal and has_sent_claims(records, edit tx, id) {
+  if not is_same_deal and has_asked_agency(records, edit tx, id) {
     fail error.conflict(
-      "The agency and currency can't change once a claim has been sent.",
+      "The agency and currency can't change once a claim or a refund has been sent.",
       code: "in_use",
     )
   }
@@ -158,8 +161,11 @@ fn remove_subscription(librarian: Librarian, edit tx: Tx, id: Int) {
   title_id = find_and_lock(records, edit tx, id).title_id
   its_issues = records.issues().where("title_id = {title_id} and subscription_id = {id}")
   arrival = tx.one<Int>("select number from {its_issues} where arrival_id is not null limit 1")
-  if arrival is not none or has_sent_claims(records, edit tx, id) {
-    fail error.conflict("It has checked-in issues, or claims that have been sent.", code: "in_use")
+  if arrival is not none or has_asked_agency(records, edit tx, id) {
+    fail error.conflict(
+      "It has checked-in issues, or claims or refunds that have been sent.",
+      code: "in_use",
+    )
   }
 
   tx.execute("delete from {records.claims()} where subscription_id = {id}")
