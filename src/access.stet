@@ -87,7 +87,8 @@ pub Librarian is verbs.Caller<Text> {
   }
 }
 
-// Someone who works for a subscription agency. They get no Records, only their agency's claims.
+// Someone who works for a subscription agency. They get no Records, only their agency's claims
+// and refunds.
 pub check Agent { agency_id: Int }
 
 pub Agent is verbs.Caller<Text> {
@@ -264,3 +265,13 @@ fn refund_views_of(rows: Writable<Refunds, Everyone>) -> sql.Rows<RefundView> {
 }
 
 pub fn Records.refund_views(self) -> sql.Rows<RefundView> { refund_views_of(@refunds()) }
+
+// Only those of this agent's agency.
+pub fn Agent.refunds(self) -> Writable<Refunds, Everyone> {
+  Refunds.rows().where("""
+    subscription_id in
+      (select subscription.id from {Subscriptions.rows()} where subscription.agency_id = {@agency_id})
+    """)
+}
+
+pub fn Agent.refund_views(self) -> sql.Rows<RefundView> { refund_views_of(@refunds()) }

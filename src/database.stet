@@ -336,5 +336,15 @@ pub Migrations is db.Schema {
         or not exists (select 1 from refund where subscription_id = old.id)
         """,
     ),
+    db_rules.always(
+      "all_credits_within_price",
+      "subscription",
+      """
+        price >= (select coalesce(sum(credit), 0) from claim where subscription_id = subscription.id)
+          + (select coalesce(sum(credit), 0) from refund where subscription_id = subscription.id)
+        """,
+      message: "A subscription's credits can't come to more than its price.",
+    ),
+    db_rules.drop("credits_within_price"),
   ]
 }

@@ -30,10 +30,12 @@ claim never uses Db.write except [
   titles.add_title,
   answers.promise_replacement,
   answers.give_credit,
+  answers.credit_refund,
   claiming.send_claim,
   claiming.take_back_credit,
   claiming.review_title,
   refunding.ask_for_refund,
+  refunding.take_back_credit,
   titles.correct_title,
   titles.enter_pattern,
   subscriptions.subscribe,

@@ -1700,13 +1700,14 @@ test "a title that ceases is short of all that isn't kept, until that's cleared"
 }
 
 test "a refund is withdrawn for good once less is due, and can be asked again" {
-  with_four_short(_ => {
+  with_four_short(omar => {
     expect ask_refund().json_at("asked") == "40000.00"
     for price in [90_000, 120_000] {
       expect correct(json.object().put("price", price).finish()).status() == 200
       expect refund_states() == "withdrawn 40000.00"
     }
 
+    expect conflict(credit_refund(omar, 1)) == "not_open"
     expect conflict(correct(`{"currency":"EUR"}`)) == "in_use"
     expect ask_refund().json_at("asked") == "40000.00"
   })
@@ -1729,7 +1730,7 @@ fn ids_in(page: Reply) -> List<Int> {
 }
 
 test "refunds are listed oldest first, by status and by title" {
-  with_two_titles(_ => {
+  with_two_titles(agents => {
     for id in [3, 1, 4] {
       expect pay_for(id, volumes(id, id)).status() == 200 and ask_refund(id).status() == 201
     }
@@ -1741,6 +1742,9 @@ test "refunds are listed oldest first, by status and by title" {
 
     next = librarian().get("/refunds?limit=2").text_at("next")
     expect ids_in(librarian().get("/refunds?after={next}")) == [3]
+    for (query, listed) in [("", [2, 3]), ("title_id=2", [3]), ("status=withdrawn", [])] {
+      expect ids_in(agents[0].get("/agency/refunds?{query}")) == listed
+    }
   })
 }
 
@@ -1756,6 +1760,96 @@ test "librarians who ask at once, as the price is cut, leave no refund that asks
     )
       | (1, "withdrawn 40000.00")
       | (0, "withdrawn 40000.00, sent 30000.00")
+  })
+}
+
+// ## Credits on refunds
+
+fn credit_refund(agent: TestClient, id: Int, amount: Int = 10_000) -> Reply {
+  agent.post("/agency/refunds/{id}/credit", json.object().put("amount", amount).finish())
+}
+
+fn take_back_refund(id: Int, by: TestClient = librarian()) -> Reply {
+  by.delete("/refunds/{id}/credit")
+}
+
+test "an agent credits a refund in parts, and a librarian takes one back" {
+  with_four_short(omar => {
+    rival = add_agent("rival", add_agency("Fromager"))
+    expect omar.get("/agency/refunds").int_at("items.size") == 0
+    asked = ask_refund()
+    expect omar.get("/agency/refunds").json_at("items") == "[{asked.body}]"
+    expect rival.get("/agency/refunds").int_at("items.size") == 0
+    expect credit_refund(rival, 1).status() == 404 and credit_refund(librarian(), 1).status() == 403
+    expect credit_refund(omar, 1, 0).status() == 400
+    expect conflict(take_back_refund(1)) == "not_credited"
+
+    credited = omar.post("/agency/refunds/1/credit", `{"amount":30000,"note":"In part"}`)
+    expect ["status", "credited_on", "agent_note"].map(name => credited.text_at(name))
+      == ["credited", "2027-01-07", "In part"]
+    expect credited.json_at("credit") == "30000.00" and balance() == "30000.00 10000.00"
+    expect conflict(credit_refund(omar, 1)) == "not_open"
+
+    expect ask_refund().json_at("asked") == "10000.00"
+    expect credit_refund(omar, 2, 90_001).status() == 409 and credit_refund(omar, 2).status() == 200
+    expect conflict(ask_refund()) == "nothing_to_refund"
+
+    for other in [omar, add_assistant()] { expect take_back_refund(1, by: other).status() == 403 }
+
+    withdrawn = take_back_refund(1)
+    expect withdrawn.status() == 200 and withdrawn.text_at("status") == "withdrawn"
+    expect not withdrawn.contains("credit") and withdrawn.text_at("agent_note") == "In part"
+    expect balance() == "10000.00 30000.00" and ask_refund().json_at("asked") == "30000.00"
+    expect conflict(take_back_refund(1)) == "not_credited" and take_back_refund(99).status() == 404
+  })
+}
+
+test "a refund's credit may exceed what was asked, and stays if the issues appear" {
+  with_half_a_volume(() => {
+    omar = add_agent("omar", 1)
+    cease("2026-06-30")
+    expect ask_refund().json_at("asked") == "60000.00"
+    expect credit_refund(omar, 1, 70_000).status() == 200
+    expect conflict(ask_refund()) == "nothing_to_refund"
+    cease(none)
+    expect refund_states() == "credited 60000.00" and balance() == "70000.00 0.00"
+
+    // It counts toward the price, along with claims' credits.
+    id = send_for(7)
+    expect credit(omar, id, 50_001).status() == 409 and credit(omar, id, 50_000).status() == 200
+    expect correct(`{"price":119999.99}`).status() == 409
+  })
+}
+
+test "a claim and a refund that are credited at once can't come to more than the price" {
+  with_half_a_volume(() => {
+    (omar, id) = (add_agent("omar", 1), send_for(7))
+    cease("2026-07-31")
+    expect ask_refund().status() == 201
+    replies = tasks.map_index(3, i => {
+      if i == 1 { credit(omar, id, 70_000) } else { credit_refund(omar, 1, 70_000) }
+    })
+
+    expect replies.map(reply => reply.status()).sorted() == [200, 409, 409]
+    expect balance() == "70000.00 0.00"
+  })
+}
+
+test "a refund that's credited as its issues appear is either credited or withdrawn" {
+  first = each(0, 1)
+  with_half_a_volume(() => {
+    omar = add_agent("omar", 1)
+    cease("2026-06-30")
+    expect ask_refund().status() == 201
+    replies = tasks.map_index(2, i => if i == first {
+      credit_refund(omar, 1)
+    } else {
+      librarian().patch("/titles/1", `{"ceased_on":null}`)
+    })
+
+    expect replies[1 - first].status() == 200
+    expect (replies[first].status(), refund_states()) is (200, "credited 60000.00")
+      | (409, "withdrawn 60000.00")
   })
 }
 
@@ -1805,6 +1899,41 @@ test "the database guards claims and credits from a statement that no route woul
     ]
 
     for statement in allowed { expect not is_refused(statement) }
+  })
+}
+
+test "the database guards refunds from a statement that no route would send" {
+  with_volume_paid_for(() => {
+    omar = add_agent("omar", 1)
+    _ = add_agency("Fromager")
+    cease("2025-12-31")
+    _ = (ask_refund(), credit_refund(omar, 1), ask_refund(), credit_refund(omar, 2))
+    _ = take_back_refund(2)
+    expect is_refused("update refund set status = 'sent' where id = 2")
+    _ = ask_refund()
+    expect refund_states() == "credited 120000.00, withdrawn 110000.00, sent 110000.00"
+
+    refused: List<Sql> = [
+      "delete from refund where id = 2",
+      "update refund set credit = 1 where id = 1",
+      "update refund set status = 'withdrawn' where id = 1",
+      "update refund set status = 'credited', credit = 1, credited_on = sent_on where id = 2",
+      "update refund set status = 'credited', credit = 110000.01, credited_on = sent_on where id = 3",
+      "update refund set asked = 1 where id = 3",
+      "update refund set short = 1 where id = 3",
+      "update refund set sent_on = sent_on - 1 where id = 3",
+      "insert into refund select 4, 1, 1, 'sent', sent_on, 1, 1 from refund where id = 3",
+      "update subscription set agency_id = 2",
+      "update subscription set currency = 'EUR'",
+      "update subscription set price = 9999.99",
+      "delete from subscription",
+    ]
+
+    for statement in refused { expect is_refused(statement) }
+
+    expect not is_refused(
+      "update refund set status = 'credited', credit = 110000, credited_on = sent_on where id = 3"
+    )
   })
 }
 
@@ -2414,12 +2543,20 @@ fn set_up_agency(name: Str) -> Customer {
   _ = credit(agent, sent[1])
   _ = agent.get("/agency/claims?after={agent.get("/agency/claims?limit=1").text_at("next")}")
 
+  // The first refund is credited, and the second is open.
+  subscription_id = drafts.int_at("items.0.subscription_id")
+  _ = pay_for(subscription_id, volumes(12, 12, 24))
+  _ = librarian().patch("/subscriptions/{subscription_id}", `{"reference":"B-12"}`)
+  _ = credit_refund(agent, ask_refund(subscription_id).int_at("id"))
+  _ = (ask_refund(subscription_id), librarian().get("/refunds?status=sent&title_id={id}"))
+  _ = agent.get("/agency/refunds?after={agent.get("/agency/refunds?limit=1").text_at("next")}")
+
   Customer {
     people: [agent],
     staff: [librarian(), assistant],
     staff_only: [
-      "/accounts/*", "/agencies/*", "/arrivals/*", "/claims/*", "/reports/*", "/subscriptions/*",
-      "/titles/*",
+      "/accounts/*", "/agencies/*", "/arrivals/*", "/claims/*", "/refunds/*", "/reports/*",
+      "/subscriptions/*", "/titles/*",
     ],
   }
 }
@@ -2451,7 +2588,9 @@ test "an agent can't tell that a claim was sent to another agency, or how it was
       if is_answer { credit(omar, 1, 120_000) } else { send(2) }
     })
 
-    for id in 1..=2 { _ = (promise(rival, id), credit(rival, id)) }
+    for id in 1..=2 {
+      _ = (promise(rival, id), credit(rival, id), ask_refund(id, by: rival))
+    }
 
     worlds.also_get(["/agency/claims?limit=1", "/agency/claims?status=credited&title_id=1"])
   })
@@ -2462,8 +2601,25 @@ test "an agent can't tell a draft for their own agency from one that was withdra
   two_worlds.run(with_monthly, worlds => {
     (omar, _) = share_a_title()
     _ = worlds.secretly(owner: librarian(), outsiders: [omar], () => check_in([2]))
-    _ = (promise(omar, 2), credit(omar, 2), omar.delete("/subscriptions/1"))
+    _ = (promise(omar, 2), credit(omar, 2), omar.delete("/subscriptions/1"), ask_refund(by: omar))
     worlds.also_get(["/agency/claims?status=draft", "/agency/claims?status=withdrawn"])
+  })
+}
+
+test "an agent can't tell that another agency was asked for a refund, or credited it" {
+  set_time_limit(5m)
+  is_answer = each(false, true)
+  two_worlds.run(with_monthly, worlds => {
+    (omar, rival) = share_a_title()
+    expect pay_for(1, volumes(11, 11)).status() == 200
+    if is_answer { expect ask_refund().status() == 201 }
+    _ = worlds.secretly(owner: omar, outsiders: [rival], () => {
+      if is_answer { credit_refund(omar, 1, 120_000) } else { ask_refund() }
+    })
+
+    _ = (credit_refund(rival, 1), take_back_refund(1, by: rival), ask_refund(by: rival))
+    _ = (promise(rival, 1), credit(rival, 1))
+    worlds.also_get(["/agency/refunds?limit=1", "/agency/refunds?status=credited&title_id=1"])
   })
 }
 

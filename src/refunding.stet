@@ -13,6 +13,7 @@ import ./refunds { Payment, Status }
 pub fn add_routes(edit router: http.Router<Text>) {
   router.read("GET /refunds", list_refunds)
   router.change("POST /subscriptions/:id/refunds", ask_for_refund)
+  router.change("DELETE /refunds/:id/credit", take_back_credit)
 }
 
 pub data Filter is http.Query { status: Status? = none, title_id: Int? = none }
@@ -70,4 +71,29 @@ fn ask_for_refund(librarian: Librarian, edit tx: Tx, id: Int) -> Created<RefundV
 
   holdings.refresh(records, edit tx, title_id, today)
   Created(row.required(tx.find<RefundView>(records.refund_views(), added)))
+}
+
+// Takes back a mistaken credit. That withdraws its refund, and the money can be asked for again.
+fn take_back_credit(librarian: Librarian, edit tx: Tx, id: Int) -> RefundView {
+  claim if succeeds {
+    last holdings.lock_title(_, _, locked) returned _
+      and holdings.refresh(title_id: locked) returned _
+  }
+
+  claim after holdings.refresh returned _ { Db.write never called }
+
+  records = librarian.records
+  title_id = error.found(tx.one<Int>("select title_id from {records.refunds()} where id = {id}"))
+  holdings.lock_title(records, edit tx, title_id)
+  if error.found(tx.find<RefundView>(records.refund_views(), id)).status != :credited {
+    fail error.conflict("This refund has no credit to take back.", code: "not_credited")
+  }
+
+  tx.must_change("""
+    update {records.refunds()} set status = {Status.withdrawn}, credit = null, credited_on = null
+    where id = {id}
+    """)
+
+  holdings.refresh(records, edit tx, title_id, fields.today())
+  error.found(tx.find<RefundView>(records.refund_views(), id))
 }

@@ -110,7 +110,9 @@ fn report_on(records: Records, edit tx: Tx, subscription: Subscription) -> Repor
   (id, title_id) = (subscription.id.value, subscription.title_id)
   title = row.required(tx.one<Text>("select name from {records.titles()} where id = {title_id}"))
   credited = row.required(tx.one<Amount>("""
-    select coalesce(sum(credit), 0) from {records.claims()} where subscription_id = {id}
+    select coalesce(sum(credit), 0) from (
+      select credit from {records.claims()} where subscription_id = {id}
+      union all select credit from {records.refunds()} where subscription_id = {id}) credits
     """))
 
   shelf = holdings.load_shelf(records, edit tx, title_id)
