@@ -1940,6 +1940,32 @@ test "the database guards refunds from a statement that no route would send" {
 // ## The rules, over random histories
 // These queries restate the rules in SQL, and share nothing with the program.
 
+const in_its_volumes: Sql =
+  "volume between (pays_for ->> 'first_volume')::int and (pays_for ->> 'last_volume')::int"
+
+// Joins an issue to the subscription that pays for it, which is the one with its volume if any has.
+const with_its_payer: Sql = """
+  left join (select id as by_volume, title_id as of_title, pays_for from subscription) bought
+    on of_title = title_id and {in_its_volumes}
+  join (select id, title_id, starts_on, ends_on, pays_for is null as by_date from subscription) payer
+    using (title_id)
+  where coalesce(payer.id = by_volume, by_date and published_on between starts_on and ends_on)
+  """
+
+// Each subscription, with what it's short of, what it has been credited, and what's due.
+const payments: Sql = """
+  select subscription.*, paid_for, short, refunded, refunded + on_claims as credited,
+    greatest(coalesce(round(price * short / paid_for, 2), 0.00) - refunded, 0.00) as due
+  from subscription,
+    lateral (select (pays_for ->> 'issues')::int as paid_for) bought,
+    lateral (select greatest(paid_for - count(*), 0) as short
+      from issue where title_id = subscription.title_id and {in_its_volumes}) lacking,
+    lateral (select coalesce(sum(credit), 0.00) as refunded
+      from refund where subscription_id = subscription.id) repaid,
+    lateral (select coalesce(sum(credit), 0.00) as on_claims
+      from claim where subscription_id = subscription.id) answered
+  """
+
 // The issues that patterns and terms predict. Histories only enter monthlies, of 12 to a volume.
 const predicted_issues: Sql = """
   with start as (
@@ -1947,12 +1973,12 @@ const predicted_issues: Sql = """
       (details ->> 'volume')::int * 12 + (details ->> 'number')::int - 1 as place
     from pattern),
   dated as (
-    select title_id, first_issue_on, place + n as place,
+    select title_id, first_issue_on, place + n as place, (place + n) / 12 as volume,
       (first_issue_on + n * interval '1 month')::date as published_on
     from start, generate_series(0, 60) n)
-  select title_id, place / 12 as volume, place % 12 + 1 as number, id as subscription_id, published_on
-  from dated join subscription using (title_id)
-  where published_on between starts_on and ends_on and not exists (
+  select title_id, volume, place % 12 + 1 as number, id as subscription_id, published_on
+  from dated join (select id as title_id, ceased_on from title) title using (title_id) {with_its_payer}
+    and published_on <= coalesce(ceased_on, published_on) and not exists (
     select from start later
     where later.title_id = dated.title_id and later.first_issue_on > dated.first_issue_on
       and (later.first_issue_on <= dated.published_on or later.place <= dated.place))
@@ -1994,8 +2020,7 @@ fn check_issues() {
 
   // No report counts an issue that another subscription paid for, unless it has been credited.
   expect_none("""
-    select {this_issue} from issue join subscription using (title_id)
-    where published_on between starts_on and ends_on and subscription_id <> subscription.id
+    select {this_issue} from issue {with_its_payer} and subscription_id <> payer.id
     except select {this_issue} from claim where status = 'credited'
     """)
 
@@ -2074,17 +2099,18 @@ fn check_report(id: Int) {
   expect listed.join(", ")
     == stored("select volume, number, missed_deadline::text from ({lacked}) lacked order by 1, 2")
 
-  totals = ["expected", "received", "not_yet_due", "missing_value", "credited", "uncredited"]
+  totals = [
+    "expected", "received", "not_yet_due", "short", "missing_value", "credited", "uncredited",
+  ]
   expect totals.map(name => shown.json_at(name)).join(" ") == stored("""
-    select expected, received, expected - received - missing, worth, credited,
+    select expected, received, expected - received - missing, short, worth, credited,
       greatest(worth - credited, 0.00)
-    from subscription,
+    from ({payments}) subscription,
       lateral (select count(*) as expected, count(arrival_id) as received
         from issue where subscription_id = subscription.id) owed,
-      lateral (select coalesce(sum(credit), 0.00) as credited
-        from claim where subscription_id = subscription.id) answered,
       (select count(*) as missing from ({lacked}) lacked) counted,
-      lateral (select coalesce(round(price * missing / nullif(expected, 0), 2), price) as worth) share
+      lateral (select least(price,
+        round(price * (missing + short) / coalesce(paid_for, nullif(expected, 0)), 2)) as worth) share
     where id = {id}
     """)
 }
@@ -2282,8 +2308,7 @@ fn correct_terms(edit rng: random.Rng, title_id: Int) {
 
 fn correct_price(edit rng: random.Rng) {
   (id, price) = (1 + rng.below(4), pick(edit rng, [0, 100, 1_000, 10_000, 99_999]))
-  covers_credits =
-    is_true("{price} >= (select coalesce(sum(credit), 0) from claim where subscription_id = {id})")
+  covers_credits = is_true("select {price} >= credited from ({payments}) payment where id = {id}")
   reply = librarian().patch("/subscriptions/{id}", json.object().put("price", price).finish())
   expect reply.status() == if covers_credits { 200 } else { 409 }
 }
@@ -2298,9 +2323,8 @@ fn answer_something(edit rng: random.Rng, agents: [TestClient]) {
       "select status = 'sent' from claim where id = {id}"
     } else {
       """
-        select {is_open} and price >= {amount} +
-          (select coalesce(sum(credit), 0) from claim where subscription_id = subscription.id)
-        from claim join subscription on subscription.id = subscription_id where claim.id = {id}
+        select {is_open} and price >= {amount} + credited
+        from claim join ({payments}) payment on payment.id = subscription_id where claim.id = {id}
         """
     }
   )
@@ -2517,6 +2541,130 @@ test "only a correction withdraws or restores an overdue claim, and any date can
         }
       }
     }
+  })
+}
+
+test "a claim is withdrawn just by a date past all that have left it open, in a random history" {
+  set_time_limit(5m)
+  seed = each(1..=3)
+  with_claim_for("2026-12-10", _ => {
+    var rng = random.new(u64(seed)), latest = 10
+    for _ in 0..20 {
+      (day, delay) = (1 + rng.below(28), pick(edit rng, [0, 5, 60, 60]))
+      assume_delay(delay)
+      redate("2026-12-{day.zero_pad(2)}")
+
+      // Today would be the 38th of December.
+      if day <= latest or 38 - day > delay + 14 {
+        latest = max(latest, day)
+      } else {
+        expect first_issues_claims() == "withdrawn"
+        redate("2026-12-{latest}")
+      }
+
+      expect first_issues_claims() == "sent"
+    }
+  })
+}
+
+// ## A year of volumes and refunds
+
+fn correct_volumes(edit rng: random.Rng) {
+  (id, first) = (pick(edit rng, [1, 1, 2, 2, 3]), pick(edit rng, [11, 12, 12, 12, 13]))
+  if rng.below(5) == 0 {
+    expect pay_for(id, "null").status() == 200
+    return
+  }
+
+  last = first + rng.below(2)
+  is_taken = is_true("""
+    exists (select from subscription, generate_series({first}, {last}) volume
+      where title_id = {(id + 1) / 2} and id <> {id} and {in_its_volumes})
+    """)
+
+  reply = pay_for(id, volumes(first, last, pick(edit rng, [7, 12, 12, 13, 24])))
+  if is_taken { expect conflict(reply) == "volumes_overlap" } else { expect reply.status() == 200 }
+}
+
+fn ask_for_what_is_due(id: Int) {
+  has_open = is_true("exists (select from refund where subscription_id = {id} and status = 'sent')")
+  due = stored("select short, due from ({payments}) payment where id = {id} and due > 0")
+  reply = ask_refund(id)
+  if has_open or due == "" {
+    expect conflict(reply) == if has_open { "refund_open" } else { "nothing_to_refund" }
+  } else {
+    expect "{reply.json_at("short")} {reply.json_at("asked")}" == due
+  }
+}
+
+// Both agents try to credit a refund, which may be in any state.
+fn credit_some_refund(edit rng: random.Rng, agents: [TestClient]) {
+  wanted: Sql = if rng.below(4) == 0 { "true" } else { "status = 'sent'" }
+  id = rng.choice(ids("select id from refund where {wanted} order by id")) else return
+  amount = pick(edit rng, [100, 10_000, 10_000, 60_000, 120_000])
+  joined: Sql =
+    "refund join ({payments}) payment on payment.id = subscription_id where refund.id = {id}"
+  is_allowed = is_true("select status = 'sent' and credited + {amount} <= price from {joined}")
+  agency = ids("select agency_id from {joined}")
+  for at, agent in agents {
+    expect credit_refund(agent, id, amount).status()
+      == if agency != [at + 1] { 404 } else if is_allowed { 200 } else { 409 }
+  }
+}
+
+// Returns the refund whose credit it took back, if any.
+fn work_on_volumes(edit rng: random.Rng, agents: [TestClient]) -> Int? {
+  match rng.below(12) {
+    0 | 1 => correct_volumes(edit rng)
+    2 => cease(if rng.below(3) == 0 { none } else { "2027-0{1 + rng.below(9)}-01" })
+    3 | 4 => for id in 1..=3 { ask_for_what_is_due(id) }
+    5 | 6 => credit_some_refund(edit rng, agents)
+    7 => if rng.choice(ids("select id from refund order by id")) is some(id) {
+      is_credited = is_true("select status = 'credited' from refund where id = {id}")
+      expect take_back_refund(id).status() == if is_credited { 200 } else { 409 }
+      return id
+    }
+    8 => give_or_take_back_credit(edit rng, agents)
+    else => { _ = work_at_the_library(edit rng, agents) }
+  }
+
+  none
+}
+
+test "the rules hold through a year of paying by volume, ceasing and refunds" {
+  set_time_limit(5m)
+  seed = each(1..=6)
+  with_two_titles(agents => {
+    var rng = random.new(u64(seed))
+    expect pay_for(1, volumes(12, 12, 13)).status() == 200 and check_in([3]).status() == 201
+    for id in ids("select id from claim order by id") { expect send(id).status() == 200 }
+
+    for _ in 0..60 {
+      closed: Sql = "select * from refund where status <> 'sent'"
+      held: Sql =
+        "select arrival_id, {this_issue}, published_on from issue where arrival_id is not null"
+      (was_closed, was_held) = (test_db.rows(closed), test_db.rows(held))
+      was_open = ids("select id from refund where status = 'sent'")
+      taken_back = work_on_volumes(edit rng, agents)
+      check_rules()
+
+      // An open refund is withdrawn just when less is due, and a closed one stays as it is.
+      expect_none("""
+        select refund.id from refund join ({payments}) payment on payment.id = subscription_id
+        where ((status = 'sent' and due < asked)
+          or (status = 'withdrawn' and refund.id = any({was_open}) and due >= asked))
+        """)
+
+      (still_closed, still_held) = (test_db.rows(closed), test_db.rows(held))
+      expect was_closed.all(row => still_closed.has(row) or row[0]?.to_int() == taken_back)
+      expect_none("select id from ({payments}) payment where credited > price")
+      arrivals = ids("select id from arrival")
+      expect was_held.all(
+        row => still_held.has(row) or not arrivals.any(id => row[0]?.to_int() == id)
+      )
+    }
+
+    expect is_true("exists (select from refund where status <> 'sent')")
   })
 }
 

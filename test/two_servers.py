@@ -117,6 +117,35 @@ def largest_split():
     assert refusal["code"] == "numbering_goes_back"
 
 
+def largest_volumes():
+    """Such a title is paid for by volume, moves to another subscription, ceases and is refunded."""
+    days = {"type": "monthly", "days": [1, 7, 13, 19, 25]}
+    title_id, first = subscribe("1900-01-01", "2198-12-31", days)
+    for start in range(1, 151, 30):
+        check_in(title_id, [(volume, number) for volume in range(start, start + 30) for number in range(1, 61)])
+
+    order = {"agency_id": 1, "starts_on": "2199-01-01", "ends_on": "2199-12-31", "price": 10**12, "currency": "XOF",
+             "pays_for": {"first_volume": 0, "last_volume": 2**63 - 1, "issues": 20_000}}
+    second = call("POST", f"/titles/{title_id}/subscriptions", order, 201)["id"]
+    report = call("GET", f"/subscriptions/{second}/report")
+    assert (report["expected"], report["received"], report["short"]) == (18_000, 9_000, 2_000)
+    assert call("GET", f"/subscriptions/{first}/report")["expected"] == 0
+
+    call("PATCH", f"/titles/{title_id}", {"ceased_on": "1900-01-01"})
+    refund = call("POST", f"/subscriptions/{second}/refunds", status=201)
+    assert (refund["short"], refund["asked"]) == (11_000, 55 * 10**10)
+    agent = call("POST", "/accounts", {"name": "Binta", "role": "agent", "agency_id": 1}, 201)
+    token = call("POST", f"/accounts/{agent['id']}/token", status=201)["token"]
+    call("POST", f"/agency/refunds/{refund['id']}/credit", {"amount": 10**12}, token=token, copy=1)
+    assert call("DELETE", f"/refunds/{refund['id']}/credit")["status"] == "withdrawn"
+    call("POST", f"/subscriptions/{second}/refunds", status=201)
+    call("PATCH", f"/titles/{title_id}", {"ceased_on": None}, copy=1)
+    assert [each["status"] for each in call("GET", "/refunds")["items"]] == ["withdrawn", "withdrawn"]
+    assert call("POST", f"/subscriptions/{second}/refunds", status=201)["asked"] == 10**11
+    call("PATCH", f"/subscriptions/{second}", {"pays_for": None})
+    assert call("GET", f"/subscriptions/{first}/report")["received"] == 9_000
+
+
 servers = [
     subprocess.Popen([os.environ["PROGRAM"]], env={**os.environ, "ADMIN_TOKEN": TOKEN, "PORT": str(port)})
     for port in PORTS
@@ -125,7 +154,7 @@ try:
     for port in PORTS:
         wait_until_up(port)
     call("POST", "/agencies", {"name": "Baobab"}, 201)
-    for scene in (busy_desk, largest_title, largest_split):
+    for scene in (busy_desk, largest_title, largest_split, largest_volumes):
         began = time.monotonic()
         scene()
         print(f"{scene.__name__}: {time.monotonic() - began:.1f} s")
