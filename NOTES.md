@@ -1,12 +1,10 @@
 # Notes
 
 ## Open questions
-- **May an issue be claimed after it was refunded as short?** A refund's credit stays if the issues
-  appear after all, and it names no issue. So if one of them then goes missing, we claim it as usual,
-  and the agency could pay for it twice. The report's `uncredited` allows for the refund, the price
-  still limits the total, and a librarian can take either credit back.
-- **Should a refund ask for less if claims were credited with more than their worth?** We ask for all
-  that's due, as the ticket defines it, even if the price's limit leaves the agent room for less.
+- **May an agent's report name a draft claim?** The ticket gives an agent the librarian's report, whose
+  missing issues show a draft's id and status. But rule 7 lets an agent see only claims that were sent,
+  and the ticket doesn't lift it. So we keep the rule: the agent's report lists such an issue with no
+  `claim_id` or `claim_status`, like one that has no claim. That's all that differs between the two.
 
 ## Rules that must always hold
 1. A combined issue satisfies every number it covers, and no others.
@@ -26,6 +24,8 @@
 11. No open refund asks for more than is due.
 12. One slip and its mending leave an open claim as it was, unless the slip made it void or another
     was sent meanwhile.
+13. An agent gets a report for each of their agency's subscriptions, and for no other.
+14. The library and the agent always see the same missing issues, counts and amounts.
 
 ## Other rules
 - A day is a UTC day, as it is in Dakar. Dates that people enter are in the years 1900 to 2199.
@@ -90,6 +90,10 @@
   those volumes, under any subscription, and never negative. An unexpected number isn't an issue, so
   it's short until a pattern predicts it.
 - What's due as a refund is the worth of the short issues, less the credits on that subscription's
-  refunds. A refund asks for all of it, has no deadline, and is withdrawn for good as soon as less is
-  due, or if its credit is taken back. A subscription has one open at most.
+  refunds. A refund asks for all of it, whatever the claims' credits leave of the price. It has no
+  deadline, and is withdrawn for good as soon as less is due, or if its credit is taken back. A
+  subscription has one open at most.
 - A refund's credit may be for more or less than was asked, and stays if the issues appear after all.
+  One that then goes missing is claimed as usual, since a librarian chooses whether to send the draft.
+- An agent has the reports of past, present and future subscriptions. A corrected agency gets the
+  report at once, and the old one loses it. The agent's list ignores `?agency_id=`.
