@@ -87,8 +87,8 @@ pub Librarian is verbs.Caller<Text> {
   }
 }
 
-// Someone who works for a subscription agency. They get no Records, only their agency's claims
-// and refunds.
+// Someone who works for a subscription agency. They reach only their agency's subscriptions,
+// claims and refunds, and the reports on those subscriptions.
 pub check Agent { agency_id: Int }
 
 pub Agent is verbs.Caller<Text> {
@@ -103,6 +103,10 @@ pub Agent is verbs.Caller<Text> {
     Agent { agency_id }
   }
 }
+
+// A report is worked out from all of its title's issues, whoever paid for them. package.stet lets
+// only the reports' module use this.
+pub fn Agent.records_for_report(self) -> Records { Records {} }
 
 // ## Tables
 // A line for row_ids.Table lets a change reply with a row's text, since a repeat of the request can
@@ -151,6 +155,11 @@ pub Subscriptions is row_ids.Table {
 }
 
 pub fn Records.subscriptions(self) -> Writable<Subscriptions, Everyone> { Subscriptions.rows() }
+
+// Only those that are placed with this agent's agency.
+pub fn Agent.subscriptions(self) -> sql.Rows<Subscriptions> {
+  Subscriptions.rows().where("agency_id = {@agency_id}").read_only()
+}
 
 pub type Issues {}
 Issues is tables.Shared { name = "issue" }

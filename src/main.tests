@@ -1853,6 +1853,79 @@ test "a refund that's credited as its issues appear is either credited or withdr
   })
 }
 
+// ## An agent's report
+
+fn agency_report(agent: TestClient, id: Int = 1) -> Reply {
+  agent.get("/agency/subscriptions/{id}/report")
+}
+
+fn figures(shown: Reply, names: [Str]) -> Text { names.map(name => shown.json_at(name)).join(" ") }
+
+// Subscription 1 covers 2026, through Baobab. The scene is given Baobab's agent and Kapok's.
+fn with_2026_received(except: Int?, scene: fn(TestClient, TestClient)) {
+  with_title(365, monthly_from("2026-01-01"), () => {
+    expect subscribe("2026-01-01", "2026-12-31").status() == 201
+    for number in 1..=12 {
+      if except != number { receive_in_2026(number, month: number) }
+    }
+
+    scene(add_agent("omar", 1), add_agent("binta", add_agency("Kapok")))
+  })
+}
+
+test "an agent reads the librarians' report, before and after crediting a claim" {
+  with_2026_received(except: 5, (omar, _) => {
+    id = send_for(5)
+    sent = agency_report(omar)
+    expect figures(sent, ["expected", "received", "missing.size", "missing_value", "uncredited"])
+      == "12 11 1 10000.00 10000.00"
+    expect figures(sent, ["missing.0.volume", "missing.0.number", "missing.0.claim_id"])
+      == "12 5 {id}"
+    expect sent.text_at("missing.0.claim_status") == "sent" and sent.body == report().body
+
+    expect credit(omar, id, 4_000).status() == 200
+    credited = agency_report(omar)
+    expect figures(credited, ["credited", "uncredited"]) == "4000.00 6000.00"
+    expect credited.text_at("missing.0.claim_status") == "credited"
+    expect credited.body == report().body
+  })
+}
+
+test "an agent's report has what's short, and what has been refunded" {
+  with_half_a_volume(() => {
+    omar = add_agent("omar", 1)
+    cease("2026-06-30")
+    names: List<Str> = ["paid_for", "expected", "received", "missing", "short", "missing_value"]
+    expect figures(agency_report(omar), names) == "12 6 6 [] 6 60000.00"
+
+    expect credit_refund(omar, ask_refund().int_at("id"), 60_000).status() == 200
+    expect figures(agency_report(omar), ["credited", "uncredited"]) == "60000.00 0.00"
+    expect agency_report(omar).body == report().body
+  })
+}
+
+test "an agent's report lists a missing issue, but not its claim until that's sent" {
+  with_2026_received(except: 5, (omar, _) => {
+    id = report().int_at("missing.0.claim_id")
+    draft = "\"claim_id\":{id},\"claim_status\":\"draft\","
+    expect report().body.contains(draft)
+    expect agency_report(omar).body == report().body.replace(draft, "")
+
+    // Once the draft has lapsed, neither report has a claim.
+    skip_to("2027-05-02")
+    expect agency_report(omar).json_at("missing.0.missed_deadline") == "true"
+    expect agency_report(omar).body == report().body
+  })
+}
+
+test "an agent gets the same 404 for another agency's report as for one that doesn't exist" {
+  with_2026_received(except: none, (omar, binta) => {
+    (theirs, unknown) = (agency_report(binta), agency_report(binta, 9999))
+    expect theirs.status() == 404 and unknown.status() == 404 and theirs.body == unknown.body
+    expect agency_report(omar).int_at("received") == 12
+  })
+}
+
 // ## What the database refuses, whoever asks
 
 test "the database guards claims and credits from a statement that no route would send" {
@@ -2748,7 +2821,16 @@ test "an agent can't tell a draft for their own agency from one that was withdra
   set_time_limit(5m)
   two_worlds.run(with_monthly, worlds => {
     (omar, _) = share_a_title()
-    _ = worlds.secretly(owner: librarian(), outsiders: [omar], () => check_in([2]))
+
+    // The check-in withdraws claim 2. It's taken back, since the report rightly shows what has
+    // come.
+    _ = worlds.secretly(owner: librarian(), outsiders: [omar], () => {
+      take_back(check_in([2]).int_at("id"))
+      withdrawn = librarian().get("/claims?status=withdrawn")
+      expect ids_in(withdrawn) == [2]
+      withdrawn
+    })
+
     _ = (promise(omar, 2), credit(omar, 2), omar.delete("/subscriptions/1"), ask_refund(by: omar))
     worlds.also_get(["/agency/claims?status=draft", "/agency/claims?status=withdrawn"])
   })

@@ -7,7 +7,7 @@ import server/http
 import server/owned
 import server/row
 import server/verbs { Verbs }
-import ./access { Librarian, Records }
+import ./access { Agent, Librarian, Records }
 import ./claims { Claim, Status }
 import ./fields { Amount, Day }
 import ./holdings
@@ -19,6 +19,7 @@ import ./tally
 pub fn add_routes(edit router: http.Router<Text>) {
   router.query("GET /subscriptions/:id/report", show_report)
   router.query("GET /reports/renewal", list_reports)
+  router.query("GET /agency/subscriptions/:id/report", show_agency_report)
 }
 
 data MissingIssue is Json {
@@ -166,4 +167,51 @@ fn list_reports(
     items: page.items.map(each => report_on(librarian.records, edit tx, each)),
     next: page.next,
   }
+}
+
+// Leaves out the id and the status of any claim that isn't one of `sent`.
+fn Report.naming_only(take self, sent: Set<Int>) -> Report {
+  // Both sides have the same counts and amounts, and the same missing issues in the same order.
+  claim identical(result, Report { ..old self, missing: result.missing })
+  claim result.missing.size == (old @missing).size
+  claim every at, ours in old @missing {
+    result.missing[at]
+      == if ours.claim_id is some(id) and sent.has(id) {
+        ours
+      } else {
+        MissingIssue { ..ours, claim_id: none, claim_status: none }
+      }
+  }
+
+  // Nothing is told of a claim that wasn't sent, not even that there is one.
+  claim every listed in result.missing {
+    if listed.claim_id is some(id) { sent.has(id) } else { listed.claim_status is none }
+  }
+
+  for edit listed in @missing {
+    if listed.claim_id is some(id) and sent.has(id) { continue }
+    listed.claim_id = none
+    listed.claim_status = none
+  }
+
+  self
+}
+
+// The librarians' report, but a draft stays private until it's sent.
+fn agency_report_on(agent: Agent, edit tx: Tx, subscription: Subscription) -> Report {
+  claim if succeeds {
+    last report_on(_, _, reported) returned ours
+      and reported == subscription
+      and (last db.Tx.all<Int> returned sent and result == ours.naming_only(Set.of(sent)))
+  }
+
+  report = report_on(agent.records_for_report(), edit tx, subscription)
+  sent =
+    tx.all<Int>("select id from {agent.claims()} where subscription_id = {subscription.id.value}")
+  report.naming_only(Set.of(sent))
+}
+
+fn show_agency_report(agent: Agent, edit tx: Tx, id: Int) -> Report {
+  subscription = error.found(tx.find<Subscription>(agent.subscriptions(), id))
+  agency_report_on(agent, edit tx, subscription)
 }
