@@ -1859,6 +1859,14 @@ fn agency_report(agent: TestClient, id: Int = 1) -> Reply {
   agent.get("/agency/subscriptions/{id}/report")
 }
 
+fn agency_reports(agent: TestClient, query: Str = "") -> Reply {
+  agent.get("/agency/reports/renewal{query}")
+}
+
+fn subscriptions_in(page: Reply) -> List<Int> {
+  List.filled_by(page.int_at("items.size"), at => page.int_at("items.{at}.subscription.id"))
+}
+
 fn figures(shown: Reply, names: [Str]) -> Text { names.map(name => shown.json_at(name)).join(" ") }
 
 // Subscription 1 covers 2026, through Baobab. The scene is given Baobab's agent and Kapok's.
@@ -1910,6 +1918,7 @@ test "an agent's report lists a missing issue, but not its claim until that's se
     draft = "\"claim_id\":{id},\"claim_status\":\"draft\","
     expect report().body.contains(draft)
     expect agency_report(omar).body == report().body.replace(draft, "")
+    expect agency_reports(omar).json_at("items") == "[{agency_report(omar).body}]"
 
     // Once the draft has lapsed, neither report has a claim.
     skip_to("2027-05-02")
@@ -1923,6 +1932,94 @@ test "an agent gets the same 404 for another agency's report as for one that doe
     (theirs, unknown) = (agency_report(binta), agency_report(binta, 9999))
     expect theirs.status() == 404 and unknown.status() == 404 and theirs.body == unknown.body
     expect agency_report(omar).int_at("received") == 12
+  })
+}
+
+// Volume 12 has all come, and subscription 2 covers 2027, through Kapok.
+fn with_renewal_through_kapok(scene: fn(TestClient, TestClient)) {
+  with_2026_received(except: none, (omar, binta) => {
+    expect subscribe("2027-01-01", "2027-12-31", agency_id: 2).int_at("id") == 2
+    scene(omar, binta)
+  })
+}
+
+test "each agency lists just its own reports, whatever the query says" {
+  with_renewal_through_kapok((omar, binta) => {
+    (baobab, kapok) = (agency_reports(omar), agency_reports(binta))
+    expect subscriptions_in(baobab) == [1] and baobab.int_at("items.0.received") == 12
+    expect subscriptions_in(kapok) == [2]
+    expect figures(kapok, ["items.0.expected", "items.0.not_yet_due"]) == "12 12"
+    expect agency_reports(binta, "?agency_id=1").body == kapok.body
+    expect agency_report(binta, 1).status() == 404
+  })
+}
+
+test "a report goes to a corrected agency at once, and the old one loses it" {
+  with_renewal_through_kapok((omar, binta) => {
+    expect librarian().patch("/subscriptions/2", `{"agency_id":1}`).status() == 200
+    expect subscriptions_in(agency_reports(omar)) == [1, 2]
+    expect subscriptions_in(agency_reports(omar, "?ends_from=2027-01-01")) == [2]
+    expect subscriptions_in(agency_reports(omar, "?ends_to=2026-12-31")) == [1]
+    expect subscriptions_in(agency_reports(binta)).is_empty()
+    expect agency_report(omar, 2).status() == 200 and agency_report(binta, 2).status() == 404
+  })
+}
+
+test "agents who read as an agency is corrected get only reports that are their own" {
+  with_renewal_through_kapok((omar, binta) => {
+    replies = tasks.map_index(3, i => match i {
+      0 => agency_reports(omar)
+      1 => agency_reports(binta)
+      else => librarian().patch("/subscriptions/2", `{"agency_id":1}`)
+    })
+
+    expect replies.all(reply => reply.status() == 200)
+    for agency_id in 1..=2 {
+      page = replies[agency_id - 1]
+      for at in 0..page.int_at("items.size") {
+        expect page.int_at("items.{at}.subscription.agency_id") == agency_id
+      }
+    }
+  })
+}
+
+test "only agents read the agencies' reports, and only librarians the library's" {
+  with_2026_received(except: none, (omar, _) => {
+    for (caller, status) in [(librarian(), 403), (add_assistant(), 403), (anonymous(), 401)] {
+      expect agency_report(caller).status() == status and agency_reports(caller).status() == status
+    }
+
+    expect omar.get("/reports/renewal").status() == 403
+    expect omar.get("/subscriptions/1/report").status() == 403
+  })
+}
+
+test "an agent's list is refused just as the librarians' is" {
+  with_monthly(() => {
+    omar = add_agent("omar", 1)
+    for query in ["?ends_to=soon", "?ends_from=0227-01-01", "?after=nowhere", "?limit=0"] {
+      refusal = agency_reports(omar, query)
+      expect refusal.status() == 400
+      expect refusal.body == librarian().get("/reports/renewal{query}").body
+    }
+  })
+}
+
+test "an agency's reports come 25 to a page, once each and in order" {
+  with_server(() => {
+    move_clock(-53 * 24h)
+    omar = add_agent("omar", add_agency("Baobab"))
+    _ = add_agency("Kapok")
+    for title_id in 1..=60 {
+      expect librarian().post("/titles", acta).status() == 201
+      expect subscribe("2028-01-01", "2028-12-31", 2 - title_id % 2, title_id).status() == 201
+    }
+
+    first = agency_reports(omar)
+    second = agency_reports(omar, "?after={first.text_at("next")}")
+    expect first.int_at("items.size") == 25 and not second.contains(`"next":"`)
+    expect subscriptions_in(first) + subscriptions_in(second)
+      == List.filled_by(30, at => 2 * at + 1)
   })
 }
 

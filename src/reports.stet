@@ -1,13 +1,14 @@
 // The renewal report: for each subscription, what was paid for but never supplied.
 import error
 import json { Json }
+import sql
 import time { Date }
 import server/db { Page, Tx }
 import server/http
 import server/owned
 import server/row
 import server/verbs { Verbs }
-import ./access { Agent, Librarian, Records }
+import ./access { Agent, Librarian, Records, Subscriptions }
 import ./claims { Claim, Status }
 import ./fields { Amount, Day }
 import ./holdings
@@ -20,6 +21,7 @@ pub fn add_routes(edit router: http.Router<Text>) {
   router.query("GET /subscriptions/:id/report", show_report)
   router.query("GET /reports/renewal", list_reports)
   router.query("GET /agency/subscriptions/:id/report", show_agency_report)
+  router.query("GET /agency/reports/renewal", list_agency_reports)
 }
 
 data MissingIssue is Json {
@@ -152,17 +154,28 @@ fn show_report(librarian: Librarian, edit tx: Tx, id: Int) -> Report {
 data Renewals is http.Query { ends_from: Day? = none, ends_to: Day? = none, agency_id: Int? = none }
 
 // Pages are short, since each report reads all of its title's issues.
+type Paging = owned.Wanted<25>
+
+// Those that end soonest come first.
+fn page_of(
+  edit tx: Tx,
+  take rows: sql.Rows<Subscriptions>,
+  wanted: Renewals,
+  paging: Paging,
+) -> Page<Subscription> {
+  if wanted.ends_from is some(day) { rows = rows.where("ends_on >= {day}") }
+  if wanted.ends_to is some(day) { rows = rows.where("ends_on <= {day}") }
+  if wanted.agency_id is some(id) { rows = rows.where("agency_id = {id}") }
+  tx.page<Subscription>(rows, "ends_on, id", paging.page())
+}
+
 fn list_reports(
   librarian: Librarian,
   edit tx: Tx,
   wanted: Renewals,
-  paging: owned.Wanted<25>,
+  paging: Paging,
 ) -> Page<Report> {
-  var rows = librarian.records.subscriptions()
-  if wanted.ends_from is some(day) { rows = rows.where("ends_on >= {day}") }
-  if wanted.ends_to is some(day) { rows = rows.where("ends_on <= {day}") }
-  if wanted.agency_id is some(id) { rows = rows.where("agency_id = {id}") }
-  page = tx.page<Subscription>(rows, "ends_on, id", paging.page())
+  page = page_of(edit tx, librarian.records.subscriptions().read_only(), wanted, paging)
   Page {
     items: page.items.map(each => report_on(librarian.records, edit tx, each)),
     next: page.next,
@@ -214,4 +227,18 @@ fn agency_report_on(agent: Agent, edit tx: Tx, subscription: Subscription) -> Re
 fn show_agency_report(agent: Agent, edit tx: Tx, id: Int) -> Report {
   subscription = error.found(tx.find<Subscription>(agent.subscriptions(), id))
   agency_report_on(agent, edit tx, subscription)
+}
+
+// It has no `agency_id`, so one that's sent is ignored.
+data AgencyRenewals is http.Query { ends_from: Day? = none, ends_to: Day? = none }
+
+fn list_agency_reports(
+  agent: Agent,
+  edit tx: Tx,
+  wanted: AgencyRenewals,
+  paging: Paging,
+) -> Page<Report> {
+  renewals = Renewals { ends_from: wanted.ends_from, ends_to: wanted.ends_to }
+  page = page_of(edit tx, agent.subscriptions(), renewals, paging)
+  Page { items: page.items.map(each => agency_report_on(agent, edit tx, each)), next: page.next }
 }
