@@ -2838,6 +2838,67 @@ test "the rules hold through a year of paying by volume, ceasing and refunds" {
   })
 }
 
+// ## A year of agents' reports
+
+// Each agent has the reports on just their agency's subscriptions. They're the librarians' to the
+// byte, less any mention of a claim that wasn't sent to that agency.
+fn check_agency_reports(agents: [TestClient]) {
+  for at, agent in agents {
+    own = ids("select id from subscription where agency_id = {at + 1} order by ends_on, id")
+    sent = sent_to(at + 1)
+    expected = own.map(id => {
+      ours = librarian().get("/subscriptions/{id}/report")
+      var theirs = copy ours.body
+      for claim_id in ids("select id from claim where subscription_id = {id}") {
+        if sent.has(claim_id) { continue }
+        theirs = theirs.replace("\"claim_id\":{claim_id},\"claim_status\":\"draft\",", "")
+      }
+
+      expect agency_report(agent, id).body == theirs and not theirs.contains("draft")
+      theirs
+    })
+
+    expect agency_reports(agent).json_at("items") == "[{expected.join(",")}]"
+    for id in ids("select id from subscription where agency_id <> {at + 1}") {
+      expect agency_report(agent, id).status() == 404
+    }
+  }
+}
+
+// A subscription keeps its agency once that has been sent a claim or a refund.
+fn correct_agency(edit rng: random.Rng) {
+  (id, agency_id) = (1 + rng.below(4), 1 + rng.below(2))
+  is_fixed = is_true("""
+    select agency_id <> {agency_id} and id in (
+      select subscription_id from claim where sent_on is not null
+      union select subscription_id from refund)
+    from subscription where id = {id}
+    """)
+
+  changes = json.object().put("agency_id", agency_id).finish()
+  expect librarian().patch("/subscriptions/{id}", changes).status()
+    == if is_fixed { 409 } else { 200 }
+}
+
+test "agents have their own reports, with the library's figures, through a year of corrections" {
+  set_time_limit(5m)
+  seed = each(1..=6)
+  with_two_titles(agents => {
+    var rng = random.new(u64(seed))
+    for _ in 0..60 {
+      match rng.below(5) {
+        0 => correct_agency(edit rng)
+        1 | 2 => { _ = work_on_volumes(edit rng, agents) }
+        else => { _ = work_at_the_library(edit rng, agents) }
+      }
+
+      check_agency_reports(agents)
+    }
+
+    expect is_true("exists (select from claim where sent_on is not null)")
+  })
+}
+
 // ## Access
 
 fn set_up_agency(name: Str) -> Customer {
@@ -2947,6 +3008,18 @@ test "an agent can't tell that another agency was asked for a refund, or credite
     _ = (credit_refund(rival, 1), take_back_refund(1, by: rival), ask_refund(by: rival))
     _ = (promise(rival, 1), credit(rival, 1))
     worlds.also_get(["/agency/refunds?limit=1", "/agency/refunds?status=credited&title_id=1"])
+  })
+}
+
+test "an agent can't tell what another agency's subscription to the same title costs" {
+  set_time_limit(5m)
+  two_worlds.run(with_monthly, worlds => {
+    (omar, rival) = share_a_title()
+    _ = worlds.secretly(owner: omar, outsiders: [rival], () => {
+      correct(`{"price":60000,"reference":"B-12"}`)
+    })
+
+    worlds.also_get(["/agency/reports/renewal?agency_id=1", "/agency/reports/renewal?limit=1"])
   })
 }
 

@@ -98,6 +98,16 @@ def largest_title():
     token = call("POST", f"/accounts/{agent['id']}/token", status=201)["token"]
     call("POST", f"/agency/claims/{draft['id']}/credit", {"amount": 1}, token=token)
     assert call("DELETE", f"/claims/{draft['id']}/credit")["status"] == "sent"
+
+    # Of all those issues' claims, the agent's report names just the one that was sent.
+    ours = call("GET", f"/subscriptions/{subscription_id}/report")
+    for issue in ours["missing"]:
+        if issue.get("claim_id") != draft["id"]:
+            issue.pop("claim_id", None)
+            issue.pop("claim_status", None)
+    assert call("GET", f"/agency/subscriptions/{subscription_id}/report", token=token, copy=1) == ours
+    assert call("GET", "/agency/reports/renewal", token=token)["items"][-1] == ours
+
     call("DELETE", f"/arrivals/{arrival['id']}", status=204)
     assert call("GET", "/reports/renewal")["items"][-1]["received"] == 0
 
