@@ -75,3 +75,89 @@ NOTES.md doesn't mention these two, which are small.
   the server was killed and restarted.
 
 I didn't move the clock, so I didn't see issues fall overdue or drafts lapse as days pass.
+
+## 2027-01-07, of b4fe882
+
+A second look, mainly at passing days, the clock, pattern histories and a library's worth of data. Two
+bugs. The one above is still open. The title and the price are as above, unless it says otherwise.
+
+### Bug: mending a pattern's mistyped year leaves last year's claims withdrawn, and its gaps unreported
+
+**Input.**
+1. The pattern starts on 2026-01-01 with 12/1, and there are subscriptions for 2026 and 2027. All of
+   volume 12 but 12/5 is received, and the claim for 12/5 is sent.
+2. The title goes to six issues a year from 13/1. Enter that pattern, but type 2026-01-01 for 2027-01-01.
+3. Enter it again with 2027-01-01.
+
+**The right answer.** The claim is still `sent`, and 2026's report has 12 expected, 12/5 missing and 10000
+uncredited. That's what steps 1 and 3 give by themselves. By NOTES.md's rule 12, one slip and its mending
+leave an open claim as it was. Or else step 2 is refused.
+
+**What it did.** Both patterns get 201. The claim is `withdrawn`, and the agent's credit gets 409. The report
+has 11 expected, 11 received, nothing missing and 0 uncredited, so it looks like a complete year. By
+volume, 12/5 is `short` instead, and its claim is withdrawn too.
+
+NOTES.md does say that a pattern replaces those that begin on or after its date. But no reply says that
+2026's was deleted, apart from leaving it out of the list, and no route can show it again. A librarian who
+notices can restore the claim, by entering the old pattern from memory and then the new one a third time.
+
+### Bug: once the clock has been fast, the daily review stops, and deadlines pass with no draft
+
+I saw this in the tests' simulation, with `move_clock`, and the program unchanged.
+
+**Input.**
+1. The window is 90 days, the pattern starts on 2027-01-01 with 12/1, and a subscription covers 2027.
+   Nothing arrives. On 2027-02-20, 12/1 has a draft, whose deadline is 2027-04-01.
+2. The clock reads 2028-02-20 for a minute, and is then put right. No request is made meanwhile.
+3. Let the days pass until 2027-05-03.
+
+**The right answer.** By the next midnight 12/1 has a draft again, and 12/2 gets one before its deadline of
+2027-05-02, as it does without step 2. Rule 4 says that a missing issue gets a draft in time, and NOTES.md
+says that drafts are made just after each midnight.
+
+**What it did.** The draft for 12/1 stays `lapsed`, 12/2 and 12/3 get none, and the only draft is for 12/12,
+which isn't out until December. Restarts don't help. On 2027-05-03 the report has `missed_deadline` for
+12/1 and 12/2. A change to the title starts its reviews again, but a title whose issues have stopped
+coming gets no check-in to do that.
+
+### For the owner to decide
+
+Each of these follows NOTES.md, and I saw each happen.
+- **A mended pattern can keep another year's issues.** Volume 11 was checked in as `unexpected`, and 2026
+  lacks 12/5. Mistype 2026's pattern as starting with 11/1, and put it back. 2026 now expects 24, and 12/5
+  is worth 5000. Then enter 2025's pattern and subscription: we hold all 12 issues, but its report has 0
+  expected and the whole 120000 missing. Unlike the mended term above, the right subscription doesn't
+  take them back.
+- **An old slip at the desk counts once the renewal is entered.** 13/9 was typed in September 2026, and was
+  `unexpected`. Entering 2027's subscription matches it, though it came almost a year before its date. So
+  13/1 to 13/8 get drafts at once, and the report has 80000 missing.
+- **Correcting this year deletes next year's pattern.** Six issues a year are entered from 13/1, and then
+  12/12 is postponed by two weeks. The 2027 subscription goes back to expecting 12, with no warning.
+  Postponing 12/10 past 13/1's date is instead refused, with advice to enter a new title.
+- **A credit for an issue that then comes hides another's debt.** 12/5 and 12/8 are claimed, and 12/5 is
+  credited with 10000 and then arrives. The report has 0 uncredited, while 12/8's claim is unanswered.
+- **By volume, we can get all that we paid for and still be owed the whole price.** A subscription pays for 6
+  issues of volume 12, the pattern predicts 12, and 6 came. The report has 120000 missing.
+- **A pattern that's entered late, or not yet, overstates the debt.** By date, one that starts in July makes
+  each of 2026's issues worth 20000. With none, a subscription for 2028 has its whole price missing today,
+  and one that pays for a volume can be sent a refund for all of it.
+
+README.md says that a write with the same `idempotency-key` is done once, and doesn't give two limits. A
+check-in that was repeated 26 hours later was recorded again, as a `duplicate`. A repeated request for a
+token issues another, and ends the first.
+
+### What I tried, and found sound
+- 80 titles with weekly patterns, each through 90 random steps and 555 days, against a separate model
+  of NOTES.md. It checked issues, delays, claims, refunds and both reports after each step and each daily
+  review, and found no difference and no 5xx. The days passed by moving every stored date back.
+- In the simulation, a draft that's sent two seconds before its deadline ends, one that's sent as a leap day
+  ends, and a clock that's eight years slow and is then put right.
+- 2,000 titles with 22,000 subscriptions and 265,000 issues. A page of reports took 0.1 s, and an agent's
+  1,005 reports for one year came once each.
+- The daily review of all those, during 4,000 check-ins, with the database's connections cut ten times.
+  Every title was reviewed, and the 30 requests that got 503 were retried by key and recorded once.
+- 32 callers checking in one title at once, and a keyed repeat with a revoked token.
+- Misspelled and repeated fields, odd prices and dates, cursors from other lists, and README.md's example.
+  A search by name ignores case, but "etudes" doesn't find "Études".
+
+I didn't try an upgrade from an older build, and didn't go through README.md's proved list again.
