@@ -2023,6 +2023,70 @@ test "an agency's reports come 25 to a page, once each and in order" {
   })
 }
 
+// ## Replacing a pattern
+
+// It's published in the odd months.
+fn six_a_year(first_issue_on: Str, volume: Int = 13) -> Text {
+  monthly_from(first_issue_on, volume: volume)
+    .replace(`"issues_per_volume":12`, `"issues_per_volume":6`)
+    .replace(`"monthly"`, `"monthly","months":[1,3,5,7,9,11]`)
+}
+
+fn with_replace(pattern: Str, replace: Bool = true) -> Text {
+  "{pattern.trim_suffix("}")},\"replace\":{replace}}"
+}
+
+fn expected_of(id: Int) -> Int {
+  librarian().get("/subscriptions/{id}/report").int_at("expected")
+}
+
+test "a mistyped year doesn't wipe last year's pattern, or its claim" {
+  with_2026_received(except: 5, (_, _) => {
+    _ = (subscribe("2027-01-01", "2027-12-31"), send_for(5))
+    slipped = enter_pattern(six_a_year("2026-01-01"))
+    expect conflict(slipped) == "replaces_pattern" and claimed("sent") == [5]
+    expect slipped.contains("2026-01-01 with volume 12, number 1")
+
+    mended = enter_pattern(six_a_year("2027-01-01"))
+    expect mended.status() == 201 and mended.int_at("items.size") == 2 and claimed("sent") == [5]
+    expect summary(1) == "11 of 12, lacks [12/5] worth 10000.00" and balance() == "0.00 10000.00"
+    expect expected_of(2) == 6
+
+    older = enter_pattern(monthly_from("2026-01-01", volume: 11))
+    expect conflict(older) == "replaces_pattern"
+    expect older.contains("2026-01-01 with volume 12, number 1")
+      and older.contains("2027-01-01 with volume 13, number 1")
+
+    restart = six_a_year("2027-01-01", volume: 12)
+    for body in [copy restart, with_replace(restart)] {
+      expect conflict(enter_pattern(body)) == "numbering_goes_back"
+    }
+
+    expect librarian().get("/titles/1/patterns").body == mended.body and claimed("sent") == [5]
+  })
+}
+
+test "a postponement only replaces next year's pattern if the librarian says so" {
+  with_title(365, monthly_from("2026-01-01"), () => {
+    _ = (subscribe("2026-01-01", "2026-12-31"), subscribe("2027-01-01", "2027-12-31"))
+    for number in 1..=9 { receive_in_2026(number, month: number) }
+
+    expect enter_pattern(six_a_year("2027-01-01")).status() == 201
+    postponed = monthly_from("2026-12-15", 12)
+    for body in [copy postponed, with_replace(postponed, false)] {
+      expect conflict(enter_pattern(body)) == "replaces_pattern" and expected_of(2) == 6
+    }
+
+    replaced = enter_pattern(with_replace(postponed))
+    expect replaced.status() == 201 and not replaced.contains(`"replace"`) and expected_of(2) == 12
+    for day in ["2027-01-01", "2027-01-15"] {
+      expect enter_pattern(six_a_year(day)).status() == 201
+    }
+
+    expect librarian().get("/titles/1/patterns").int_at("items.size") == 3 and expected_of(2) == 6
+  })
+}
+
 // ## What the database refuses, whoever asks
 
 test "the database guards claims and credits from a statement that no route would send" {
