@@ -286,6 +286,11 @@ pub fn amended(patterns: [Pattern], new: Pattern, held: [CheckedIn] = []) -> Lis
     result == patterns.filter(each => not new.replaces(each)) + [new]
   }
 
+  // No pattern is lost to one that begins with a different issue.
+  claim if succeeds {
+    every each in patterns { result.has(each) or each.first() == new.first() }
+  }
+
   claim if succeeds and follow_one_another(patterns) { follow_one_another(result) }
 
   if new.dates(new.first_issue_on).is_empty() { fail Refusal.first_issue_off_schedule }
