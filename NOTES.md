@@ -1,10 +1,7 @@
 # Notes
 
 ## Open questions
-- **May an agent's report name a draft claim?** The ticket gives an agent the librarian's report, whose
-  missing issues show a draft's id and status. But rule 7 lets an agent see only claims that were sent,
-  and the ticket doesn't lift it. So we keep the rule: the agent's report lists such an issue with no
-  `claim_id` or `claim_status`, like one that has no claim. That's all that differs between the two.
+None.
 
 ## Rules that must always hold
 1. A combined issue satisfies every number it covers, and no others.
@@ -15,7 +12,8 @@
 5. The renewal report lists every issue that's missing, and none that we hold.
 6. An issue never has two credits at once, and a subscription's credits, on claims and refunds
    together, never exceed its price.
-7. An agent sees and answers only the claims and refunds that were sent to their own agency.
+7. An agent sees and answers only the claims and refunds that were sent to their own agency. So an
+   agent's report never names a draft.
 8. No unanswered claim stays open on the strength of a later issue's check-in that has been taken
    back.
 9. Only a librarian's take-back removes a credit, and nothing else changes one.
@@ -26,6 +24,7 @@
     was sent meanwhile.
 13. An agent gets a report for each of their agency's subscriptions, and for no other.
 14. The library and the agent always see the same missing issues, counts and amounts.
+15. No pattern is replaced by one with a different first issue unless a librarian says so.
 
 ## Other rules
 - A day is a UTC day, as it is in Dakar. Dates that people enter are in the years 1900 to 2199.
@@ -48,9 +47,8 @@
 - An assistant may take back only their own check-ins. That reopens any claim that it closed, unless
   the claim is then void. If a second copy has come, the issue goes to that, and keeps its date and
   subscription.
-- A new pattern replaces those that begin on or after its date, or with the same issue. So enter a
-  title's history oldest first. An older pattern ends at the new one's date or number, whichever it
-  reaches first.
+- A title's history has to be entered oldest first, since a pattern replaces any later ones. An older
+  pattern ends at the new one's date or number, whichever it reaches first.
 - A pattern is refused if its first number is below an older one's. A new series is a new title.
 - A monthly pattern has at most 5 days. A day that a month lacks means its last day.
 - Drafts are made at each change to a title and just after each midnight, but only a librarian sends

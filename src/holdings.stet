@@ -25,11 +25,11 @@ pub fn check_title(records: Records, edit tx: Tx, title_id: Int) {
 
 // Oldest first.
 pub fn patterns(records: Records, edit tx: Tx, title_id: Int) -> List<Pattern> {
-  saved = tx.all<json.AsText<Pattern>>("""
+  saved = tx.all<Text>("""
     select details from {records.patterns()} where title_id = {title_id} order by first_issue_on
     """)
 
-  saved.map(each => each.value)
+  saved.map(each => json.decode_saved<Pattern>(each) catch _ { panic("a saved pattern is valid") })
 }
 
 // Lowest first. Unexpected numbers and duplicates aren't among them.

@@ -114,6 +114,13 @@ fn monthly_from(first_issue_on: Str, number: Int = 1, volume: Int = 12) -> Text 
 
 fn enter_pattern(pattern: Str) -> Reply { librarian().post("/titles/1/patterns", pattern) }
 
+fn with_replace(pattern: Str, replace: Bool = true) -> Text {
+  "{pattern.trim_suffix("}")},\"replace\":{replace}}"
+}
+
+// Enters it even if it replaces patterns that begin with other issues.
+fn replace_pattern(pattern: Str) -> Reply { enter_pattern(with_replace(pattern)) }
+
 test "a title keeps its history of patterns, and refuses one that can't be right" {
   with_server(() => {
     expect enter_pattern(monthly_from("2027-01-01")).status() == 404
@@ -278,7 +285,7 @@ fn title() -> Reply { librarian().get("/titles/1") }
 
 // Last year's issues each took this many days.
 fn teach_delay(days: Int) {
-  _ = enter_pattern(monthly_from("2026-01-01", volume: 11))
+  _ = replace_pattern(monthly_from("2026-01-01", volume: 11))
   _ = subscribe("2026-01-01", "2026-03-31")
   for number in 1..=3 {
     received_on = time.Date.of(2026, number, 1)?.plus_days(days) else panic("it's a date")
@@ -414,9 +421,9 @@ test "a slip in a pattern doesn't cost a claim that was sent in time" {
   with_monthly(() => {
     _ = send_for(1)
     skip_to("2027-04-10")
-    _ = enter_pattern(monthly_from("2027-01-01", volume: 21))
+    _ = replace_pattern(monthly_from("2027-01-01", volume: 21))
     expect claim_states() == "1 withdrawn, 2 withdrawn"
-    _ = enter_pattern(monthly_from("2027-01-01"))
+    _ = replace_pattern(monthly_from("2027-01-01"))
     expect claim_states() == "1 sent, 2 withdrawn, 2 draft"
   })
 }
@@ -430,9 +437,9 @@ test "mending a slip restores a claim whose issue's date was corrected after it 
     _ = enter_pattern(monthly_from(corrected))
     skip_to("2027-04-20")
     expect claimed("sent") == [1]
-    expect enter_pattern(mistake).status() == 201 and claimed("sent") == []
+    expect replace_pattern(mistake).status() == 201 and claimed("sent") == []
     skip_to("2027-04-21")
-    expect enter_pattern(monthly_from(corrected)).status() == 201 and claimed("sent") == [1]
+    expect replace_pattern(monthly_from(corrected)).status() == 201 and claimed("sent") == [1]
     expect credit(add_agent("omar", 1), id).status() == 200
   })
 }
@@ -457,7 +464,7 @@ test "a newer claim that's with the same agency keeps its place when a slip is m
     _ = check_in([2])
     _ = send_for(1)
     for volume in [12, 21, 12] {
-      _ = enter_pattern(monthly_from("2027-01-01", volume: volume))
+      _ = replace_pattern(monthly_from("2027-01-01", volume: volume))
     }
 
     expect claim_states() == "1 withdrawn, 1 sent"
@@ -584,7 +591,7 @@ test "a credit stays, even if the pattern changes or the issue turns up" {
     (omar, id) = (add_agent("omar", 1), send_for(1))
     expect credit(omar, id, 0).status() == 400 and promise(omar, id).status() == 200
     expect credit(omar, id).json_at("credit") == "10000.00" and credit(omar, id).status() == 409
-    _ = enter_pattern(monthly_from("2027-01-01", volume: 20))
+    _ = replace_pattern(monthly_from("2027-01-01", volume: 20))
     expect check_in([1]).text_at("covers.0.outcome") == "matched"
     expect claim_states() == "1 credited" and is_refused("update claim set credit = 1")
   })
@@ -886,7 +893,7 @@ test "mending a pattern or a term only restores the claims that still have a cau
   in_january(() => {
     arrival_id = slip()
     _ = if is_pattern {
-      enter_pattern(monthly_from("2027-01-01", volume: 21))
+      replace_pattern(monthly_from("2027-01-01", volume: 21))
     } else {
       correct(`{"starts_on":"2027-12-01"}`)
     }
@@ -895,7 +902,7 @@ test "mending a pattern or a term only restores the claims that still have a cau
     take_back(arrival_id)
     skip_to("2027-02-20")
     _ = if is_pattern {
-      enter_pattern(monthly_from("2027-01-01"))
+      replace_pattern(monthly_from("2027-01-01"))
     } else {
       correct(`{"starts_on":"2027-01-01"}`)
     }
@@ -1142,12 +1149,12 @@ test "a pattern is refused just when it would reuse the number of an issue that 
         """)
 
       is_reused = received != "null" and received < day
-      expect enter_pattern(monthly_from(day, number, volume)).status()
+      expect replace_pattern(monthly_from(day, number, volume)).status()
         == if is_reused { 409 } else { 201 }
       if is_reused { refusals += 1 }
 
       // This replaces the new pattern, so that it's never the reason for a refusal.
-      expect enter_pattern(monthly_from("2024-01-01", volume: 0)).status() == 201
+      expect replace_pattern(monthly_from("2024-01-01", volume: 0)).status() == 201
     }
 
     expect 0 < refusals < 25
@@ -1201,8 +1208,8 @@ test "mending a slip restores a claim on any date that leaves its issue missing"
 
   with_claim_for("2026-09-29", omar => {
     shorten_window()
-    expect enter_pattern(slipped).status() == 201 and first_issues_claims() == "withdrawn"
-    redate(mended)
+    expect replace_pattern(slipped).status() == 201 and first_issues_claims() == "withdrawn"
+    expect replace_pattern(monthly_from(mended, volume: 1)).status() == 201
     expect first_issues_claims() == "sent"
     expect report().json_at("missing.0.missed_deadline") == "false"
     expect credit(omar, 1).status() == 200
@@ -1364,7 +1371,7 @@ test "a librarian takes back a credit, and the agent answers again" {
 test "an issue that was credited under a mistyped volume goes with its credit" {
   with_claim_in(21, omar => {
     expect credit(omar, 1).status() == 200
-    _ = enter_pattern(monthly_from("2026-11-08"))
+    _ = replace_pattern(monthly_from("2026-11-08"))
     expect report().int_at("expected") == 13
     expect take_back_credit(1).text_at("status") == "withdrawn"
     expect summary(1) == "0 of 12, lacks [12/1] worth 10000.00" and balance() == "0.00 10000.00"
@@ -2032,10 +2039,6 @@ fn six_a_year(first_issue_on: Str, volume: Int = 13) -> Text {
     .replace(`"monthly"`, `"monthly","months":[1,3,5,7,9,11]`)
 }
 
-fn with_replace(pattern: Str, replace: Bool = true) -> Text {
-  "{pattern.trim_suffix("}")},\"replace\":{replace}}"
-}
-
 fn expected_of(id: Int) -> Int {
   librarian().get("/subscriptions/{id}/report").int_at("expected")
 }
@@ -2077,13 +2080,35 @@ test "a postponement only replaces next year's pattern if the librarian says so"
       expect conflict(enter_pattern(body)) == "replaces_pattern" and expected_of(2) == 6
     }
 
-    replaced = enter_pattern(with_replace(postponed))
+    replaced = replace_pattern(postponed)
     expect replaced.status() == 201 and not replaced.contains(`"replace"`) and expected_of(2) == 12
     for day in ["2027-01-01", "2027-01-15"] {
       expect enter_pattern(six_a_year(day)).status() == 201
     }
 
     expect librarian().get("/titles/1/patterns").int_at("items.size") == 3 and expected_of(2) == 6
+  })
+}
+
+test "a pattern's body is still checked in full" {
+  with_monthly(() => {
+    pattern = monthly_from("2027-01-01")
+    for body in [
+      with_replace(pattern).replace("replace", "replaces"),
+      with_replace(pattern).replace("true", `"yes"`),
+      with_replace(monthly_from("2027-01-01", 13)),
+      copy `{"replace":true}`,
+    ] {
+      expect enter_pattern(body).status() == 400
+    }
+  })
+}
+
+test "of two librarians who enter patterns for one date at once, the second is refused" {
+  with_monthly(() => {
+    replies = tasks.map_index(2, i => enter_pattern(six_a_year("2028-01-01", volume: 13 + i)))
+    expect replies.count(reply => reply.status() == 201) == 1
+    expect replies.count(reply => reply.contains("replaces_pattern")) == 1
   })
 }
 
@@ -2368,7 +2393,7 @@ fn take_random_step(edit rng: random.Rng, agent: TestClient) {
       held: Sql = "select * from issue where arrival_id is not null order by volume, number"
       before = test_db.rows(held)
       reply =
-        enter_pattern(monthly_from("2027-0{1 + rng.below(9)}-1{rng.below(9)}", 1 + rng.below(9)))
+        replace_pattern(monthly_from("2027-0{1 + rng.below(9)}-1{rng.below(9)}", 1 + rng.below(9)))
       expect reply.status() == 201 or reply.text_at("code") == "numbering_goes_back"
       after = test_db.rows(held)
       expect before.all(row => after.has(row))
@@ -2407,10 +2432,10 @@ test "the rules hold after every step of a random history" {
 // A slip in the pattern or the term, or the mending of both.
 fn change_prediction(edit rng: random.Rng) {
   replies: List<Reply> = match rng.below(6) {
-    0 => [enter_pattern(monthly_from("2027-04-01", volume: 21))]
-    1 => [enter_pattern(monthly_from("2027-0{1 + rng.below(3)}-20"))]
+    0 => [replace_pattern(monthly_from("2027-04-01", volume: 21))]
+    1 => [replace_pattern(monthly_from("2027-0{1 + rng.below(3)}-20"))]
     2 => [correct(`{"starts_on":"2027-06-01"}`)]
-    else => [enter_pattern(monthly_from("2027-01-01")), correct(`{"starts_on":"2027-01-01"}`)]
+    else => [replace_pattern(monthly_from("2027-01-01")), correct(`{"starts_on":"2027-01-01"}`)]
   }
 
   expect replies.all(reply => reply.status() is 200 | 201)
@@ -2522,7 +2547,7 @@ fn change_pattern(edit rng: random.Rng, title_id: Int) {
     else => monthly_from("2027-01-01")
   }
 
-  reply = librarian().post("/titles/{title_id}/patterns", pattern)
+  reply = librarian().post("/titles/{title_id}/patterns", with_replace(pattern))
   expect reply.status() == 201 or reply.text_at("code") == "numbering_goes_back"
 }
 
@@ -2729,7 +2754,7 @@ fn shift_dates_or_delay(edit rng: random.Rng, agents: [TestClient]) {
           and first_issue_on < make_date(2027, {month}::int, {day}::int))
         """)
 
-      reply = enter_pattern(monthly_from("2027-0{month}-0{day}", volume: volume))
+      reply = replace_pattern(monthly_from("2027-0{month}-0{day}", volume: volume))
       expect reply.status() == if goes_back { 409 } else { 201 }
     }
     4 | 5 => for id in ids("select id from claim where status = 'draft' order by id") {

@@ -247,7 +247,11 @@ fn Monthly.dates(self, first: Date, last: Date) -> List<Date> {
 
 spec fn month_count(date: Date) -> Int { date.year * 12 + date.month }
 
-pub type Refusal = first_issue_off_schedule | numbering_goes_back | reuses_number(Numbering)
+pub type Refusal =
+  | first_issue_off_schedule
+  | numbering_goes_back
+  | reuses_number(Numbering)
+  | replaces_patterns(List<Pattern>)
 
 // If an issue came more than this many days before a pattern that would give its number again, the
 // pattern is a new series and not a correction.
@@ -275,19 +279,29 @@ spec fn Pattern.replaces(self, other: Pattern) -> Bool {
 }
 
 // Returns a title's patterns once `new` has been entered. It replaces any that begin with the same
-// issue, or no earlier. `held` is the title's checked-in issues.
-pub fn amended(patterns: [Pattern], new: Pattern, held: [CheckedIn] = []) -> List<Pattern> {
-  claim succeeds
-    == (new.is_issue_day(new.first_issue_on)
-      and not held.any(issue => new.reuses(issue))
-      and every each in patterns { new.replaces(each) or each.first().is_before(new.first()) })
+// issue and, if `may_replace`, any others that begin no earlier. `held` is the title's checked-in
+// issues.
+pub fn amended(
+  patterns: [Pattern],
+  new: Pattern,
+  held: [CheckedIn] = [],
+  may_replace: Bool = false,
+) -> List<Pattern> {
+  spec can_be_right = new.is_issue_day(new.first_issue_on)
+    and not held.any(issue => new.reuses(issue))
+    and every each in patterns { new.replaces(each) or each.first().is_before(new.first()) }
+  spec replaces_another = patterns.any(each => new.replaces(each) and each.first() != new.first())
+  claim succeeds == (can_be_right and (may_replace or not replaces_another))
+
+  // The librarian is only asked to confirm a pattern that has no other fault.
+  claim (fails :replaces_patterns(_)) == (can_be_right and replaces_another and not may_replace)
 
   claim if succeeds {
     result == patterns.filter(each => not new.replaces(each)) + [new]
   }
 
-  // No pattern is lost to one that begins with a different issue.
-  claim if succeeds {
+  // No pattern is lost to one that begins with a different issue, unless the librarian says so.
+  claim if succeeds and not may_replace {
     every each in patterns { result.has(each) or each.first() == new.first() }
   }
 
@@ -306,6 +320,11 @@ pub fn amended(patterns: [Pattern], new: Pattern, held: [CheckedIn] = []) -> Lis
   })
 
   if kept.any(each => new.first().is_before(each.first())) { fail Refusal.numbering_goes_back }
+  lost = patterns.filter(each => {
+    each.first_issue_on >= new.first_issue_on and each.first() != new.first()
+  })
+
+  if not may_replace and not lost.is_empty() { fail Refusal.replaces_patterns(lost) }
   kept + [copy new]
 }
 

@@ -48,7 +48,17 @@ test "a postponed issue is predicted once, at its new date" {
 
 test "a correction replaces the pattern that it corrects" {
   corrected = each(monthly("2027-01-01", 15, 1), monthly("2027-02-01", 51, 1))
-  expect amended([monthly("2027-01-01", 51, 1)], corrected) == [corrected]
+  expect amended([monthly("2027-01-01", 51, 1)], corrected, may_replace: true) == [corrected]
+}
+
+test "a refusal has just the replaced patterns that begin with other issues" {
+  patterns = [1, 2, 3, 4].map(volume => monthly("202{volume}-01-01", volume, 1))
+  _ = amended(patterns, monthly("2022-01-01", 3, 1)) catch refusal {
+    expect refusal == :replaces_patterns([copy patterns[1], copy patterns[3]])
+    return
+  }
+
+  expect false
 }
 
 test "a pattern is refused if it goes back, or misses its own first issue" {
@@ -72,7 +82,7 @@ test "whatever is entered, issues are predicted in order and once each" (
   var patterns = List<Pattern>()
   for (month, volume, number, frequency) in entered {
     new = Pattern { ..monthly("2027-{month.zero_pad(2)}-01", volume, number), frequency }
-    patterns = amended(patterns, new) catch _ { continue }
+    patterns = amended(patterns, new, may_replace: true) catch _ { continue }
   }
 
   all = predict(patterns, on("2029-01-01"))
@@ -166,7 +176,7 @@ test "predictions agree with a walk through the calendar, over a leap year" (his
       runs_on_from_place: if each.runs_on { each.month } else { none },
     }
 
-    patterns = amended(patterns, new) catch :numbering_goes_back { continue }
+    patterns = amended(patterns, new, may_replace: true) catch :numbering_goes_back { continue }
   }
 
   last = on("2029-03-15")

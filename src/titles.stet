@@ -1,5 +1,6 @@
 // The journals that the library takes, and their publishing patterns.
 import error
+import format
 import json { Json }
 import sql { Row }
 import time { Date }
@@ -110,15 +111,28 @@ fn list_patterns(staff: Staff, edit tx: Tx, id: Int) -> PatternList {
   PatternList { items: holdings.patterns(staff.records, edit tx, id) }
 }
 
-fn enter_pattern(librarian: Librarian, edit tx: Tx, id: Int, new: Pattern) -> Created<PatternList> {
+data NewPattern is Json { details: format.Flat<Pattern>, replace: Bool = false }
+
+fn enter_pattern(
+  librarian: Librarian,
+  edit tx: Tx,
+  id: Int,
+  new: NewPattern,
+) -> Created<PatternList> {
   claim if succeeds { holdings.refresh(title_id: id) returned _ }
   claim after holdings.refresh returned _ { Db.write never called }
+  claim before pattern.amended(_, _, _, may_replace) { may_replace == new.replace }
 
   records = librarian.records
   holdings.lock_title(records, edit tx, id)
   current = holdings.patterns(records, edit tx, id)
   held = holdings.checked_in(records, edit tx, id)
-  amended = pattern.amended(current, new, held) catch refusal {
+  amended = pattern.amended(
+    current,
+    new.details.value,
+    held,
+    may_replace: new.replace,
+  ) catch refusal {
     fail match refusal {
       :first_issue_off_schedule => error.bad_request(
         "first_issue_on must be on one of the pattern's days, in one of its months.",
@@ -131,6 +145,10 @@ fn enter_pattern(librarian: Librarian, edit tx: Tx, id: Int, new: Pattern) -> Cr
       :reuses_number(issue) => error.conflict(
         "Volume {issue.volume}, number {issue.number} was received more than {pattern.most_days_early} days before first_issue_on. Enter a new series as a new title.",
         code: "numbering_goes_back",
+      )
+      :replaces_patterns(lost) => error.conflict(
+        "This would replace {naming(lost)}. To go ahead, send it with \"replace\": true.",
+        code: "replaces_pattern",
       )
     }
   }
@@ -145,6 +163,21 @@ fn enter_pattern(librarian: Librarian, edit tx: Tx, id: Int, new: Pattern) -> Cr
 
   holdings.refresh(records, edit tx, id, fields.today())
   Created(PatternList { items: amended })
+}
+
+fn naming(patterns: [Pattern]) -> error.Sentence {
+  var names: error.Sentence = ""
+  for at, each in patterns {
+    name: error.Sentence = "the pattern that begins on {spelled(each.first_issue_on)} with volume {each.volume}, number {each.number}"
+    names = if at == 0 { name } else { "{names}, and {name}" }
+  }
+
+  names
+}
+
+// A Sentence takes numbers, but no dates or text.
+fn spelled(date: Date) -> error.Sentence {
+  "{date.year}-{date.month / 10}{date.month % 10}-{date.day / 10}{date.day % 10}"
 }
 
 data PatternRow is Row { title_id: Int, first_issue_on: Date, details: json.AsText<Pattern> }

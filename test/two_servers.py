@@ -127,6 +127,20 @@ def largest_split():
     assert refusal["code"] == "numbering_goes_back"
 
 
+def longest_history():
+    """A title has a pattern for each of the 300 years, and a slip would replace them all."""
+    monthly = {"type": "monthly"}
+    title_id, _ = subscribe("1900-01-01", "1900-12-31", monthly)
+    path = f"/titles/{title_id}/patterns"
+    for year in range(1901, 2200):
+        call("POST", path, {**pattern(f"{year}-01-01", monthly), "volume": year}, 201)
+
+    slip = {**pattern("1900-01-01", monthly), "volume": 0}
+    message = call("POST", path, slip, 409)["error"]
+    assert all(f"{year}-01-01 with volume {year}, number 1" in message for year in range(1901, 2200))
+    assert len(call("POST", path, {**slip, "replace": True}, 201)["items"]) == 1
+
+
 def largest_volumes():
     """Such a title is paid for by volume, moves to another subscription, ceases and is refunded."""
     days = {"type": "monthly", "days": [1, 7, 13, 19, 25]}
@@ -164,7 +178,7 @@ try:
     for port in PORTS:
         wait_until_up(port)
     call("POST", "/agencies", {"name": "Baobab"}, 201)
-    for scene in (busy_desk, largest_title, largest_split, largest_volumes):
+    for scene in (busy_desk, largest_title, largest_split, longest_history, largest_volumes):
         began = time.monotonic()
         scene()
         print(f"{scene.__name__}: {time.monotonic() - began:.1f} s")
