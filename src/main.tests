@@ -2112,6 +2112,35 @@ test "of two librarians who enter patterns for one date at once, the second is r
   })
 }
 
+// ## A wrong clock
+
+// The clock is out by that many days for a minute, and is then put right.
+fn misread_clock(days: Int, is_stopped_for_it: Bool = false) {
+  move_clock(days * 24h)
+  wait(1m)
+  if is_stopped_for_it { kill() }
+  move_clock(-days * 24h)
+  if is_stopped_for_it { start([]) }
+}
+
+fn draft_deadlines() -> Text {
+  stored("select number, deadline from claim where status = 'draft' order by 1")
+}
+
+test "drafts carry on after the clock has been a year fast" {
+  is_stopped_for_it = each(false, true)
+  with_title(90, monthly_from("2027-01-01"), () => {
+    _ = subscribe("2027-01-01", "2027-12-31")
+    skip_to("2027-02-20")
+    expect draft_deadlines() == "1 2027-04-01"
+    misread_clock(365, is_stopped_for_it)
+    wait(15h)
+    expect draft_deadlines() == "1 2027-04-01"
+    skip_to("2027-03-18")
+    expect draft_deadlines() == "1 2027-04-01, 2 2027-05-02"
+  })
+}
+
 // ## What the database refuses, whoever asks
 
 test "the database guards claims and credits from a statement that no route would send" {
