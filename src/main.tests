@@ -2855,6 +2855,27 @@ test "a claim is withdrawn just by a date past all that have left it open, in a 
   })
 }
 
+test "however wrong the clock has been, the rules hold once it's right, and no sent claim is lost" {
+  set_time_limit(5m)
+  seed = each(1..=4)
+  with_two_titles(agents => {
+    var rng = random.new(u64(seed))
+    for days in [1, 2, 40, 365, 36_500, 2_000_000, -1, -40, -3_000] {
+      for _ in 0..5 { _ = work_at_the_library(edit rng, agents) }
+
+      sent: Sql = "select id, status, is_void from claim where sent_on is not null order by id"
+      was_sent = stored(sent)
+      misread_clock(days, is_stopped_for_it: rng.below(2) == 0)
+      wait(30s)
+      check_rules()
+      expect stored(sent) == was_sent
+
+      skip_to(days_from_now(1 + rng.below(15)))
+      check_rules()
+    }
+  })
+}
+
 // ## A year of volumes and refunds
 
 fn correct_volumes(edit rng: random.Rng) {
