@@ -25,6 +25,7 @@ None.
 13. An agent gets a report for each of their agency's subscriptions, and for no other.
 14. The library and the agent always see the same missing issues, counts and amounts.
 15. No pattern is replaced by one with a different first issue unless a librarian says so.
+16. However fast the clock has been, a missing issue gets its draft once the clock is right.
 
 ## Other rules
 - A day is a UTC day, as it is in Dakar. Dates that people enter are in the years 1900 to 2199.
@@ -53,6 +54,9 @@ None.
 - A monthly pattern has at most 5 days. A day that a month lacks means its last day.
 - Drafts are made at each change to a title and just after each midnight, but only a librarian sends
   them. No mail goes out: agents fetch their claims.
+- When the clock goes back to an earlier day, each title's drafts follow it within seconds. A draft
+  that has lapsed stays so, and its issue gets a new one. Sent claims wait for the title's next change
+  or midnight, in case the clock is now slow. What people did meanwhile keeps the clock's date.
 - A sent claim stays open past its deadline, and if it was sent as `overdue`, when the delay grows,
   even if a take-back made it grow. The report then has its issue as missing, and the title's list
   as `awaited`.

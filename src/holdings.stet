@@ -261,6 +261,34 @@ fn withdraw_refunds(records: Records, edit tx: Tx, ids: [Int]) {
   )
 }
 
+fn next_review(today: Date) -> Moment { today.start_of_day() + 24h }
+
+// The titles whose last review was on a day after `today`.
+pub fn reviewed_ahead(records: Records, edit tx: Tx, today: Date) -> List<Int> {
+  tx.all<Int>("select id from {records.titles()} where review_at > {next_review(today)}")
+}
+
+// Brings a title's drafts back to `today`, and books its next review. Sent claims are left alone,
+// since it may be now that the clock is wrong, and a void claim never returns.
+pub fn redraft(records: Records, edit tx: Tx, title_id: Int, today: Date) {
+  lock_title(records, edit tx, title_id)
+  shelf =
+    Shelf(load_issues(records, edit tx, title_id), load_timing(records, edit tx, title_id), today)
+  current = current_claims(records, edit tx, title_id)
+  drafted = current.filter((_, history) => history.any(each => each.status == :draft))
+  save_review(
+    records,
+    edit tx,
+    title_id,
+    drafted,
+    claims.review(current, shelf.issues, shelf),
+    today,
+  )
+  tx.must_change(
+    "update {records.titles()} set review_at = {next_review(today)} where id = {title_id}"
+  )
+}
+
 // Brings a title's issues, delay, claims and refunds into line with its patterns, subscriptions and
 // arrivals, as of `today`. Every change to those ends with this.
 pub fn refresh(records: Records, edit tx: Tx, title_id: Int, today: Date) {
@@ -343,7 +371,7 @@ pub fn refresh(records: Records, edit tx: Tx, title_id: Int, today: Date) {
   tx.must_change("""
     update {records.titles()}
     set learned_delay_days = {delay.learn(arrivals, after, replaced)},
-      review_at = {today.start_of_day() + 24h}
+      review_at = {next_review(today)}
     where id = {title_id}
     """)
 

@@ -19,6 +19,7 @@ import ./refunding
 import ./reports
 import ./subscriptions
 import ./titles
+import ./holdings
 
 // Only these write to the database. Those that change a title's records claim to end by refreshing
 // it.
@@ -34,6 +35,7 @@ claim never uses Db.write except [
   claiming.send_claim,
   claiming.take_back_credit,
   claiming.review_title,
+  holdings.redraft,
   refunding.ask_for_refund,
   refunding.take_back_credit,
   titles.correct_title,

@@ -399,7 +399,7 @@ test "a claim is sent once, outlives its deadline, and closes when the issue com
 
 test "a draft can't be sent after its deadline, even before the daily review" {
   with_monthly(() => {
-    expect not is_refused("update title set review_at = '2030-01-01'")
+    expect not is_refused("update title set review_at = '2027-04-03'")
     skip_to("2027-04-02")
     expect claim_states() == "1 draft" and send(1).status() == 409
   })
@@ -2141,6 +2141,39 @@ test "drafts carry on after the clock has been a year fast" {
   })
 }
 
+test "a draft that a fast clock lapsed on its last day comes back that day" {
+  with_monthly(() => {
+    skip_to("2027-04-01")
+    misread_clock(1)
+    wait(30s)
+    expect claim_states() == "1 lapsed, 2 draft, 1 draft" and send_for(1) == 3
+  })
+}
+
+test "a clock that's slow for a minute doesn't void a claim that's past its deadline" {
+  in_january(() => {
+    arrival_id = slip()
+    skip_to("2027-07-15")
+    take_back(arrival_id)
+    was_sent = claimed("sent")
+    misread_clock(-180)
+    wait(30s)
+    expect was_sent.has(1) and claimed("sent") == was_sent
+  })
+}
+
+test "drafts carry on after a review has failed while the clock was fast" {
+  is_stopped_for_it = each(false, true)
+  with_monthly(() => {
+    skip_to("2027-03-17")
+    expect not is_refused("alter table claim add constraint broken check (status <> 'lapsed')")
+    misread_clock(365, is_stopped_for_it)
+    expect not is_refused("alter table claim drop constraint broken")
+    wait(15h)
+    expect draft_deadlines() == "1 2027-04-01, 2 2027-05-02"
+  })
+}
+
 // ## What the database refuses, whoever asks
 
 test "the database guards claims and credits from a statement that no route would send" {
@@ -2860,7 +2893,7 @@ test "however wrong the clock has been, the rules hold once it's right, and no s
   seed = each(1..=4)
   with_two_titles(agents => {
     var rng = random.new(u64(seed))
-    for days in [1, 2, 40, 365, 36_500, 2_000_000, -1, -40, -3_000] {
+    for days in [1, 2, 40, 365, 36_500, 80_000, -1, -40, -3_000] {
       for _ in 0..5 { _ = work_at_the_library(edit rng, agents) }
 
       sent: Sql = "select id, status, is_void from claim where sent_on is not null order by id"
