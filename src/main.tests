@@ -2174,6 +2174,62 @@ test "drafts carry on after a review has failed while the clock was fast" {
   })
 }
 
+// ## Overdue claims that rest on a later issue
+
+fn start_on(first_issue_on: Str) {
+  expect enter_pattern(monthly_from(first_issue_on)).status() == 201
+}
+
+// Claim 1 has been sent for 12/1, as overdue, and then 12/2 has been checked in as arrival 1. The
+// scene is given the agent.
+fn with_overdue_claim_overtaken(scene: fn(TestClient)) {
+  with_title(365, monthly_from("2026-11-01"), () => {
+    _ = (subscribe("2026-11-01", "2027-10-31"), pay_for(1, volumes(12, 12)))
+    expect send(1).text_at("reason") == "overdue" and check_in([2]).int_at("id") == 1
+    scene(add_agent("omar", 1))
+  })
+}
+
+test "an overdue claim that only a check-in kept open is void once that's taken back" {
+  with_overdue_claim_overtaken(omar => {
+    start_on("2027-03-01")
+    expect claim_states() == "1 sent"
+    take_back(1)
+    expect claim_states() == "1 withdrawn" and credit(omar, 1).status() == 409
+    expect [report(), agency_report(omar)].all(shown => shown.int_at("missing.size") == 0)
+
+    start_on("2026-11-01")
+    expect claim_states() == "1 withdrawn, 1 draft"
+  })
+}
+
+test "a claim whose issue is overdue on its new date outlasts the check-in, and a longer delay" {
+  with_overdue_claim_overtaken(_ => {
+    start_on("2026-11-15")
+    take_back(1)
+    expect claim_states() == "1 sent" and balance() == "0.00 10000.00"
+    assume_delay(90)
+    expect claim_states() == "1 sent" and balance() == "0.00 10000.00"
+  })
+}
+
+test "claims that only a check-in brought back go with it" {
+  with_title(365, monthly_from("2026-01-01"), () => {
+    _ = (subscribe("2027-01-01", "2027-12-31"), pay_for(1, volumes(12, 12)))
+    for number in 2..=11 { _ = send_for(number) }
+
+    start_on("2027-01-01")
+    expect claimed("sent") == []
+    arrival_id = check_in([11]).int_at("id")
+    start_on("2027-01-05")
+    take_back(arrival_id)
+    _ = check_in([1])
+    expect claimed("sent") == [] and claimed("draft") == []
+    expect figures(report(), ["expected", "received", "not_yet_due", "missing", "uncredited"])
+      == "12 1 11 [] 0.00"
+  })
+}
+
 // ## What the database refuses, whoever asks
 
 test "the database guards claims and credits from a statement that no route would send" {
