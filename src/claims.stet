@@ -464,3 +464,24 @@ pub proof fn reviews_settle(first: Claim, shelf: Shelf, numbering: Numbering, be
     if once.reviewed(shelf, numbering, shelf.issues.get(numbering)) returns twice { twice == once }
   }
 }
+
+// If a later issue is checked in during a change, and is then taken back, an unanswered claim is
+// left just as open as that change would have left it, whatever reason it was sent with.
+pub proof fn taking_back_leaves_no_trace(
+  sent: Claim,
+  overtaken: Shelf,
+  alone: Shelf,
+  numbering: Numbering,
+  before: Issue?,
+) {
+  require sent.status is :sent | :withdrawn
+    and sent.sent_on is not none
+    and sent.promised_on is none
+  require overtaken.has_later(numbering) and not alone.has_later(numbering)
+  require overtaken.timing == alone.timing and overtaken.today == alone.today
+  require overtaken.issues.get(numbering) == alone.issues.get(numbering)
+
+  spec meanwhile = sent.reviewed(overtaken, numbering, before)
+  claim meanwhile.reviewed(alone, numbering, alone.issues.get(numbering)).status
+    == sent.reviewed(alone, numbering, before).status
+}
