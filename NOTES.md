@@ -15,7 +15,7 @@ None.
 7. An agent sees and answers only the claims and refunds that were sent to their own agency. So an
    agent's report never names a draft.
 8. No unanswered claim stays open on the strength of a later issue's check-in that has been taken
-   back.
+   back, whatever reason it was sent with.
 9. Only a librarian's take-back removes a credit, and nothing else changes one.
 10. No change of pattern makes an issue that we paid for by volume vanish. It's still one of the
     title's issues, or it's short, and never both.
@@ -57,13 +57,19 @@ None.
 - When the clock goes back to an earlier day, each title's drafts follow it within seconds. A draft
   that has lapsed stays so, and its issue gets a new one. Sent claims wait for the title's next change
   or midnight, in case the clock is now slow. What people did meanwhile keeps the clock's date.
-- A sent claim stays open past its deadline, and if it was sent as `overdue`, when the delay grows,
-  even if a take-back made it grow. The report then has its issue as missing, and the title's list
-  as `awaited`.
-- An unanswered claim that was sent as `later_issue_arrived` is void as soon as no later issue is
-  checked in and its own isn't overdue, even if that's because the delay has since grown. A void
-  claim shows as `withdrawn` for good, even once its issue comes. If that goes missing, it gets a new
-  draft. An answered claim is never void.
+- A sent claim stays open past its deadline, and if it was sent as `overdue` and doesn't rest on a
+  later issue, when the delay grows, even if a take-back made it grow. The report then has its issue
+  as missing, and the title's list as `awaited`.
+- An unanswered claim that was sent as `overdue` rests on a later issue if only that one's check-in
+  kept it open or brought it back on a new date, even an earlier one. That lasts until its issue is
+  overdue or is put back, or the claim is promised. Meanwhile a correction treats it as withdrawn, and
+  its new dates don't count as having left it open.
+- An upgrade takes an older claim to rest on a later issue if it was left open by a later date on which
+  its issue isn't overdue, and either that date is under 15 days old or a later issue is checked in.
+- An unanswered claim that was sent as `later_issue_arrived`, or rests on a later issue, is void as
+  soon as no later issue is checked in and its own isn't overdue. For the first kind, that's so even
+  if it has been overdue and the delay has since grown. A void claim shows as `withdrawn` for good,
+  even once its issue comes. If that goes missing, it gets a new draft. An answered claim is never void.
 - A sent or promised claim is also withdrawn if its issue is dropped, moves to another subscription,
   or is postponed and no longer missing. It's treated as sent for the latest date that has left it
   open, so only a date after that one postpones it. It still shows the date and deadline that it was

@@ -27,15 +27,18 @@ pub data Grounds is Json, Row {
   reason: Reason,
 }
 
+// An unanswered claim that was sent as overdue is *reprieved* if its issue's date would have left
+// it withdrawn, but a later issue had been checked in. It then has a `moved_from` though it stands.
 pub data Claim is Row {
   id: Int,
   status: Status,
   grounds: Grounds,
   sent_on: Date?,
   promised_on: Date?,
-  is_void: Bool,      // It's withdrawn for good, since the check-in that caused it was taken back.
-  moved_from: Date?,  // It was withdrawn because its issue moved or was dropped, from this date.
+  is_void: Bool,  // It's withdrawn for good, since the check-in that caused it was taken back.
+  moved_from: Date?,  // It was withdrawn or reprieved because its issue left this date.
   redated_to: Date?,  // The latest date that has left it open, if that's after the one it shows.
+  fell_overdue_on: Date? = none,  // The day that its issue was found overdue, during a reprieve.
 }
 
 // Each issue's claims, oldest first.
@@ -83,8 +86,15 @@ spec fn Claim.is_owed(self, shelf: Shelf, numbering: Numbering) -> Bool {
 }
 
 // Its subscription still owes the issue, and that's either missing today, or was overdue or
-// promised and hasn't just been postponed.
+// promised and hasn't just been postponed. If the claim rests on a later issue, its own only counts
+// as having been overdue once it's put back.
 spec fn Claim.has_cause(self, shelf: Shelf, numbering: Numbering, before: Issue?) -> Bool {
+  if @rests_on_later_issue(shelf.today) {
+    date = shelf.issues.get(numbering)?.published_on else return false
+    is_back = date != before?.published_on and @is_own_date(date)
+    return @is_owed(shelf, numbering) and (shelf.is_missing(numbering) or is_back)
+  }
+
   was_due = @grounds.reason == :overdue or @promised_on is not none
   is_postponed = @is_just_postponed(before, shelf.issues.get(numbering))
   @is_owed(shelf, numbering) and (shelf.is_missing(numbering) or (was_due and not is_postponed))
@@ -92,6 +102,15 @@ spec fn Claim.has_cause(self, shelf: Shelf, numbering: Numbering, before: Issue?
 
 // It was sent, and it's neither credited nor withdrawn.
 spec fn Claim.is_with_agent(self) -> Bool { @status is :sent | :replacement_promised | :supplied }
+
+// It's reprieved, and its issue hasn't since been found overdue.
+spec fn Claim.rests_on_later_issue(self, today: Date) -> Bool {
+  @is_with_agent()
+    and @promised_on is none
+    and @grounds.reason == :overdue
+    and @moved_from is not none
+    and not (@fell_overdue_on is some(day) and day <= today)
+}
 
 // It was sent and then withdrawn, but not for good, and its issue is back with its subscription.
 // That's on the date that it had when the claim was sent or withdrawn, or the latest that left the
@@ -184,26 +203,38 @@ pub fn Claim.reviewed(self, shelf: Shelf, numbering: Numbering, before: Issue?) 
     shelf.is_missing(numbering)
   }
 
-  // One that loses its later issue is void, unless it's a postponement that has just taken its
-  // cause away. No other claim is, and nothing brings a void claim back.
+  // An open claim only rests on a later issue while one is checked in, and its own isn't overdue.
+  claim if result.status == :sent and result.rests_on_later_issue(shelf.today) {
+    shelf.has_later(numbering)
+      and shelf.issues.get(numbering) is some(issue)
+      and time.days_between(issue.published_on, shelf.today) < shelf.timing.overdue_age()
+  }
+
+  // One that loses its later issue is void, unless it's a new date that has just taken its cause
+  // away. No other claim is, and nothing brings a void claim back.
+  spec needs_later_issue = if @rests_on_later_issue(shelf.today) {
+    shelf.issues.get(numbering)?.published_on == before?.published_on
+  } else {
+    (@is_with_agent() or @is_put_back(shelf, numbering, before))
+      and @promised_on is none
+      and @grounds.reason == :later_issue_arrived
+      and not @is_just_postponed(before, shelf.issues.get(numbering))
+  }
+
   claim if not @is_void {
     result.is_void
-      == ((@is_with_agent() or @is_put_back(shelf, numbering, before))
-        and @promised_on is none
-        and @grounds.reason == :later_issue_arrived
-        and @is_owed(shelf, numbering)
-        and not shelf.is_missing(numbering)
-        and not @is_just_postponed(before, shelf.issues.get(numbering)))
+      == (needs_later_issue and @is_owed(shelf, numbering) and not shelf.is_missing(numbering))
   }
 
   claim if @status == :withdrawn and @is_void { result == self }
 
-  // Once sent, it's treated as sent for the latest date that has left it open, and no later one.
+  // Once sent, it's treated as sent for the latest date that has left it open, and no later one. A
+  // reprieve doesn't count.
   claim every date: Date {
     if @status != :draft and @reaches(date) { result.reaches(date) }
   }
 
-  claim if result.status is :sent | :replacement_promised {
+  claim if result.status is :sent | :replacement_promised and not result.is_reprieved() {
     shelf.issues.get(numbering) is some(issue) and result.reaches(issue.published_on)
   }
 
@@ -211,9 +242,10 @@ pub fn Claim.reviewed(self, shelf: Shelf, numbering: Numbering, before: Issue?) 
     or (@is_with_agent() and result.redated_to == before?.published_on)
     or (result.is_with_agent() and result.redated_to == shelf.issues.get(numbering)?.published_on)
 
-  // The only other date that it remembers is the one that its issue had when it was withdrawn.
+  // The only other date that it remembers is the one that its issue had when it was withdrawn or
+  // reprieved.
   claim result.moved_from is none
-    or result.moved_from == @moved_from
+    or result.moved_from == (@moved_from else @grounds.published_on)
     or (@is_with_agent() and result.moved_from == before?.published_on)
 
   // Voiding never undoes an answer, and always leaves time to claim again.
@@ -230,22 +262,33 @@ pub fn Claim.reviewed(self, shelf: Shelf, numbering: Numbering, before: Issue?) 
       is_too_late = shelf.why_missing(numbering) is not none
       Claim { ..self, status: if is_too_late { :lapsed } else { :withdrawn } }
     }
-    :sent | :replacement_promised | :supplied => @reviewed_once_sent(shelf, numbering, before)
-    // If a slip in a pattern or a term withdrew it, mending the slip restores it. By then it may be
-    // too late to draft another.
-    :withdrawn
-        if @sent_on is not none and not @is_void and @is_mended(shelf, numbering, before) => {
-      @reviewed_once_sent(shelf, numbering, before: none)
+    :sent | :replacement_promised | :supplied => if @is_reprieved() {
+      @reviewed_on_reprieve(shelf, numbering, before)
+    } else {
+      @reviewed_once_sent(shelf, numbering, before)
     }
+    :withdrawn if @sent_on is not none and not @is_void =>
+      @restored_if_mended(shelf, numbering, before)
     :credited | :withdrawn | :lapsed => self
   }
+}
+
+// If a slip in a pattern or a term withdrew it, mending the slip restores it. By then it may be too
+// late to draft another.
+fn Claim.restored_if_mended(self, shelf: Shelf, numbering: Numbering, before: Issue?) -> Claim {
+  if not @is_mended(shelf, numbering, before) { return self }
+  @reviewed_once_sent(shelf, numbering, before: none)
+}
+
+// Putting its issue back on this date restores it, whether or not that's missing.
+fn Claim.is_own_date(self, date: Date) -> Bool {
+  date == @grounds.published_on or @moved_from == date or @redated_to == date
 }
 
 fn Claim.is_mended(self, shelf: Shelf, numbering: Numbering, before: Issue?) -> Bool {
   issue = shelf.issues.get(numbering) else return false
   if issue.subscription_id != @grounds.subscription_id { return false }
-  date = issue.published_on
-  if date == @grounds.published_on or @moved_from == date or @redated_to == date { return true }
+  if @is_own_date(issue.published_on) { return true }
 
   // On any other date it takes a correction, so an issue that just falls overdue gets a new draft.
   is_corrected =
@@ -268,20 +311,58 @@ fn Claim.left_open_by(self, issue: Issue?) -> Claim {
 // unanswered, and rests on a later issue that's no longer checked in. `before` is none if the claim
 // is being restored.
 fn Claim.reviewed_once_sent(self, shelf: Shelf, numbering: Numbering, before: Issue?) -> Claim {
-  sent = @left_open_by(before)
+  sent = Claim { ..@left_open_by(before), fell_overdue_on: none }
   moved = Claim { ..sent, status: :withdrawn, moved_from: before?.published_on }
   issue = shelf.issues.get(numbering) else return moved
   kept = Claim { ..sent.left_open_by(issue), moved_from: none }
   if issue.receipt is not none { return Claim { ..kept, status: :supplied } }
   if issue.subscription_id != @grounds.subscription_id { return moved }
+  is_postponed = before is not none and issue.published_on > sent.sent_for()
   if shelf.why_missing(numbering) is none {
-    if before is not none and issue.published_on > sent.sent_for() { return moved }
-    if @promised_on is none and @grounds.reason == :later_issue_arrived {
-      return Claim { ..sent, status: :withdrawn, is_void: true, moved_from: none }
+    if is_postponed { return moved }
+    if @promised_on is none and @grounds.reason == :later_issue_arrived { return sent.voided() }
+  } else if @can_be_reprieved() and not shelf.is_overdue(issue.published_on) {
+    // Only a later issue makes it missing.
+    if is_postponed { return Claim { ..moved, status: :sent } }
+    if @status == :withdrawn and not @is_own_date(issue.published_on) {
+      return Claim { ..sent, status: :sent, moved_from: @moved_from else @grounds.published_on }
     }
   }
 
   Claim { ..kept, status: if @promised_on is none { :sent } else { :replacement_promised } }
+}
+
+fn Claim.voided(self) -> Claim {
+  Claim { ..self, status: :withdrawn, is_void: true, moved_from: none, fell_overdue_on: none }
+}
+
+fn Claim.can_be_reprieved(self) -> Bool { @promised_on is none and @grounds.reason == :overdue }
+
+// For a claim that stands.
+fn Claim.is_reprieved(self) -> Bool { @can_be_reprieved() and @moved_from is not none }
+
+// Until its issue falls overdue, a reprieved claim lasts just as long as a later issue is checked
+// in, and a correction treats it as withdrawn.
+fn Claim.reviewed_on_reprieve(self, shelf: Shelf, numbering: Numbering, before: Issue?) -> Claim {
+  // A day that's still to come was read from a fast clock.
+  has_been_overdue = @fell_overdue_on is some(day) and day <= shelf.today
+  issue = shelf.issues.get(numbering)
+  is_moved = issue?.published_on != before?.published_on
+    or issue?.subscription_id != @grounds.subscription_id
+  if has_been_overdue and is_moved { return @reviewed_once_sent(shelf, numbering, before) }
+  if issue?.receipt is not none { return Claim { ..self, status: :supplied } }
+  if has_been_overdue { return Claim { ..self, status: :sent } }
+
+  open = Claim { ..self, status: :sent, fell_overdue_on: none }
+  if is_moved {
+    return Claim { ..open, status: :withdrawn }.restored_if_mended(shelf, numbering, before)
+  }
+
+  if issue is some(lacked) and shelf.is_overdue(lacked.published_on) {
+    return Claim { ..open, fell_overdue_on: shelf.today }
+  }
+
+  if shelf.why_missing(numbering) is none { @voided() } else { open }
 }
 
 fn Claim.stands_as_sent(self) -> Bool {
@@ -418,6 +499,7 @@ pub proof fn no_deadline_passes_unnoticed(shelf: Shelf, numbering: Numbering) {
 pub proof fn mending_restores(open: Claim, right: Shelf, slipped: Shelf, numbering: Numbering) {
   require open.status is :sent | :replacement_promised and open.sent_on is not none
   require open.reviewed(right, numbering, right.issues.get(numbering)).status == open.status
+  require if open.fell_overdue_on is some(day) { day <= slipped.today }
 
   spec was = right.issues.get(numbering)
   spec wrong = slipped.issues.get(numbering)
@@ -431,14 +513,16 @@ pub proof fn mending_restores(open: Claim, right: Shelf, slipped: Shelf, numberi
 }
 
 // While its issue stays where it is, and doesn't come, no delay, window or day costs us a claim
-// that was promised or sent as overdue, whatever date it was sent with.
+// that was promised or sent as overdue, whatever date it was sent with, unless it rests on a later
+// issue.
 pub proof fn stays_open_in_place(open: Claim, shelf: Shelf, numbering: Numbering) {
   require open.status is :sent | :replacement_promised
   require open.promised_on is not none or open.grounds.reason == :overdue
+  require not open.rests_on_later_issue(shelf.today)
 
   claim if open.is_owed(shelf, numbering) {
-    open.reviewed(shelf, numbering, shelf.issues.get(numbering)).status is :sent
-      | :replacement_promised
+    after = open.reviewed(shelf, numbering, shelf.issues.get(numbering))
+    after.status is :sent | :replacement_promised and not after.rests_on_later_issue(shelf.today)
   }
 }
 

@@ -346,5 +346,35 @@ pub Migrations is db.Schema {
       message: "A subscription's credits can't come to more than its price.",
     ),
     db_rules.drop("credits_within_price"),
+    db.step("add_claim_fell_overdue_on", "alter table claim add fell_overdue_on date"),
+    // Older builds didn't record why a later date left an overdue claim open. It's put down to a
+    // later issue if the date is too recent to have been overdue, or if one is checked in and the
+    // claim's own isn't overdue. The rules are lifted since a credit may yet be taken back.
+    db.step(
+      "reprieve_overdue_claims",
+      """
+        alter table claim disable trigger user;
+        update claim set redated_to = null, moved_from = nullif(moved_from, redated_to)
+        where reason = 'overdue' and promised_on is null and redated_to + 15 > now()::date;
+        update claim set redated_to = null, moved_from = claim.published_on
+        from issue join title on title.id = issue.title_id
+        where (issue.title_id, issue.volume, issue.number) = (claim.title_id, claim.volume, claim.number)
+          and status in ('sent', 'supplied', 'credited') and reason = 'overdue' and promised_on is null
+          and issue.published_on > claim.published_on
+          and now()::date - issue.published_on < greatest(1,
+            least(coalesce(learned_delay_days, assumed_delay_days) + 15, claim_window_days - 7))
+          and (issue.published_on + 15 > now()::date or exists (select from issue later
+            where later.title_id = issue.title_id and later.arrival_id is not null
+              and (later.volume, later.number) > (issue.volume, issue.number)));
+        alter table claim enable trigger user
+        """,
+    ),
+    db.step(
+      "review_reprieved_claims",
+      """
+        update title set review_at = now() where id in
+          (select title_id from claim where status = 'sent' and moved_from is not null)
+        """,
+    ),
   ]
 }

@@ -2230,6 +2230,80 @@ test "claims that only a check-in brought back go with it" {
   })
 }
 
+test "an answer keeps an overdue claim through the take-back, until its credit is taken back" {
+  is_promise = each(true, false)
+  with_overdue_claim_overtaken(omar => {
+    start_on("2027-03-01")
+    expect (if is_promise { promise(omar, 1) } else { credit(omar, 1) }).status() == 200
+    take_back(1)
+    expect claim_states() == if is_promise { "1 replacement_promised" } else { "1 credited" }
+    if not is_promise { expect take_back_credit(1).text_at("status") == "withdrawn" }
+  })
+}
+
+test "an issue that falls overdue as days pass frees its claim of the check-in, but a fast clock doesn't" {
+  is_really_overdue = each(true, false)
+  with_overdue_claim_overtaken(_ => {
+    start_on("2026-12-20")
+    if is_really_overdue { skip_to("2027-02-03") } else { misread_clock(365) }
+    assume_delay(90)
+    take_back(1)
+    expect claimed("sent") == if is_really_overdue { [1] } else { [] }
+  })
+}
+
+test "a date that only a check-in allowed doesn't count once the issue is put back" {
+  with_overdue_claim_overtaken(_ => {
+    for day in ["2027-03-01", "2026-11-01"] { start_on(day) }
+
+    take_back(1)
+    expect claim_states() == "1 sent"
+    start_on("2027-03-01")
+    skip_to("2027-01-08")
+    expect claim_states() == "1 withdrawn"
+    start_on("2026-11-01")
+    expect claim_states() == "1 sent"
+  })
+}
+
+test "an upgrade finds the overdue claims that rest on a later issue, or did" {
+  // Each title's 12/1 was claimed for 2026-11-01, and left open by a later date. Title 1's was
+  // overdue on that before the delay grew. Title 4's was credited, and title 5 has 12/2.
+  old_rows: Sql = """
+    insert into agency (name) values ('Baobab');
+    insert into title (name, publisher, claim_window_days, assumed_delay_days, review_at)
+      select 'Acta', 'Teranga Press', 365, 90, '2027-03-02' from generate_series(1, 5);
+    insert into pattern
+      select id, day::date, jsonb_build_object('first_issue_on', day, 'volume', 12, 'number', 1,
+        'issues_per_volume', 12, 'frequency', jsonb_build_object('type', 'monthly'))
+      from unnest(array['2027-01-10', '2027-06-01', '2027-02-20', '2027-06-01', '2027-01-10'])
+        with ordinality as start (day, id);
+    insert into subscription (title_id, agency_id, starts_on, ends_on, price, currency)
+      select id, 1, '2026-11-01', '2027-10-31', 120000, 'XOF' from title order by id;
+    insert into arrival (title_id, received_on, checked_in_by) values (5, '2027-02-20', 1);
+    insert into arrival_number values (1, 12, 2);
+    insert into issue select title_id, 12, 1, title_id, first_issue_on from pattern;
+    insert into issue values (5, 12, 2, 5, '2027-02-10', 1);
+    insert into claim (title_id, volume, number, subscription_id, published_on, deadline, reason,
+        status, drafted_on, sent_on, redated_to)
+      select title_id, 12, 1, title_id, '2026-11-01', '2027-11-01', 'overdue', 'sent', '2027-01-07',
+        '2027-01-07', first_issue_on
+      from pattern order by title_id;
+    update claim set status = 'credited', credit = 1, credited_on = sent_on where id = 4
+    """
+
+  test_db.run(main, database.Migrations.steps[..41], inserts: [old_rows], () => {
+    states: Sql = "select status from claim order by id"
+    wait(30s)
+    expect stored(states) == "sent, withdrawn, withdrawn, credited, sent"
+    expect is_refused("update claim set credit = 2 where id = 4")
+
+    take_back(1)
+    expect take_back_credit(4).status() == 200
+    expect stored(states) == "sent, withdrawn, withdrawn, withdrawn, withdrawn"
+  })
+}
+
 // ## What the database refuses, whoever asks
 
 test "the database guards claims and credits from a statement that no route would send" {
@@ -2426,6 +2500,13 @@ fn check_claims() {
 
   expect_none("""
     select {this_issue} from claim where status = 'sent' and reason = 'later_issue_arrived'
+    except select {this_issue} from ({missing_issues}) missing
+    """)
+
+  // Only a later issue's check-in leaves an agent to answer for one that isn't out yet.
+  expect_none("""
+    select {this_issue} from claim join issue using ({this_issue})
+    where status = 'sent' and issue.published_on >= now()::date
     except select {this_issue} from ({missing_issues}) missing
     """)
 

@@ -108,9 +108,10 @@ pub fn Shelf.why_missing(self, numbering: Numbering) -> Reason? {
   issue = try @issues.get(numbering)
   if issue.receipt is not none { return none }
   if @latest_arrived is some(latest) and numbering.is_before(latest) { return :later_issue_arrived }
-  if time.days_between(issue.published_on, @today) >= @timing.overdue_age() {
-    :overdue
-  } else {
-    none
-  }
+  if @is_overdue(issue.published_on) { :overdue } else { none }
+}
+
+// Whether an issue of that date should have come by now.
+pub fn Shelf.is_overdue(self, published_on: Date) -> Bool {
+  time.days_between(published_on, @today) >= @timing.overdue_age()
 }
