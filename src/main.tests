@@ -1637,6 +1637,29 @@ test "a volume that has more issues than were paid for is never worth more than 
   })
 }
 
+test "a subscription that got all it paid for is owed nothing, though its volume has more" {
+  with_volume_paid_for(() => {
+    omar = add_agent("omar", 1)
+    expect pay_for(1, volumes(12, 12, 6)).status() == 200
+    for number in 7..=12 { receive_in_2026(number, month: number) }
+
+    expect summary(1) == "6 of 12, lacks [12/1 12/2 12/3 12/4 12/5 12/6] worth 0.00"
+    expect report().int_at("short") == 0 and claimed("draft") == [2, 3, 4, 5, 6]
+    amounts: List<Str> = ["missing_value", "uncredited"]
+    expect figures(agency_report(omar), amounts) == "0.00 0.00"
+
+    take_back(3)
+    for shown in [report(), agency_report(omar)] {
+      expect figures(shown, amounts) == "20000.00 20000.00"
+    }
+
+    expect pay_for(1, volumes(12, 12)).status() == 200
+    for shown in [report(), agency_report(omar)] {
+      expect figures(shown, amounts) == "70000.00 70000.00"
+    }
+  })
+}
+
 test "an issue that's kept under another subscription isn't short" {
   with_monthly(() => {
     expect credit(add_agent("omar", 1), send_for(1)).status() == 200
