@@ -1660,6 +1660,21 @@ test "a subscription that got all it paid for is owed nothing, though its volume
   })
 }
 
+test "once a volume is overdue, what's missing is worth just what was paid for and hasn't come" {
+  seed = each(1..=3)
+  with_volume_paid_for(() => {
+    var rng = random.new(u64(seed)), held = Set<Int>()
+    skip_to("2027-12-31")
+    for _ in 0..20 {
+      (number, paid_for) = (1 + rng.below(12), pick(edit rng, [1, 3, 6, 8, 10, 12, 15, 24]))
+      _ = (check_in([number], "2026-12-20"), pay_for(1, volumes(12, 12, paid_for)))
+      held.add(number)
+      expect report().json_at("missing_value")
+        == "{max(paid_for - held.size, 0) * 120_000 / paid_for}.00"
+    }
+  })
+}
+
 test "an issue that's kept under another subscription isn't short" {
   with_monthly(() => {
     expect credit(add_agent("omar", 1), send_for(1)).status() == 200
