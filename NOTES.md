@@ -94,9 +94,9 @@ None.
   is still missing. `uncredited` is the missing value less all credits, and never negative. By date,
   if no issue is predicted at all, the whole price is missing.
 - By volume, an issue is worth the price divided by `paid_for`, and the missing value is that of the
-  missing and short issues together, up to the price. `short` is `paid_for` less the title's issues in
-  those volumes, under any subscription, and never negative. An unexpected number isn't an issue, so
-  it's short until a pattern predicts it.
+  missing and short issues together, less any surplus, from zero up to the price. `short` and the
+  surplus go by the title's issues in those volumes, under any subscription. An unexpected number isn't
+  an issue, so it's short until a pattern predicts it.
 - What's due as a refund is the worth of the short issues, less the credits on that subscription's
   refunds. A refund asks for all of it, whatever the claims' credits leave of the price. It has no
   deadline, and is withdrawn for good as soon as less is due, or if its credit is taken back. A

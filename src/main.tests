@@ -1632,8 +1632,10 @@ test "a volume that has more issues than were paid for is never worth more than 
     expect ["expected", "missing.size", "short"].map(name => report().int_at(name)) == [12, 12, 0]
     expect report().json_at("missing_value") == "100000.00"
     expect conflict(ask_refund()) == "nothing_to_refund"
-    _ = check_in([1, 2, 3, 4, 6, 7, 8, 9, 10, 11, 12])
-    expect summary(1) == "11 of 12, lacks [12/5] worth 10000.00"
+    _ = check_in([1, 2, 3, 4, 8, 9, 10, 11, 12])
+    expect summary(1) == "9 of 12, lacks [12/5 12/6 12/7] worth 10000.00"
+    _ = check_in([6, 7])
+    expect summary(1) == "11 of 12, lacks [12/5] worth 0.00"
   })
 }
 
@@ -2443,11 +2445,12 @@ const with_its_payer: Sql = """
 
 // Each subscription, with what it's short of, what it has been credited, and what's due.
 const payments: Sql = """
-  select subscription.*, paid_for, short, refunded, refunded + on_claims as credited,
+  select subscription.*, paid_for, short, surplus, refunded, refunded + on_claims as credited,
     greatest(coalesce(round(price * short / paid_for, 2), 0.00) - refunded, 0.00) as due
   from subscription,
     lateral (select (pays_for ->> 'issues')::int as paid_for) bought,
-    lateral (select greatest(paid_for - count(*), 0) as short
+    lateral (select greatest(paid_for - count(*), 0) as short,
+        greatest(count(*) - paid_for, 0) as surplus
       from issue where title_id = subscription.title_id and {in_its_volumes}) lacking,
     lateral (select coalesce(sum(credit), 0.00) as refunded
       from refund where subscription_id = subscription.id) repaid,
@@ -2605,8 +2608,8 @@ fn check_report(id: Int) {
       lateral (select count(*) as expected, count(arrival_id) as received
         from issue where subscription_id = subscription.id) owed,
       (select count(*) as missing from ({lacked}) lacked) counted,
-      lateral (select least(price,
-        round(price * (missing + short) / coalesce(paid_for, nullif(expected, 0)), 2)) as worth) share
+      lateral (select least(price, round(price * (greatest(missing - surplus, 0) + short)
+        / coalesce(paid_for, nullif(expected, 0)), 2)) as worth) share
     where id = {id}
     """)
 }

@@ -91,7 +91,12 @@ fn report_on(records: Records, edit tx: Tx, subscription: Subscription) -> Repor
     last tally.missing_value(price, lacked, owed) returned value
       and price == subscription.price
       and owed == (result.paid_for else result.expected)
-      and lacked == min(result.missing.size + result.short, owed)
+      and (last holdings.load_shelf returned loaded
+        and lacked == min(
+          max(result.missing.size - tally.surplus(subscription.pays_for?.value, loaded.issues), 0)
+            + result.short,
+          owed,
+        ))
       and value == result.missing_value
   }
 
@@ -124,10 +129,12 @@ fn report_on(records: Records, edit tx: Tx, subscription: Subscription) -> Repor
   volumes = subscription.pays_for?.value
   short = tally.short(volumes, shelf.issues)
 
-  // Volumes may have more issues than were paid for, but no more than the price is ever missing.
+  // We can't tell which issues were ours, so any surplus is taken to be among the missing ones.
+  lacked = max(counted.missing.size - tally.surplus(volumes, shelf.issues), 0) + short
+
+  // Credited issues may be kept from other volumes, but no more than the price is ever missing.
   owed: Size = volumes?.issues else counted.expected
-  missing_value =
-    tally.missing_value(subscription.price, min(counted.missing.size + short, owed), owed)
+  missing_value = tally.missing_value(subscription.price, min(lacked, owed), owed)
   Report {
     subscription,
     title,

@@ -63,6 +63,15 @@ pub fn short(volumes: Volumes?, issues: Issues) -> Size {
   max(paid.issues - issues.count((numbering, _) => paid.has(numbering)), 0)
 }
 
+// How many more issues the title has in the volumes than were paid for.
+pub fn surplus(volumes: Volumes?, issues: Issues) -> Size {
+  claim result
+    == if volumes is some(paid) { max(count_in(paid, issues) - paid.issues, 0) } else { 0 }
+
+  paid = volumes else return 0
+  max(issues.count((numbering, _) => paid.has(numbering)) - paid.issues, 0)
+}
+
 // The part of the price that bought nothing. Every issue is worth the same.
 pub fn missing_value(price: Money, missing: Size, expected: Size) -> Amount {
   require missing <= expected
