@@ -2344,6 +2344,23 @@ test "an upgrade finds the overdue claims that rest on a later issue, or did" {
   })
 }
 
+// ## An agent's notes
+
+test "an answer with no note leaves the earlier one" {
+  with_2026_received(except: 5, (omar, _) => {
+    id = send_for(5)
+    expect omar.post("/agency/claims/{id}/credit", `{"amount":10000,"note":"CN-17"}`).status()
+      == 200
+    expect take_back_credit(id).text_at("agent_note") == "CN-17"
+    expect omar.post("/agency/claims/{id}/replacement", `{}`).text_at("agent_note") == "CN-17"
+    again = omar.post("/agency/claims/{id}/credit", `{"amount":10000,"note":"CN-18"}`)
+    expect again.text_at("agent_note") == "CN-18"
+
+    _ = take_back_credit(id)
+    expect credit(omar, id).text_at("agent_note") == "CN-18"
+  })
+}
+
 // ## What the database refuses, whoever asks
 
 test "the database guards claims and credits from a statement that no route would send" {
