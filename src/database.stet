@@ -376,5 +376,16 @@ pub Migrations is db.Schema {
           (select title_id from claim where status = 'sent' and moved_from is not null)
         """,
     ),
+    // An agent's note can be replaced by another, but never erased.
+    db_rules.on_update(
+      "claim_keeps_a_note",
+      "claim",
+      "old.agent_note is null or new.agent_note is not null",
+    ),
+    db_rules.on_update(
+      "refund_keeps_a_note",
+      "refund",
+      "old.agent_note is null or new.agent_note is not null",
+    ),
   ]
 }

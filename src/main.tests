@@ -2361,6 +2361,20 @@ test "an answer with no note leaves the earlier one" {
   })
 }
 
+test "the database lets no statement erase a note" {
+  with_half_a_volume(() => {
+    _ = send_for(7)
+    cease("2026-07-31")
+    expect ask_refund().status() == 201
+    tables: List<Sql> = ["claim", "refund"]
+    for name in tables {
+      expect not is_refused("update {name} set agent_note = 'CN-17' where status = 'sent'")
+      expect not is_refused("update {name} set agent_note = 'CN-18' where status = 'sent'")
+      expect is_refused("update {name} set agent_note = null where status = 'sent'")
+    }
+  })
+}
+
 // ## What the database refuses, whoever asks
 
 test "the database guards claims and credits from a statement that no route would send" {
