@@ -83,6 +83,7 @@ None.
 - A promised replacement isn't claimed again. The claim stays open until it comes or is credited.
 - A credited issue is kept through pattern changes, and can still be checked in. The credit stays.
 - A credit needn't match its issue's worth. The rest shows as `uncredited`.
+- An agent's answer with a note replaces the earlier note, and one with none leaves it.
 - Taking back a credit removes its amount and its date, and leaves the agent's note. A claim is `sent`
   again, or `replacement_promised` if it was promised, and its issue is no longer kept for it. The
   other rules apply at once, so it may end up supplied, withdrawn or, unless it was promised, void.

@@ -40,7 +40,7 @@ fn promise_replacement(agent: Agent, edit tx: Tx, id: Int, answer: Replacement) 
   tx.must_change("""
     update {agent.claims()}
     set status = {Status.replacement_promised}, promised_on = {fields.today()},
-      agent_note = {answer.note}
+      agent_note = coalesce({answer.note}, agent_note)
     where id = {id}
     """)
 
@@ -82,7 +82,7 @@ fn credit_refund(agent: Agent, edit tx: Tx, id: Int, answer: Credit) -> RefundVi
   tx.must_change("""
     update {agent.refunds()}
     set status = {refunds.Status.credited}, credited_on = {fields.today()}, credit = {answer.amount},
-      agent_note = {answer.note}
+      agent_note = coalesce({answer.note}, agent_note)
     where id = {id}
     """)
 
