@@ -91,7 +91,7 @@ spec fn Claim.is_owed(self, shelf: Shelf, numbering: Numbering) -> Bool {
 spec fn Claim.has_cause(self, shelf: Shelf, numbering: Numbering, before: Issue?) -> Bool {
   if @rests_on_later_issue(shelf.today) {
     date = shelf.issues.get(numbering)?.published_on else return false
-    is_back = date != before?.published_on and @is_own_date(date)
+    is_back = date != before?.published_on and @remembers(date)
     return @is_owed(shelf, numbering) and (shelf.is_missing(numbering) or is_back)
   }
 
@@ -124,10 +124,11 @@ spec fn Claim.is_put_back(self, shelf: Shelf, numbering: Numbering, before: Issu
     and @sent_on is not none
     and not @is_void
     and issue.subscription_id == @grounds.subscription_id
-    and (issue.published_on == @grounds.published_on
-      or @moved_from == issue.published_on
-      or @redated_to == issue.published_on
-      or (not was_there and shelf.is_missing(numbering)))
+    and (@remembers(issue.published_on) or (not was_there and shelf.is_missing(numbering)))
+}
+
+spec fn Claim.remembers(self, date: Date) -> Bool {
+  date == @grounds.published_on or @moved_from == date or @redated_to == date
 }
 
 // It's treated as sent for this date, or for a later one.
