@@ -100,6 +100,37 @@ test "an assistant finds a title by name or ISSN, until their token is revoked" 
   })
 }
 
+test "a search takes % and _ as they are, ignores case, and refuses a mistyped ISSN" {
+  with_server(() => {
+    for name in ["100% Sahel", "1000 Sahel", "A_B", "AxB"] {
+      expect librarian().post("/titles", acta.replace("Acta Sahelica", name)).status() == 201
+    }
+
+    for (name, found) in [("100%25", [1]), ("a_b", [3]), ("SAHEL", [1, 2])] {
+      expect ids_in(librarian().get("/titles?name={name}")) == found
+    }
+
+    expect librarian().get("/titles?issn=0028-0837").status() == 400
+  })
+}
+
+test "a request for a token ignores its idempotency key" {
+  with_server(() => {
+    _ = add_assistant()
+    keyed = librarian().with_header("idempotency-key", "k")
+    first = with_token("awa", keyed.post("/accounts/2/token", "").text_at("token"))
+    second = with_token("awa", keyed.post("/accounts/2/token", "").text_at("token"))
+    expect first.get("/titles").status() == 401 and second.get("/titles").status() == 200
+  })
+}
+
+test "ADMIN_TOKEN still signs in once account 1's token is revoked" {
+  with_server(() => {
+    expect librarian().delete("/accounts/1/token").status() == 204
+    expect librarian().get("/accounts").status() == 200
+  })
+}
+
 // ## Patterns and subscriptions
 
 fn monthly_from(first_issue_on: Str, number: Int = 1, volume: Int = 12) -> Text {
@@ -279,6 +310,41 @@ test "a retry doesn't check in twice, even if a reply is lost" {
   })
 }
 
+test "a repeated key gets the first reply, and can't be used for another check-in" {
+  with_2026_paid_for(() => {
+    awa = add_assistant().with_header("idempotency-key", "k")
+    (first, again) = (check_in([1], by: awa), check_in([1], by: awa))
+    expect first.status() == 201 and again.status() == 201 and again.body == first.body
+    expect conflict(check_in([2], by: awa)) == "key_reused"
+    expect librarian().get("/titles/1/arrivals").int_at("items.size") == 1
+  })
+}
+
+test "a check-in's date is refused before its title is looked for" {
+  with_server(() => {
+    expect check_in([1]).status() == 404 and check_in([1], days_from_now(1)).status() == 400
+  })
+}
+
+test "a combined issue can span two volumes whose numbers run on" {
+  fortnightly = `{"first_issue_on":"2026-11-05","volume":40,"number":158,"issues_per_volume":4,`
+    + `"runs_on_from_place":2,"frequency":{"type":"weekly","every_weeks":2}}`
+  with_title(365, fortnightly, () => {
+    _ = (subscribe("2026-11-01", "2026-12-31"), correct(`{"price":100000}`))
+    expect stored("select volume, number from issue order by 1, 2")
+      == "40 158, 40 159, 40 160, 41 161, 41 162"
+
+    covers = `[{"volume":40,"number":160},{"volume":41,"number":161},{"volume":41,"number":1}]`
+    arrival = librarian().post("/titles/1/arrivals", "\{\"covers\":{covers}}")
+    expect numbers_in(arrival, "covers") == [160, 1, 161]
+    expect [0, 1, 2].map(at => arrival.text_at("covers.{at}.outcome"))
+      == ["matched", "unexpected", "matched"]
+    expect stored("select number, reason, deadline from claim where status = 'draft' order by 1")
+      == "158 later_issue_arrived 2027-11-05, 159 later_issue_arrived 2027-11-19"
+    expect figures(report(), ["received", "not_yet_due", "missing_value"]) == "2 1 40000.00"
+  })
+}
+
 // ## Delays
 
 fn title() -> Reply { librarian().get("/titles/1") }
@@ -298,6 +364,23 @@ test "a title's delay is learned from its arrivals" {
     expect title().int_at("assumed_delay_days") == 30 and not title().contains("learned_delay_days")
     teach_delay(55)
     expect title().int_at("learned_delay_days") == 55
+  })
+}
+
+test "of four delays the higher middle one is learned, until a check-in is taken back" {
+  with_2026_paid_for(() => {
+    for at, day in ["2026-01-11", "2026-02-21", "2026-03-31", "2026-05-11"] {
+      expect check_in([at + 1], day).int_at("id") == at + 1
+    }
+
+    last_issue: List<Str> = ["items.11.status", "items.11.overdue_on"]
+    expect title().int_at("learned_delay_days") == 30
+    expect figures(issue_list(), last_issue) == `"awaited" "2027-01-15"`
+
+    take_back(4)
+    expect title().int_at("learned_delay_days") == 20
+    expect figures(issue_list(), last_issue) == `"missing" "2027-01-05"`
+    expect stored("select reason from claim where number = 12 and status = 'draft'") == "overdue"
   })
 }
 
@@ -372,6 +455,22 @@ test "a title that's slower than its deadline is still claimed in time, and a dr
     expect claim_states() == "1 withdrawn, 1 draft"
     skip_to("2027-04-02")
     expect claim_states() == "1 withdrawn, 1 lapsed"
+  })
+}
+
+test "with a window of one day, only yesterday's issue can be claimed" {
+  daily = monthly_from("2027-01-05", volume: 1).replace(`"monthly"`, `"monthly","days":[5,6,7]`)
+  with_title(1, daily, () => {
+    _ = subscribe("2027-01-01", "2027-01-31")
+    expect draft_deadlines() == "2 2027-01-07"
+      and issue_list().text_at("items.2.status") == "awaited"
+
+    shown = report()
+    expect summary(1) == "0 of 3, lacks [1/1 1/2] worth 80000.00"
+    expect figures(shown, ["missing.0.missed_deadline", "missing.1.missed_deadline"])
+      == "true false"
+    expect not shown.json_at("missing.0").contains("claim")
+    expect send(shown.int_at("missing.1.claim_id")).text_at("status") == "sent"
   })
 }
 
@@ -1760,6 +1859,24 @@ test "a refund is withdrawn for good once less is due, and can be asked again" {
   })
 }
 
+test "a title with no pattern is only short by volume, and only until the pattern is entered" {
+  with_server(() => {
+    move_clock(-53 * 24h)
+    _ = add_agency("Baobab")
+    expect librarian().post("/titles", acta.replace("90", "365")).status() == 201
+    expect subscribe("2026-01-01", "2026-12-31").status() == 201
+    expect figures(report(), ["expected", "short", "missing_value"]) == "0 0 120000.00"
+    expect conflict(ask_refund()) == "nothing_to_refund"
+
+    expect pay_for(1, volumes(12, 12)).status() == 200 and report().int_at("short") == 12
+    expect ask_refund().json_at("asked") == "120000.00"
+
+    expect enter_pattern(monthly_from("2026-01-01")).status() == 201
+    expect refund_states() == "withdrawn 120000.00"
+    expect figures(report(), ["short", "missing_value"]) == "0 110000.00"
+  })
+}
+
 test "any refund fixes its subscription's agency and currency, and prevents its removal" {
   with_volume_paid_for(() => {
     _ = add_agency("Fromager")
@@ -1916,10 +2033,17 @@ fn subscriptions_in(page: Reply) -> List<Int> {
 
 fn figures(shown: Reply, names: [Str]) -> Text { names.map(name => shown.json_at(name)).join(" ") }
 
-// Subscription 1 covers 2026, through Baobab. The scene is given Baobab's agent and Kapok's.
-fn with_2026_received(except: Int?, scene: fn(TestClient, TestClient)) {
+// Subscription 1 covers 2026, which is volume 12. None of it has come.
+fn with_2026_paid_for(scene: fn()) {
   with_title(365, monthly_from("2026-01-01"), () => {
     expect subscribe("2026-01-01", "2026-12-31").status() == 201
+    scene()
+  })
+}
+
+// Subscription 1 covers 2026, through Baobab. The scene is given Baobab's agent and Kapok's.
+fn with_2026_received(except: Int?, scene: fn(TestClient, TestClient)) {
+  with_2026_paid_for(() => {
     for number in 1..=12 {
       if except != number { receive_in_2026(number, month: number) }
     }
@@ -2049,6 +2173,19 @@ test "an agent's list is refused just as the librarians' is" {
       expect refusal.status() == 400
       expect refusal.body == librarian().get("/reports/renewal{query}").body
     }
+  })
+}
+
+test "a list refuses a filter that it can't read, and ignores one that it doesn't have" {
+  with_2026_paid_for(() => {
+    omar = add_agent("omar", 1)
+    expect librarian().get("/reports/renewal?agency_id=x").status() == 400
+    expect agency_reports(omar, "?agency_id=x").status() == 200
+    expect librarian().get("/refunds?status=draft").status() == 400
+    expect omar.get("/agency/refunds?status=draft").status() == 400
+
+    drafts = omar.get("/agency/claims?status=draft")
+    expect drafts.status() == 200 and drafts.int_at("items.size") == 0
   })
 }
 
