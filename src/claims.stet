@@ -6,6 +6,8 @@ import ./issues { Issue, Issues }
 import ./pattern { Numbering }
 import ./shelf { Reason, Shelf }
 
+part claim_states
+
 // An issue has at most one claim that stands. Once that no longer does, it may get another.
 pub table Status       | stands: Bool {
   draft                | true
@@ -27,8 +29,7 @@ pub data Grounds is Json, Row {
   reason: Reason,
 }
 
-// An unanswered claim that was sent as overdue is *reprieved* if its issue's date would have left
-// it withdrawn, but a later issue had been checked in. It then has a `moved_from` though it stands.
+// A claim as it's stored. claim_states.stet says which state these fields put it in.
 pub data Claim is Row {
   id: Int,
   status: Status,
@@ -36,9 +37,9 @@ pub data Claim is Row {
   sent_on: Date?,
   promised_on: Date?,
   is_void: Bool,  // It's withdrawn for good, since the check-in that caused it was taken back.
-  moved_from: Date?,  // It was withdrawn or reprieved because its issue left this date.
+  moved_from: Date?,  // The date that its issue had until the claim lost its own cause.
   redated_to: Date?,  // The latest date that has left it open, if that's after the one it shows.
-  fell_overdue_on: Date? = none,  // The day that its issue was found overdue, during a reprieve.
+  fell_overdue_on: Date? = none,  // The day that its issue was found overdue, while it was resting.
 }
 
 // Each issue's claims, oldest first.
@@ -103,13 +104,18 @@ spec fn Claim.has_cause(self, shelf: Shelf, numbering: Numbering, before: Issue?
 // It was sent, and it's neither credited nor withdrawn.
 spec fn Claim.is_with_agent(self) -> Bool { @status is :sent | :replacement_promised | :supplied }
 
-// It's reprieved, and its issue hasn't since been found overdue.
-spec fn Claim.rests_on_later_issue(self, today: Date) -> Bool {
+// It's unanswered and was sent as overdue, and it stands though its issue's date took that cause
+// away.
+spec fn Claim.has_rested(self) -> Bool {
   @is_with_agent()
     and @promised_on is none
     and @grounds.reason == :overdue
     and @moved_from is not none
-    and not (@fell_overdue_on is some(day) and day <= today)
+}
+
+// Its issue hasn't since been found overdue.
+spec fn Claim.rests_on_later_issue(self, today: Date) -> Bool {
+  @has_rested() and not (@fell_overdue_on is some(day) and day <= today)
 }
 
 // It was sent and then withdrawn, but not for good, and its issue is back with its subscription.
@@ -144,226 +150,6 @@ spec fn Claim.is_just_postponed(self, before: Issue?, after: Issue?) -> Bool {
     and not @reaches(issue.published_on)
     and before is some(was)
     and issue.published_on > was.published_on
-}
-
-// Returns the claim as it should be today. `before` is its issue as it was until the change that's
-// being reviewed.
-pub fn Claim.reviewed(self, shelf: Shelf, numbering: Numbering, before: Issue?) -> Claim {
-  // A draft is kept for just as long as its issue can be claimed.
-  claim (result.status == :draft) == (@status == :draft and is_claimable(shelf, numbering))
-
-  // Otherwise it lapses if the issue is still missing, and is withdrawn if it isn't.
-  claim if @status == :draft and result.status != :draft {
-    result.status == if shelf.is_missing(numbering) { Status.lapsed } else { Status.withdrawn }
-  }
-
-  // Only a draft's status and grounds can change.
-  claim if @status == :draft {
-    result == Claim { ..self, status: result.status, grounds: result.grounds }
-  }
-
-  // A draft's grounds are kept up to date. Those of any other claim never change.
-  claim if result.status == :draft {
-    result.grounds.are_true(shelf, numbering)
-  } else {
-    result.grounds == @grounds
-  }
-
-  // A review never sends a claim, or makes up or forgets a promise.
-  claim result.id == @id and result.sent_on == @sent_on and result.promised_on == @promised_on
-  claim if result.status == :sent { @promised_on is none }
-  claim if result.status == :replacement_promised { @promised_on is not none }
-
-  // A claim that's with its agent, or whose issue is put back, is open just while it has a cause,
-  // and supplied just while we hold the issue. Any other that isn't a draft stays as it is.
-  claim if @is_with_agent() or @is_put_back(shelf, numbering, before) {
-    if @has_cause(shelf, numbering, before) {
-      result.status is :sent | :replacement_promised
-    } else if shelf.issues.get(numbering)?.receipt is not none {
-      result.status == :supplied
-    } else {
-      result.status == :withdrawn
-    }
-  } else {
-    @status == :draft or result == self
-  }
-
-  // No claim stays open for an issue that we hold, or is closed as supplied for one that we lack.
-  claim if result.status is :draft | :sent | :replacement_promised {
-    shelf.issues.get(numbering) is some(issue) and issue.receipt is none
-  }
-
-  claim if result.status is :supplied { shelf.issues.get(numbering)?.receipt is not none }
-
-  // A review neither gives a credit nor takes one back.
-  claim (result.status == :credited) == (@status == :credited)
-
-  // If a later issue's arrival was the only cause for a claim, no agent is left to answer it unless
-  // the issue is missing today.
-  claim if result.status == :sent and @grounds.reason == :later_issue_arrived {
-    shelf.is_missing(numbering)
-  }
-
-  // An open claim only rests on a later issue while one is checked in, and its own isn't overdue.
-  claim if result.status == :sent and result.rests_on_later_issue(shelf.today) {
-    shelf.has_later(numbering)
-      and shelf.issues.get(numbering) is some(issue)
-      and time.days_between(issue.published_on, shelf.today) < shelf.timing.overdue_age()
-  }
-
-  // One that loses its later issue is void, unless it's a new date that has just taken its cause
-  // away. No other claim is, and nothing brings a void claim back.
-  spec needs_later_issue = if @rests_on_later_issue(shelf.today) {
-    shelf.issues.get(numbering)?.published_on == before?.published_on
-  } else {
-    (@is_with_agent() or @is_put_back(shelf, numbering, before))
-      and @promised_on is none
-      and @grounds.reason == :later_issue_arrived
-      and not @is_just_postponed(before, shelf.issues.get(numbering))
-  }
-
-  claim if not @is_void {
-    result.is_void
-      == (needs_later_issue and @is_owed(shelf, numbering) and not shelf.is_missing(numbering))
-  }
-
-  claim if @status == :withdrawn and @is_void { result == self }
-
-  // Once sent, it's treated as sent for the latest date that has left it open, and no later one. A
-  // reprieve doesn't count.
-  claim every date: Date {
-    if @status != :draft and @reaches(date) { result.reaches(date) }
-  }
-
-  claim if result.status is :sent | :replacement_promised and not result.is_reprieved() {
-    shelf.issues.get(numbering) is some(issue) and result.reaches(issue.published_on)
-  }
-
-  claim result.redated_to == @redated_to
-    or (@is_with_agent() and result.redated_to == before?.published_on)
-    or (result.is_with_agent() and result.redated_to == shelf.issues.get(numbering)?.published_on)
-
-  // The only other date that it remembers is the one that its issue had when it was withdrawn or
-  // reprieved.
-  claim result.moved_from is none
-    or result.moved_from == (@moved_from else @grounds.published_on)
-    or (@is_with_agent() and result.moved_from == before?.published_on)
-
-  // Voiding never undoes an answer, and always leaves time to claim again.
-  claim if result.is_void and not @is_void {
-    result.status == :withdrawn
-      and @promised_on is none
-      and shelf.issues.get(numbering) is some(issue)
-      and time.days_between(issue.published_on, shelf.today) < shelf.timing.claim_window_days
-  }
-
-  match @status {
-    :draft => {
-      if grounds_for(shelf, numbering) is some(grounds) { return Claim { ..self, grounds } }
-      is_too_late = shelf.why_missing(numbering) is not none
-      Claim { ..self, status: if is_too_late { :lapsed } else { :withdrawn } }
-    }
-    :sent | :replacement_promised | :supplied => if @is_reprieved() {
-      @reviewed_on_reprieve(shelf, numbering, before)
-    } else {
-      @reviewed_once_sent(shelf, numbering, before)
-    }
-    :withdrawn if @sent_on is not none and not @is_void =>
-      @restored_if_mended(shelf, numbering, before)
-    :credited | :withdrawn | :lapsed => self
-  }
-}
-
-// If a slip in a pattern or a term withdrew it, mending the slip restores it. By then it may be too
-// late to draft another.
-fn Claim.restored_if_mended(self, shelf: Shelf, numbering: Numbering, before: Issue?) -> Claim {
-  if not @is_mended(shelf, numbering, before) { return self }
-  @reviewed_once_sent(shelf, numbering, before: none)
-}
-
-// Putting its issue back on this date restores it, whether or not that's missing.
-fn Claim.is_own_date(self, date: Date) -> Bool {
-  date == @grounds.published_on or @moved_from == date or @redated_to == date
-}
-
-fn Claim.is_mended(self, shelf: Shelf, numbering: Numbering, before: Issue?) -> Bool {
-  issue = shelf.issues.get(numbering) else return false
-  if issue.subscription_id != @grounds.subscription_id { return false }
-  if @is_own_date(issue.published_on) { return true }
-
-  // On any other date it takes a correction, so an issue that just falls overdue gets a new draft.
-  is_corrected =
-    before?.subscription_id != issue.subscription_id or before?.published_on != issue.published_on
-  is_corrected and shelf.why_missing(numbering) is not none
-}
-
-// The date that it's treated as sent for.
-fn Claim.sent_for(self) -> Date {
-  max(@grounds.published_on, @redated_to else @grounds.published_on)
-}
-
-fn Claim.left_open_by(self, issue: Issue?) -> Claim {
-  date = issue?.published_on else return self
-  if date > @sent_for() { Claim { ..self, redated_to: date } } else { self }
-}
-
-// A claim that has been sent outlives its deadline. It's withdrawn if its issue has been dropped,
-// moved to another subscription, or postponed so that it's no longer missing. It's void if it's
-// unanswered, and rests on a later issue that's no longer checked in. `before` is none if the claim
-// is being restored.
-fn Claim.reviewed_once_sent(self, shelf: Shelf, numbering: Numbering, before: Issue?) -> Claim {
-  sent = Claim { ..@left_open_by(before), fell_overdue_on: none }
-  moved = Claim { ..sent, status: :withdrawn, moved_from: before?.published_on }
-  issue = shelf.issues.get(numbering) else return moved
-  kept = Claim { ..sent.left_open_by(issue), moved_from: none }
-  if issue.receipt is not none { return Claim { ..kept, status: :supplied } }
-  if issue.subscription_id != @grounds.subscription_id { return moved }
-  is_postponed = before is not none and issue.published_on > sent.sent_for()
-  if shelf.why_missing(numbering) is none {
-    if is_postponed { return moved }
-    if @promised_on is none and @grounds.reason == :later_issue_arrived { return sent.voided() }
-  } else if @can_be_reprieved() and not shelf.is_overdue(issue.published_on) {
-    // Only a later issue makes it missing.
-    if is_postponed { return Claim { ..moved, status: :sent } }
-    if @status == :withdrawn and not @is_own_date(issue.published_on) {
-      return Claim { ..sent, status: :sent, moved_from: @moved_from else @grounds.published_on }
-    }
-  }
-
-  Claim { ..kept, status: if @promised_on is none { :sent } else { :replacement_promised } }
-}
-
-fn Claim.voided(self) -> Claim {
-  Claim { ..self, status: :withdrawn, is_void: true, moved_from: none, fell_overdue_on: none }
-}
-
-fn Claim.can_be_reprieved(self) -> Bool { @promised_on is none and @grounds.reason == :overdue }
-
-// For a claim that stands.
-fn Claim.is_reprieved(self) -> Bool { @can_be_reprieved() and @moved_from is not none }
-
-// Until its issue falls overdue, a reprieved claim lasts just as long as a later issue is checked
-// in, and a correction treats it as withdrawn.
-fn Claim.reviewed_on_reprieve(self, shelf: Shelf, numbering: Numbering, before: Issue?) -> Claim {
-  // A day that's still to come was read from a fast clock.
-  has_been_overdue = @fell_overdue_on is some(day) and day <= shelf.today
-  issue = shelf.issues.get(numbering)
-  is_moved = issue?.published_on != before?.published_on
-    or issue?.subscription_id != @grounds.subscription_id
-  if has_been_overdue and is_moved { return @reviewed_once_sent(shelf, numbering, before) }
-  if issue?.receipt is not none { return Claim { ..self, status: :supplied } }
-  if has_been_overdue { return Claim { ..self, status: :sent } }
-
-  open = Claim { ..self, status: :sent, fell_overdue_on: none }
-  if is_moved {
-    return Claim { ..open, status: :withdrawn }.restored_if_mended(shelf, numbering, before)
-  }
-
-  if issue is some(lacked) and shelf.is_overdue(lacked.published_on) {
-    return Claim { ..open, fell_overdue_on: shelf.today }
-  }
-
-  if shelf.why_missing(numbering) is none { @voided() } else { open }
 }
 
 fn Claim.stands_as_sent(self) -> Bool {
