@@ -79,127 +79,7 @@ fn Claim.change(self, shelf: Shelf, numbering: Numbering, before: Issue?) -> Cha
 }
 
 // ## The moves from each state
-
-// Returns the claim as it should be today. `before` is its issue as it was until the change that's
-// being reviewed, or none if that wasn't predicted.
-pub fn Claim.reviewed(self, shelf: Shelf, numbering: Numbering, before: Issue?) -> Claim {
-  // A draft is kept for just as long as its issue can be claimed.
-  claim (result.status == :draft) == (@status == :draft and is_claimable(shelf, numbering))
-
-  // Otherwise it lapses if the issue is still missing, and is withdrawn if it isn't.
-  claim if @status == :draft and result.status != :draft {
-    result.status == if shelf.is_missing(numbering) { Status.lapsed } else { Status.withdrawn }
-  }
-
-  // Only a draft's status and grounds can change.
-  claim if @status == :draft {
-    result == Claim { ..self, status: result.status, grounds: result.grounds }
-  }
-
-  // A draft's grounds are kept up to date. Those of any other claim never change.
-  claim if result.status == :draft {
-    result.grounds.are_true(shelf, numbering)
-  } else {
-    result.grounds == @grounds
-  }
-
-  // A review never sends a claim, or makes up or forgets a promise.
-  claim result.id == @id and result.sent_on == @sent_on and result.promised_on == @promised_on
-  claim if result.status == :sent { @promised_on is none }
-  claim if result.status == :replacement_promised { @promised_on is not none }
-
-  // A claim that's with its agent, or whose issue is put back, is open just while it has a cause,
-  // and supplied just while we hold the issue. Any other that isn't a draft stays as it is.
-  claim if @is_with_agent() or @is_put_back(shelf, numbering, before) {
-    if @has_cause(shelf, numbering, before) {
-      result.status is :sent | :replacement_promised
-    } else if shelf.issues.get(numbering)?.receipt is not none {
-      result.status == :supplied
-    } else {
-      result.status == :withdrawn
-    }
-  } else {
-    @status == :draft or result == self
-  }
-
-  // No claim stays open for an issue that we hold, or is closed as supplied for one that we lack.
-  claim if result.status is :draft | :sent | :replacement_promised {
-    shelf.issues.get(numbering) is some(issue) and issue.receipt is none
-  }
-
-  claim if result.status is :supplied { shelf.issues.get(numbering)?.receipt is not none }
-
-  // A review neither gives a credit nor takes one back.
-  claim (result.status == :credited) == (@status == :credited)
-
-  // If a later issue's arrival was the only cause for a claim, no agent is left to answer it unless
-  // the issue is missing today.
-  claim if result.status == :sent and @grounds.reason == :later_issue_arrived {
-    shelf.is_missing(numbering)
-  }
-
-  // An open claim only rests on a later issue while one is checked in, and its own isn't overdue.
-  claim if result.status == :sent and result.rests_on_later_issue(shelf.today) {
-    shelf.has_later(numbering)
-      and shelf.issues.get(numbering) is some(issue)
-      and time.days_between(issue.published_on, shelf.today) < shelf.timing.overdue_age()
-  }
-
-  // One that loses its later issue is void, unless it's a new date that has just taken its cause
-  // away. No other claim is, and nothing brings a void claim back.
-  spec needs_later_issue = if @rests_on_later_issue(shelf.today) {
-    shelf.issues.get(numbering)?.published_on == before?.published_on
-  } else {
-    (@is_with_agent() or @is_put_back(shelf, numbering, before))
-      and @promised_on is none
-      and @grounds.reason == :later_issue_arrived
-      and not @is_just_postponed(before, shelf.issues.get(numbering))
-  }
-
-  claim if not @is_void {
-    result.is_void
-      == (needs_later_issue and @is_owed(shelf, numbering) and not shelf.is_missing(numbering))
-  }
-
-  claim if @status == :withdrawn and @is_void { result == self }
-
-  // Once sent, it's treated as sent for the latest date that has left it open, and no later one. A
-  // date on which it rests doesn't count.
-  claim every date: Date {
-    if @status != :draft and @reaches(date) { result.reaches(date) }
-  }
-
-  claim if result.status is :sent | :replacement_promised and not result.has_rested() {
-    shelf.issues.get(numbering) is some(issue) and result.reaches(issue.published_on)
-  }
-
-  claim result.redated_to == @redated_to
-    or (@is_with_agent() and result.redated_to == before?.published_on)
-    or (result.is_with_agent() and result.redated_to == shelf.issues.get(numbering)?.published_on)
-
-  // The only other date that it remembers is the one that its issue had when it was withdrawn or
-  // began to rest.
-  claim result.moved_from is none
-    or result.moved_from == (@moved_from else @grounds.published_on)
-    or (@is_with_agent() and result.moved_from == before?.published_on)
-
-  // Voiding never undoes an answer, and always leaves time to claim again.
-  claim if result.is_void and not @is_void {
-    result.status == :withdrawn
-      and @promised_on is none
-      and shelf.issues.get(numbering) is some(issue)
-      and time.days_between(issue.published_on, shelf.today) < shelf.timing.claim_window_days
-  }
-
-  match @state(shelf.today) {
-    :draft => @reviewed_as_draft(shelf, numbering)
-    :firm => @reviewed_as_firm(@change(shelf, numbering, before))
-    :resting(left) => @reviewed_as_resting(left, @change(shelf, numbering, before), shelf.today)
-    :fell_overdue => @reviewed_as_fell_overdue(@change(shelf, numbering, before))
-    :withdrawn(left) => @reviewed_as_withdrawn(left, @change(shelf, numbering, before))
-    :closed => self
-  }
-}
+// `Claim.reviewed` calls the one for the state that a claim is in.
 
 fn Claim.reviewed_as_draft(self, shelf: Shelf, numbering: Numbering) -> Claim {
   if grounds_for(shelf, numbering) is some(grounds) { return Claim { ..self, grounds } }

@@ -1,4 +1,5 @@
-// When a claim is drafted, and what becomes of it as issues arrive and days pass.
+// When a claim is drafted, and how all of a title's claims are reviewed. claim_states.stet has the
+// states that each goes through, and claim_rules.stet has the terms and lemmas for the proofs.
 import json { Json }
 import sql { Row }
 import time { Date }
@@ -6,7 +7,7 @@ import ./issues { Issue, Issues }
 import ./pattern { Numbering }
 import ./shelf { Reason, Shelf }
 
-part claim_states
+part claim_rules, claim_states
 
 // An issue has at most one claim that stands. Once that no longer does, it may get another.
 pub table Status       | stands: Bool {
@@ -48,22 +49,6 @@ pub type Histories = Map<Numbering, List<Claim>>
 // The claim that stands for each issue that has one.
 pub type Claims = Map<Numbering, Claim>
 
-spec fn is_claimable(shelf: Shelf, numbering: Numbering) -> Bool {
-  issue = shelf.issues.get(numbering) else return false
-  shelf.is_missing(numbering)
-    and time.days_between(issue.published_on, shelf.today) <= shelf.timing.claim_window_days
-}
-
-// They name the issue's own subscription and date, the last day of its claim window, and a later
-// issue as the reason just when one has arrived.
-spec fn Grounds.are_true(self, shelf: Shelf, numbering: Numbering) -> Bool {
-  issue = shelf.issues.get(numbering) else return false
-  @subscription_id == issue.subscription_id
-    and @published_on == issue.published_on
-    and time.days_between(issue.published_on, @deadline) == shelf.timing.claim_window_days
-    and (@reason == :later_issue_arrived) == shelf.has_later(numbering)
-}
-
 // Returns none unless the issue can be claimed today.
 fn grounds_for(shelf: Shelf, numbering: Numbering) -> Grounds? {
   claim (result is not none) == is_claimable(shelf, numbering)
@@ -81,75 +66,135 @@ fn grounds_for(shelf: Shelf, numbering: Numbering) -> Grounds? {
   }
 }
 
-spec fn Claim.is_owed(self, shelf: Shelf, numbering: Numbering) -> Bool {
-  issue = shelf.issues.get(numbering) else return false
-  issue.receipt is none and issue.subscription_id == @grounds.subscription_id
-}
+// Returns the claim as it should be today. `before` is its issue as it was until the change that's
+// being reviewed, or none if that wasn't predicted.
+pub fn Claim.reviewed(self, shelf: Shelf, numbering: Numbering, before: Issue?) -> Claim {
+  // ## Every claim
 
-// Its subscription still owes the issue, and that's either missing today, or was overdue or
-// promised and hasn't just been postponed. If the claim rests on a later issue, its own only counts
-// as having been overdue once it's put back.
-spec fn Claim.has_cause(self, shelf: Shelf, numbering: Numbering, before: Issue?) -> Bool {
-  if @rests_on_later_issue(shelf.today) {
-    date = shelf.issues.get(numbering)?.published_on else return false
-    is_back = date != before?.published_on and @remembers(date)
-    return @is_owed(shelf, numbering) and (shelf.is_missing(numbering) or is_back)
+  // A review never sends a claim, or makes up or forgets a promise.
+  claim result.id == @id and result.sent_on == @sent_on and result.promised_on == @promised_on
+  claim if result.status == :sent { @promised_on is none }
+  claim if result.status == :replacement_promised { @promised_on is not none }
+
+  // It neither gives a credit nor takes one back.
+  claim (result.status == :credited) == (@status == :credited)
+
+  // A draft's grounds are kept up to date. Those of any other claim never change.
+  claim if result.status == :draft {
+    result.grounds.are_true(shelf, numbering)
+  } else {
+    result.grounds == @grounds
   }
 
-  was_due = @grounds.reason == :overdue or @promised_on is not none
-  is_postponed = @is_just_postponed(before, shelf.issues.get(numbering))
-  @is_owed(shelf, numbering) and (shelf.is_missing(numbering) or (was_due and not is_postponed))
-}
+  // No claim stays open for an issue that we hold, or is closed as supplied for one that we lack.
+  claim if result.status is :draft | :sent | :replacement_promised {
+    shelf.issues.get(numbering) is some(issue) and issue.receipt is none
+  }
 
-// It was sent, and it's neither credited nor withdrawn.
-spec fn Claim.is_with_agent(self) -> Bool { @status is :sent | :replacement_promised | :supplied }
+  claim if result.status is :supplied { shelf.issues.get(numbering)?.receipt is not none }
 
-// It's unanswered and was sent as overdue, and it stands though its issue's date took that cause
-// away.
-spec fn Claim.has_rested(self) -> Bool {
-  @is_with_agent()
-    and @promised_on is none
-    and @grounds.reason == :overdue
-    and @moved_from is not none
-}
+  // ## Drafts
 
-// Its issue hasn't since been found overdue.
-spec fn Claim.rests_on_later_issue(self, today: Date) -> Bool {
-  @has_rested() and not (@fell_overdue_on is some(day) and day <= today)
-}
+  // A draft is kept for just as long as its issue can be claimed.
+  claim (result.status == :draft) == (@status == :draft and is_claimable(shelf, numbering))
 
-// It was sent and then withdrawn, but not for good, and its issue is back with its subscription.
-// That's on the date that it had when the claim was sent or withdrawn, or the latest that left the
-// claim open, or on any date if the change that's being reviewed put it there, and it's missing.
-spec fn Claim.is_put_back(self, shelf: Shelf, numbering: Numbering, before: Issue?) -> Bool {
-  issue = shelf.issues.get(numbering) else return false
-  was_there = before is some(was)
-    and was.subscription_id == issue.subscription_id
-    and was.published_on == issue.published_on
-  @status == :withdrawn
-    and @sent_on is not none
-    and not @is_void
-    and issue.subscription_id == @grounds.subscription_id
-    and (@remembers(issue.published_on) or (not was_there and shelf.is_missing(numbering)))
-}
+  // Otherwise it lapses if the issue is still missing, and is withdrawn if it isn't.
+  claim if @status == :draft and result.status != :draft {
+    result.status == if shelf.is_missing(numbering) { Status.lapsed } else { Status.withdrawn }
+  }
 
-spec fn Claim.remembers(self, date: Date) -> Bool {
-  date == @grounds.published_on or @moved_from == date or @redated_to == date
-}
+  // Only its status and its grounds can change.
+  claim if @status == :draft {
+    result == Claim { ..self, status: result.status, grounds: result.grounds }
+  }
 
-// It's treated as sent for this date, or for a later one.
-spec fn Claim.reaches(self, date: Date) -> Bool {
-  date <= @grounds.published_on or (@redated_to is some(latest) and date <= latest)
-}
+  // ## When a sent claim is open
 
-// The change that's being reviewed gave the issue a later date than any that has left the claim
-// open, including the one that it had until now. Putting an issue back doesn't count.
-spec fn Claim.is_just_postponed(self, before: Issue?, after: Issue?) -> Bool {
-  issue = after else return false
-  @is_with_agent()
-    and not @reaches(issue.published_on)
-    and before is some(was)
-    and issue.published_on > was.published_on
+  // A claim that's with its agent, or whose issue is put back, is open just while it has a cause,
+  // and supplied just while we hold the issue. Any other that isn't a draft stays as it is.
+  claim if @is_with_agent() or @is_put_back(shelf, numbering, before) {
+    if @has_cause(shelf, numbering, before) {
+      result.status is :sent | :replacement_promised
+    } else if shelf.issues.get(numbering)?.receipt is not none {
+      result.status == :supplied
+    } else {
+      result.status == :withdrawn
+    }
+  } else {
+    @status == :draft or result == self
+  }
+
+  // ## Corrected dates
+
+  // Once sent, it's treated as sent for the latest date that has left it open, and no later one. A
+  // date on which it rests doesn't count.
+  claim every date: Date {
+    if @status != :draft and @reaches(date) { result.reaches(date) }
+  }
+
+  claim if result.status is :sent | :replacement_promised and not result.has_rested() {
+    shelf.issues.get(numbering) is some(issue) and result.reaches(issue.published_on)
+  }
+
+  claim result.redated_to == @redated_to
+    or (@is_with_agent() and result.redated_to == before?.published_on)
+    or (result.is_with_agent() and result.redated_to == shelf.issues.get(numbering)?.published_on)
+
+  // The only other date that it remembers is the one that its issue had when it was withdrawn or
+  // began to rest.
+  claim result.moved_from is none
+    or result.moved_from == (@moved_from else @grounds.published_on)
+    or (@is_with_agent() and result.moved_from == before?.published_on)
+
+  // ## Claims that need a later issue
+
+  // If a later issue's arrival was the only cause for a claim, no agent is left to answer it unless
+  // the issue is missing today.
+  claim if result.status == :sent and @grounds.reason == :later_issue_arrived {
+    shelf.is_missing(numbering)
+  }
+
+  // An open claim only rests on a later issue while one is checked in, and its own isn't overdue.
+  claim if result.status == :sent and result.rests_on_later_issue(shelf.today) {
+    shelf.has_later(numbering)
+      and shelf.issues.get(numbering) is some(issue)
+      and time.days_between(issue.published_on, shelf.today) < shelf.timing.overdue_age()
+  }
+
+  // One that loses its later issue is void, unless it's a new date that has just taken its cause
+  // away. No other claim is, and nothing brings a void claim back.
+  spec needs_later_issue = if @rests_on_later_issue(shelf.today) {
+    shelf.issues.get(numbering)?.published_on == before?.published_on
+  } else {
+    (@is_with_agent() or @is_put_back(shelf, numbering, before))
+      and @promised_on is none
+      and @grounds.reason == :later_issue_arrived
+      and not @is_just_postponed(before, shelf.issues.get(numbering))
+  }
+
+  claim if not @is_void {
+    result.is_void
+      == (needs_later_issue and @is_owed(shelf, numbering) and not shelf.is_missing(numbering))
+  }
+
+  claim if @status == :withdrawn and @is_void { result == self }
+
+  // Voiding never undoes an answer, and always leaves time to claim again.
+  claim if result.is_void and not @is_void {
+    result.status == :withdrawn
+      and @promised_on is none
+      and shelf.issues.get(numbering) is some(issue)
+      and time.days_between(issue.published_on, shelf.today) < shelf.timing.claim_window_days
+  }
+
+  match @state(shelf.today) {
+    :draft => @reviewed_as_draft(shelf, numbering)
+    :firm => @reviewed_as_firm(@change(shelf, numbering, before))
+    :resting(left) => @reviewed_as_resting(left, @change(shelf, numbering, before), shelf.today)
+    :fell_overdue => @reviewed_as_fell_overdue(@change(shelf, numbering, before))
+    :withdrawn(left) => @reviewed_as_withdrawn(left, @change(shelf, numbering, before))
+    :closed => self
+  }
 }
 
 fn Claim.stands_as_sent(self) -> Bool {
@@ -268,91 +313,4 @@ fn new_drafts(shelf: Shelf, reviewed: Histories) -> Map<Numbering, Grounds> {
   }
 
   drafts
-}
-
-// However late a title runs, an issue that never comes can be claimed on each of the last eight
-// days up to its deadline, once it has been out for a day.
-pub proof fn no_deadline_passes_unnoticed(shelf: Shelf, numbering: Numbering) {
-  claim if shelf.issues.get(numbering) is some(issue) and issue.receipt is none {
-    age = time.days_between(issue.published_on, shelf.today)
-    if age >= 1 and 0 <= shelf.timing.claim_window_days - age <= 7 {
-      is_claimable(shelf, numbering)
-    }
-  }
-}
-
-// A slip that drops or moves an issue doesn't cost its open claim. Unless it made the claim void,
-// mending the slip gives the claim the status and the grounds that it had.
-pub proof fn mending_restores(open: Claim, right: Shelf, slipped: Shelf, numbering: Numbering) {
-  require open.status is :sent | :replacement_promised and open.sent_on is not none
-  require open.reviewed(right, numbering, right.issues.get(numbering)).status == open.status
-  require if open.fell_overdue_on is some(day) { day <= slipped.today }
-
-  spec was = right.issues.get(numbering)
-  spec wrong = slipped.issues.get(numbering)
-  spec is_moved =
-    was?.subscription_id != wrong?.subscription_id or was?.published_on != wrong?.published_on
-  spec meanwhile = open.reviewed(slipped, numbering, was)
-  claim if is_moved and not meanwhile.is_void {
-    mended = meanwhile.reviewed(right, numbering, wrong)
-    mended.status == open.status and mended.grounds == open.grounds
-  }
-}
-
-// While its issue stays where it is, and doesn't come, no delay, window or day costs us a claim
-// that was promised or sent as overdue, whatever date it was sent with, unless it rests on a later
-// issue.
-pub proof fn stays_open_in_place(open: Claim, shelf: Shelf, numbering: Numbering) {
-  require open.status is :sent | :replacement_promised
-  require open.promised_on is not none or open.grounds.reason == :overdue
-  require not open.rests_on_later_issue(shelf.today)
-
-  claim if open.is_owed(shelf, numbering) {
-    after = open.reviewed(shelf, numbering, shelf.issues.get(numbering))
-    after.status is :sent | :replacement_promised and not after.rests_on_later_issue(shelf.today)
-  }
-}
-
-// A correction that leaves an issue missing under a sent claim's subscription leaves that claim
-// open, on any date, whatever had become of it short of a credit or being void.
-pub proof fn any_date_mends(sent: Claim, shelf: Shelf, numbering: Numbering, before: Issue?) {
-  require sent.sent_on is not none and not sent.is_void
-  require sent.status is :sent | :replacement_promised | :supplied | :withdrawn
-
-  spec after = shelf.issues.get(numbering)
-  spec is_corrected =
-    before?.subscription_id != after?.subscription_id or before?.published_on != after?.published_on
-  claim if is_corrected and sent.is_owed(shelf, numbering) and shelf.is_missing(numbering) {
-    sent.reviewed(shelf, numbering, before).status is :sent | :replacement_promised
-  }
-}
-
-// Reviewing a claim a second time changes nothing, so the daily review can't undo a request's.
-pub proof fn reviews_settle(first: Claim, shelf: Shelf, numbering: Numbering, before: Issue?) {
-  require first.status != :draft or first.sent_on is none
-
-  claim if first.reviewed(shelf, numbering, before) returns once {
-    if once.reviewed(shelf, numbering, shelf.issues.get(numbering)) returns twice { twice == once }
-  }
-}
-
-// If a later issue is checked in during a change, and is then taken back, an unanswered claim is
-// left just as open as that change would have left it, whatever reason it was sent with.
-pub proof fn taking_back_leaves_no_trace(
-  sent: Claim,
-  overtaken: Shelf,
-  alone: Shelf,
-  numbering: Numbering,
-  before: Issue?,
-) {
-  require sent.status is :sent | :withdrawn
-    and sent.sent_on is not none
-    and sent.promised_on is none
-  require overtaken.has_later(numbering) and not alone.has_later(numbering)
-  require overtaken.timing == alone.timing and overtaken.today == alone.today
-  require overtaken.issues.get(numbering) == alone.issues.get(numbering)
-
-  spec meanwhile = sent.reviewed(overtaken, numbering, before)
-  claim meanwhile.reviewed(alone, numbering, alone.issues.get(numbering)).status
-    == sent.reviewed(alone, numbering, before).status
 }
