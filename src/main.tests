@@ -13,6 +13,7 @@ import server/scenarios {
 }
 import server/test_db
 import server/two_worlds
+import ./samples { on }
 
 with scenarios
 
@@ -23,6 +24,19 @@ with Keys, KeyChecks =
   FakeKeys.with_keys([("DATABASE_URL", "".bytes), ("ADMIN_TOKEN", admin_token.bytes)])
 
 fn with_server(scene: fn()) { test_db.run(main, database.Migrations.steps, scene) }
+
+// Some of the steps in database.stet. A step's name is private, but its place never changes.
+table Migration                    | place: Size {
+  void_is_final                    | 18
+  checked_in_only_follows_its_term | 25
+  add_claim_redated_to             | 30
+  add_claim_fell_overdue_on        | 41
+}
+
+// The database has had the steps before that one, and has these rows. The server runs the rest.
+fn with_old_database(before: Migration, rows: Sql, scene: fn()) {
+  test_db.run(main, database.Migrations.steps[..before.place], inserts: [rows], scene)
+}
 
 fn with_token(name: Str, token: Str) -> TestClient {
   as_user(name).with_header("authorization", "Bearer {token}")
@@ -107,7 +121,7 @@ test "a search takes % and _ as they are, ignores case, and refuses a mistyped I
     }
 
     for (name, found) in [("100%25", [1]), ("a_b", [3]), ("SAHEL", [1, 2])] {
-      expect ids_in(librarian().get("/titles?name={name}")) == found
+      expect ints_at(librarian().get("/titles?name={name}"), "items.*.id") == found
     }
 
     expect librarian().get("/titles?issn=0028-0837").status() == 400
@@ -178,15 +192,32 @@ fn subscribe(starts_on: Str, ends_on: Str, agency_id: Int = 1, title_id: Int = 1
   librarian().post("/titles/{title_id}/subscriptions", order.finish())
 }
 
-// Title 1 is a monthly, whose volume 12 is paid for through agency 1.
-fn with_monthly(scene: fn()) {
+// Title 1 has this window and this first pattern, and agency 1 is Baobab.
+fn with_title(window: Int, pattern: Str, today: Str = "2027-01-07", scene: fn()) {
   with_server(() => {
+    set_today(today)
     _ = add_agency("Baobab")
-    expect librarian().post("/titles", acta).status() == 201
-    expect enter_pattern(monthly_from("2027-01-01")).status() == 201
+    add_title(window)
+    expect enter_pattern(pattern).status() == 201
+    scene()
+  })
+}
+
+// Title 1 is a monthly, and subscription 1 covers 2027, which is volume 12.
+fn with_monthly(window: Int = 90, today: Str = "2027-03-01", scene: fn()) {
+  with_title(window, monthly_from("2027-01-01"), today, () => {
     expect subscribe("2027-01-01", "2027-12-31").status() == 201
     scene()
   })
+}
+
+// Changes the date, without letting any time pass.
+fn set_today(day: Str) {
+  move_clock(time.days_between(time.date(Clock.now()), on(day)) * 24h)
+}
+
+fn add_title(window: Int = 90) {
+  expect librarian().post("/titles", acta.replace("90", "{window}")).status() == 201
 }
 
 fn issue_list() -> Reply { librarian().get("/titles/1/issues") }
@@ -336,7 +367,7 @@ test "a combined issue can span two volumes whose numbers run on" {
 
     covers = `[{"volume":40,"number":160},{"volume":41,"number":161},{"volume":41,"number":1}]`
     arrival = librarian().post("/titles/1/arrivals", "\{\"covers\":{covers}}")
-    expect numbers_in(arrival, "covers") == [160, 1, 161]
+    expect ints_at(arrival, "covers.*.number") == [160, 1, 161]
     expect [0, 1, 2].map(at => arrival.text_at("covers.{at}.outcome"))
       == ["matched", "unexpected", "matched"]
     expect stored("select number, reason, deadline from claim where status = 'draft' order by 1")
@@ -355,7 +386,7 @@ fn teach_delay(days: Int) {
   _ = subscribe("2026-01-01", "2026-03-31")
   for number in 1..=3 {
     received_on = time.Date.of(2026, number, 1)?.plus_days(days) else panic("it's a date")
-    expect check_in([number], "{received_on}", volume: 11).text_at("covers.0.outcome") == "matched"
+    receive(number, "{received_on}", volume: 11)
   }
 }
 
@@ -839,21 +870,9 @@ test "a mistaken subscription is removed with its issues and drafts" {
 
 // ## Claims whose cause is taken back
 
-// As `with_monthly`, but on 2027-01-07, and with 180 days to claim.
-fn in_january(scene: fn()) {
-  with_server(() => {
-    move_clock(-53 * 24h)
-    _ = add_agency("Baobab")
-    expect librarian().post("/titles", acta.replace("90", "180")).status() == 201
-    expect enter_pattern(monthly_from("2027-01-01")).status() == 201
-    expect subscribe("2027-01-01", "2027-12-31").status() == 201
-    scene()
-  })
-}
-
-// Number 1 is keyed as 11, and the claims for numbers 1 to 10 are sent. Those are also their ids.
-// Returns the arrival's id.
-fn slip() -> Int {
+// Number 1 is checked in as 11, and the claims for numbers 1 to 10 are sent. Those are also their
+// ids. Returns the mistaken arrival's id.
+fn claim_ten_by_mistake() -> Int {
   arrival = check_in([11])
   expect arrival.text_at("received_on") == "2027-01-07"
   for number in 1..=10 { expect send_for(number) == number }
@@ -870,23 +889,25 @@ fn assume_delay(days: Int) {
   expect librarian().patch("/titles/1", changes).status() == 200
 }
 
-fn numbers_in(reply: Reply, list: Str) -> List<Int> {
-  List.filled_by(reply.int_at("{list}.size"), at => reply.int_at("{list}.{at}.number"))
+// One field of each item in a reply's list, for a path such as "items.*.id".
+fn ints_at(reply: Reply, path: Str) -> List<Int> {
+  size = reply.int_at("{path.cut('*').0}size")
+  List.filled_by(size, at => reply.int_at(path.replace("*", "{at}")))
 }
 
 fn claimed(status: Str) -> List<Int> {
-  numbers_in(librarian().get("/claims?status={status}"), "items")
+  ints_at(librarian().get("/claims?status={status}"), "items.*.number")
 }
 
 const first_ten: List<Int> = [1, 2, 3, 4, 5, 6, 7, 8, 9, 10]
 
 test "claims are withdrawn with the check-in that caused them, and can't be answered" {
-  in_january(() => {
+  with_monthly(window: 180, today: "2027-01-07", () => {
     omar = add_agent("omar", 1)
-    take_back(slip())
+    take_back(claim_ten_by_mistake())
     _ = check_in([1])
     expect claimed("withdrawn") == first_ten
-    expect numbers_in(omar.get("/agency/claims?status=withdrawn"), "items") == first_ten
+    expect ints_at(omar.get("/agency/claims?status=withdrawn"), "items.*.number") == first_ten
 
     shown = report()
     expect ["received", "not_yet_due", "missing.size"].map(name => shown.int_at(name)) == [1, 11, 0]
@@ -898,8 +919,8 @@ test "claims are withdrawn with the check-in that caused them, and can't be answ
 }
 
 test "an issue whose claim was withdrawn gets a new draft when it falls overdue" {
-  in_january(() => {
-    take_back(slip())
+  with_monthly(window: 180, today: "2027-01-07", () => {
+    take_back(claim_ten_by_mistake())
     _ = check_in([1])
     skip_to("2027-03-17")
     expect claimed("draft") == []
@@ -913,8 +934,8 @@ test "an issue whose claim was withdrawn gets a new draft when it falls overdue"
 }
 
 test "an issue whose claim was withdrawn gets a new draft when a later one does come" {
-  in_january(() => {
-    take_back(slip())
+  with_monthly(window: 180, today: "2027-01-07", () => {
+    take_back(claim_ten_by_mistake())
     _ = check_in([1])
     skip_to("2027-03-05")
     _ = check_in([3])
@@ -925,12 +946,12 @@ test "an issue whose claim was withdrawn gets a new draft when a later one does 
 }
 
 test "a claim outlasts the check-in that caused it while its issue is overdue" {
-  in_january(() => {
-    arrival_id = slip()
+  with_monthly(window: 180, today: "2027-01-07", () => {
+    arrival_id = claim_ten_by_mistake()
     skip_to("2027-02-20")
     take_back(arrival_id)
     expect claimed("sent") == [1] and claimed("withdrawn") == first_ten[1..]
-    expect numbers_in(report(), "missing") == [1]
+    expect ints_at(report(), "missing.*.number") == [1]
       and report().json_at("missing_value") == "10000.00"
 
     assume_delay(60)
@@ -941,7 +962,7 @@ test "a claim outlasts the check-in that caused it while its issue is overdue" {
 }
 
 test "a claim outlasts the check-in that caused it if another later issue is checked in" {
-  in_january(() => {
+  with_monthly(window: 180, today: "2027-01-07", () => {
     skip_to("2027-03-05")
     _ = check_in([3])
     arrival_id = check_in([11]).int_at("id")
@@ -953,33 +974,33 @@ test "a claim outlasts the check-in that caused it if another later issue is che
 }
 
 test "a claim that the agent has answered outlasts the check-in that caused it" {
-  in_january(() => {
-    (omar, arrival_id) = (add_agent("omar", 1), slip())
+  with_monthly(window: 180, today: "2027-01-07", () => {
+    (omar, arrival_id) = (add_agent("omar", 1), claim_ten_by_mistake())
     expect promise(omar, 2).status() == 200 and credit(omar, 3).status() == 200
     take_back(arrival_id)
     expect claimed("replacement_promised") == [2] and claimed("credited") == [3]
     expect claimed("withdrawn") == [1, 4, 5, 6, 7, 8, 9, 10]
 
     shown = report()
-    expect numbers_in(shown, "missing") == [2, 3]
+    expect ints_at(shown, "missing.*.number") == [2, 3]
     expect ["missing_value", "credited"].map(name => shown.json_at(name))
       == ["20000.00", "10000.00"]
   })
 }
 
 test "a claim that was sent as overdue stays open when the title's delay grows" {
-  in_january(() => {
+  with_monthly(window: 180, today: "2027-01-07", () => {
     skip_to("2027-02-15")
     _ = send_for(1)
     assume_delay(60)
     expect stored("select number, reason, status from claim") == "1 overdue sent"
-    expect numbers_in(report(), "missing") == [1]
+    expect ints_at(report(), "missing.*.number") == [1]
   })
 }
 
 test "a claim that a check-in closed isn't reopened once its cause has been taken back" {
-  in_january(() => {
-    (mistake, second) = (slip(), check_in([2]).int_at("id"))
+  with_monthly(window: 180, today: "2027-01-07", () => {
+    (mistake, second) = (claim_ten_by_mistake(), check_in([2]).int_at("id"))
     take_back(mistake)
     expect claimed("sent") == [1] and claimed("supplied") == [2]
     take_back(second)
@@ -989,8 +1010,8 @@ test "a claim that a check-in closed isn't reopened once its cause has been take
 
 test "mending a pattern or a term only restores the claims that still have a cause" {
   is_pattern = each(true, false)
-  in_january(() => {
-    arrival_id = slip()
+  with_monthly(window: 180, today: "2027-01-07", () => {
+    arrival_id = claim_ten_by_mistake()
     _ = if is_pattern {
       replace_pattern(monthly_from("2027-01-01", volume: 21))
     } else {
@@ -1014,8 +1035,8 @@ test "mending a pattern or a term only restores the claims that still have a cau
 
 test "a postponement can be mended if it withdrew the claim, but not if a take-back did" {
   is_postponed_first = each(true, false)
-  in_january(() => {
-    arrival_id = slip()
+  with_monthly(window: 180, today: "2027-01-07", () => {
+    arrival_id = claim_ten_by_mistake()
     skip_to("2027-02-20")
     if is_postponed_first { _ = enter_pattern(monthly_from("2027-01-20")) }
     take_back(arrival_id)
@@ -1077,31 +1098,23 @@ test "an upgrade withdraws the claims that were left open without a cause" {
       from issue order by number
     """
 
-  test_db.run(main, database.Migrations.steps[..18], inserts: [old_rows], () => {
+  with_old_database(before: :void_is_final, old_rows, () => {
     wait(30s)
-    expect claim_states() == "1 sent, 2 withdrawn" and numbers_in(report(), "missing") == [1]
+    expect claim_states() == "1 sent, 2 withdrawn" and ints_at(report(), "missing.*.number") == [1]
   })
 }
 
 // ## Split terms
 
-// On 2027-01-07, title 1 is a monthly with this window and this first pattern.
-fn with_title(window: Int, pattern: Str, scene: fn()) {
-  with_server(() => {
-    move_clock(-53 * 24h)
-    _ = add_agency("Baobab")
-    expect librarian().post("/titles", acta.replace("90", "{window}")).status() == 201
-    expect enter_pattern(pattern).status() == 201
-    scene()
-  })
+// Checks in an issue that's expected, and hasn't come yet.
+fn receive(number: Int, received_on: Str, volume: Int = 12) {
+  expect check_in([number], received_on, volume).text_at("covers.0.outcome") == "matched"
 }
 
-// Volume 1 is 2025's. Each issue is received on the 20th of its month.
-fn receive_volume(volume: Int, except: Int? = none) {
-  for number in 1..=12 {
-    if except == number { continue }
-    arrival = check_in([number], "{2024 + volume}-{number.zero_pad(2)}-20", volume)
-    expect arrival.text_at("covers.0.outcome") == "matched"
+// Receives each of a monthly's numbers on the 20th of its own month.
+fn receive_months(first: Int, last: Int, except: Int? = none, year: Int = 2026, volume: Int = 12) {
+  for number in first..=last {
+    if except != number { receive(number, "{year}-{number.zero_pad(2)}-20", volume) }
   }
 }
 
@@ -1110,8 +1123,8 @@ fn with_two_years_as_one(scene: fn()) {
   with_title(365, monthly_from("2025-01-01", volume: 1), () => {
     expect subscribe("2025-01-01", "2026-12-31").status() == 201
     expect correct(`{"price":240000}`).status() == 200
-    receive_volume(1)
-    receive_volume(2, except: 5)
+    receive_months(1, 12, year: 2025, volume: 1)
+    receive_months(1, 12, except: 5, year: 2026, volume: 2)
     scene()
   })
 }
@@ -1192,7 +1205,7 @@ test "an upgrade moves the issues that a split had stranded" {
     insert into issue values (1, 12, 1, 1, '2027-01-01', 1), (1, 12, 2, 1, '2027-02-01', 1)
     """
 
-  test_db.run(main, database.Migrations.steps[..25], inserts: [old_rows], () => {
+  with_old_database(before: :checked_in_only_follows_its_term, old_rows, () => {
     wait(30s)
     expect [1, 2].all(id => summary(id) == "1 of 1, lacks [] worth 0.00")
   })
@@ -1209,7 +1222,7 @@ fn with_2025_paid_for(scene: fn()) {
 
 test "a pattern can't start again with a number that came long ago" {
   with_2025_paid_for(() => {
-    receive_volume(1, except: 5)
+    receive_months(1, 12, except: 5, year: 2025, volume: 1)
     for (number, named) in [(1, 1), (5, 6), (12, 12)] {
       refusal = enter_pattern(monthly_from("2027-01-01", number, volume: 1))
       expect refusal.status() == 409 and refusal.text_at("code") == "numbering_goes_back"
@@ -1262,17 +1275,18 @@ test "a pattern is refused just when it would reuse the number of an issue that 
 
 // ## Corrected dates
 
+// Corrects the date of 12/1, and so of the issues that follow it.
 fn redate(first_issue_on: Str) {
-  expect enter_pattern(monthly_from(first_issue_on, volume: 1)).status() == 201
+  expect enter_pattern(monthly_from(first_issue_on)).status() == 201
 }
 
 fn first_issues_claims() -> Text {
-  stored("select status from claim where volume = 1 and number = 1 order by id")
+  stored("select status from claim where volume = 12 and number = 1 order by id")
 }
 
-// Claim 1 has been sent for volume 1, number 1, as overdue. The scene is given its agent.
+// Claim 1 has been sent for 12/1, as overdue. The scene is given its agent.
 fn with_claim_for(first_issue_on: Str, scene: fn(TestClient)) {
-  with_title(180, monthly_from(first_issue_on, volume: 1), () => {
+  with_title(180, monthly_from(first_issue_on), () => {
     assume_delay(10)
     expect subscribe("2026-09-01", "2027-08-31").status() == 201
     expect send(1).text_at("published_on") == first_issue_on
@@ -1300,15 +1314,15 @@ test "a claim that a later date left open stays open when the delay grows" {
 
 test "mending a slip restores a claim on any date that leaves its issue missing" {
   (slipped, mended) = each(
-    (monthly_from("2027-01-27", volume: 1), "2026-09-30"),
-    (monthly_from("2027-01-27", volume: 1), "2026-09-28"),
+    (monthly_from("2027-01-27"), "2026-09-30"),
+    (monthly_from("2027-01-27"), "2026-09-28"),
     (monthly_from("2026-09-29", volume: 21), "2026-09-28"),
   )
 
   with_claim_for("2026-09-29", omar => {
     shorten_window()
     expect replace_pattern(slipped).status() == 201 and first_issues_claims() == "withdrawn"
-    expect replace_pattern(monthly_from(mended, volume: 1)).status() == 201
+    expect replace_pattern(monthly_from(mended)).status() == 201
     expect first_issues_claims() == "sent"
     expect report().json_at("missing.0.missed_deadline") == "false"
     expect credit(omar, 1).status() == 200
@@ -1381,16 +1395,16 @@ test "after an upgrade, a claim counts as sent for the date that last left it op
       values ('Acta Sahelica', 'Teranga Press', 180, 90, '2027-03-02');
     insert into subscription (title_id, agency_id, starts_on, ends_on, price, currency)
       values (1, 1, '2027-01-01', '2027-02-28', 20000, 'XOF');
-    insert into issue values (1, 1, 1, 1, '2027-01-10'), (1, 1, 2, 1, '2027-02-20');
+    insert into issue values (1, 12, 1, 1, '2027-01-10'), (1, 12, 2, 1, '2027-02-20');
     insert into claim (title_id, volume, number, subscription_id, published_on, deadline, reason,
         status, drafted_on, sent_on, moved_from)
       values
-        (1, 1, 1, 1, '2027-01-01', '2027-06-30', 'overdue', 'sent', '2027-02-25', '2027-02-25', null),
-        (1, 1, 2, 1, '2027-02-01', '2027-07-31', 'overdue', 'withdrawn', '2027-02-25', '2027-02-25',
+        (1, 12, 1, 1, '2027-01-01', '2027-06-30', 'overdue', 'sent', '2027-02-25', '2027-02-25', null),
+        (1, 12, 2, 1, '2027-02-01', '2027-07-31', 'overdue', 'withdrawn', '2027-02-25', '2027-02-25',
           '2027-02-10')
     """
 
-  test_db.run(main, database.Migrations.steps[..30], inserts: [old_rows], () => {
+  with_old_database(before: :add_claim_redated_to, old_rows, () => {
     for day in ["2027-01-01", "2027-01-10"] {
       redate(day)
       expect claimed("sent") == [1, 2]
@@ -1496,8 +1510,8 @@ test "an issue that its credit kept through a split moves when that's taken back
 
 test "a claim whose credit is taken back is sent, supplied or void, as the usual rules say" {
   status = each("sent", "supplied", "withdrawn")
-  in_january(() => {
-    arrival_id = slip()
+  with_monthly(window: 180, today: "2027-01-07", () => {
+    arrival_id = claim_ten_by_mistake()
     expect credit(add_agent("omar", 1), 2).status() == 200
     if status == "supplied" { _ = check_in([2]) }
     if status == "withdrawn" { take_back(arrival_id) }
@@ -1533,7 +1547,7 @@ test "nothing is predicted after a title has ceased, but what has come is kept" 
   with_monthly(() => {
     _ = (check_in([5]), send_for(3))
     cease("2027-02-01")
-    expect numbers_in(issue_list(), "items") == [1, 2, 5]
+    expect ints_at(issue_list(), "items.*.number") == [1, 2, 5]
     expect claim_states() == "1 draft, 2 draft, 3 withdrawn, 4 withdrawn"
     expect librarian().patch("/titles/1", `{"name":"Acta"}`).text_at("ceased_on") == "2027-02-01"
 
@@ -1560,10 +1574,6 @@ fn pay_for(id: Int, pays_for: Str) -> Reply {
   librarian().patch("/subscriptions/{id}", "\{\"pays_for\":{pays_for}}")
 }
 
-fn receive_in_2026(number: Int, month: Int) {
-  expect check_in([number], "2026-{month.zero_pad(2)}-20").text_at("covers.0.outcome") == "matched"
-}
-
 // Subscription 1 covers 2026, and pays for 12 issues of volume 12. None has come.
 fn with_volume_paid_for(scene: fn()) {
   with_title(365, monthly_from("2026-01-01"), () => {
@@ -1577,15 +1587,14 @@ fn with_volume_paid_for(scene: fn()) {
 
 fn with_half_a_volume(scene: fn()) {
   with_volume_paid_for(() => {
-    for number in 1..=6 { receive_in_2026(number, month: number) }
-
+    receive_months(1, 6)
     scene()
   })
 }
 
 fn fall_behind() {
   expect enter_pattern(monthly_from("2026-12-01", 7)).status() == 201
-  receive_in_2026(7, month: 12)
+  receive(7, "2026-12-20")
 }
 
 // How many issues a subscription has, and its first and its last.
@@ -1705,7 +1714,7 @@ fn turn_quarterly() {
     .replace(`"issues_per_volume":12`, `"issues_per_volume":8`)
     .replace(`"monthly"`, `"monthly","months":[3,6,9,12]`)
   expect enter_pattern(quarterly).status() == 201
-  receive_in_2026(7, month: 9)
+  receive(7, "2026-09-20")
 }
 
 test "a volume that brings fewer issues than were paid for is short" {
@@ -1713,7 +1722,7 @@ test "a volume that brings fewer issues than were paid for is short" {
     turn_quarterly()
     expect report().int_at("paid_for") == 12 and report().int_at("short") == 4
     expect summary(1) == "7 of 8, lacks [12/8] worth 50000.00"
-    receive_in_2026(8, month: 12)
+    receive(8, "2026-12-20")
     expect summary(1) == "8 of 8, lacks [] worth 40000.00"
     expect correct(`{"price":100000}`).status() == 200
     expect summary(1) == "8 of 8, lacks [] worth 33333.33"
@@ -1742,8 +1751,7 @@ test "a subscription that got all it paid for is owed nothing, though its volume
   with_volume_paid_for(() => {
     omar = add_agent("omar", 1)
     expect pay_for(1, volumes(12, 12, 6)).status() == 200
-    for number in 7..=12 { receive_in_2026(number, month: number) }
-
+    receive_months(7, 12)
     expect summary(1) == "6 of 12, lacks [12/1 12/2 12/3 12/4 12/5 12/6] worth 0.00"
     expect report().int_at("short") == 0 and claimed("draft") == [2, 3, 4, 5, 6]
     amounts: List<Str> = ["missing_value", "uncredited"]
@@ -1804,7 +1812,7 @@ fn refund_states() -> Text { stored("select status, asked from refund order by i
 fn with_four_short(scene: fn(TestClient)) {
   with_half_a_volume(() => {
     turn_quarterly()
-    receive_in_2026(8, month: 12)
+    receive(8, "2026-12-20")
     scene(add_agent("omar", 1))
   })
 }
@@ -1861,9 +1869,9 @@ test "a refund is withdrawn for good once less is due, and can be asked again" {
 
 test "a title with no pattern is only short by volume, and only until the pattern is entered" {
   with_server(() => {
-    move_clock(-53 * 24h)
+    set_today("2027-01-07")
     _ = add_agency("Baobab")
-    expect librarian().post("/titles", acta.replace("90", "365")).status() == 201
+    add_title(window: 365)
     expect subscribe("2026-01-01", "2026-12-31").status() == 201
     expect figures(report(), ["expected", "short", "missing_value"]) == "0 0 120000.00"
     expect conflict(ask_refund()) == "nothing_to_refund"
@@ -1889,10 +1897,6 @@ test "any refund fixes its subscription's agency and currency, and prevents its 
   })
 }
 
-fn ids_in(page: Reply) -> List<Int> {
-  List.filled_by(page.int_at("items.size"), at => page.int_at("items.{at}.id"))
-}
-
 test "refunds are listed oldest first, by status and by title" {
   with_two_titles(agents => {
     for id in [3, 1, 4] {
@@ -1901,13 +1905,13 @@ test "refunds are listed oldest first, by status and by title" {
 
     expect pay_for(3, "null").status() == 200
     for (query, listed) in [("status=sent", [2, 3]), ("title_id=2", [1, 3]), ("limit=2", [1, 2])] {
-      expect ids_in(librarian().get("/refunds?{query}")) == listed
+      expect ints_at(librarian().get("/refunds?{query}"), "items.*.id") == listed
     }
 
     next = librarian().get("/refunds?limit=2").text_at("next")
-    expect ids_in(librarian().get("/refunds?after={next}")) == [3]
+    expect ints_at(librarian().get("/refunds?after={next}"), "items.*.id") == [3]
     for (query, listed) in [("", [2, 3]), ("title_id=2", [3]), ("status=withdrawn", [])] {
-      expect ids_in(agents[0].get("/agency/refunds?{query}")) == listed
+      expect ints_at(agents[0].get("/agency/refunds?{query}"), "items.*.id") == listed
     }
   })
 }
@@ -2027,10 +2031,6 @@ fn agency_reports(agent: TestClient, query: Str = "") -> Reply {
   agent.get("/agency/reports/renewal{query}")
 }
 
-fn subscriptions_in(page: Reply) -> List<Int> {
-  List.filled_by(page.int_at("items.size"), at => page.int_at("items.{at}.subscription.id"))
-}
-
 fn figures(shown: Reply, names: [Str]) -> Text { names.map(name => shown.json_at(name)).join(" ") }
 
 // Subscription 1 covers 2026, which is volume 12. None of it has come.
@@ -2044,10 +2044,7 @@ fn with_2026_paid_for(scene: fn()) {
 // Subscription 1 covers 2026, through Baobab. The scene is given Baobab's agent and Kapok's.
 fn with_2026_received(except: Int?, scene: fn(TestClient, TestClient)) {
   with_2026_paid_for(() => {
-    for number in 1..=12 {
-      if except != number { receive_in_2026(number, month: number) }
-    }
-
+    receive_months(1, 12, except)
     scene(add_agent("omar", 1), add_agent("binta", add_agency("Kapok")))
   })
 }
@@ -2117,8 +2114,9 @@ fn with_renewal_through_kapok(scene: fn(TestClient, TestClient)) {
 test "each agency lists just its own reports, whatever the query says" {
   with_renewal_through_kapok((omar, binta) => {
     (baobab, kapok) = (agency_reports(omar), agency_reports(binta))
-    expect subscriptions_in(baobab) == [1] and baobab.int_at("items.0.received") == 12
-    expect subscriptions_in(kapok) == [2]
+    expect ints_at(baobab, "items.*.subscription.id") == [1]
+      and baobab.int_at("items.0.received") == 12
+    expect ints_at(kapok, "items.*.subscription.id") == [2]
     expect figures(kapok, ["items.0.expected", "items.0.not_yet_due"]) == "12 12"
     expect agency_reports(binta, "?agency_id=1").body == kapok.body
     expect agency_report(binta, 1).status() == 404
@@ -2128,10 +2126,10 @@ test "each agency lists just its own reports, whatever the query says" {
 test "a report goes to a corrected agency at once, and the old one loses it" {
   with_renewal_through_kapok((omar, binta) => {
     expect librarian().patch("/subscriptions/2", `{"agency_id":1}`).status() == 200
-    expect subscriptions_in(agency_reports(omar)) == [1, 2]
-    expect subscriptions_in(agency_reports(omar, "?ends_from=2027-01-01")) == [2]
-    expect subscriptions_in(agency_reports(omar, "?ends_to=2026-12-31")) == [1]
-    expect subscriptions_in(agency_reports(binta)).is_empty()
+    expect ints_at(agency_reports(omar), "items.*.subscription.id") == [1, 2]
+    expect ints_at(agency_reports(omar, "?ends_from=2027-01-01"), "items.*.subscription.id") == [2]
+    expect ints_at(agency_reports(omar, "?ends_to=2026-12-31"), "items.*.subscription.id") == [1]
+    expect ints_at(agency_reports(binta), "items.*.subscription.id").is_empty()
     expect agency_report(omar, 2).status() == 200 and agency_report(binta, 2).status() == 404
   })
 }
@@ -2191,18 +2189,18 @@ test "a list refuses a filter that it can't read, and ignores one that it doesn'
 
 test "an agency's reports come 25 to a page, once each and in order" {
   with_server(() => {
-    move_clock(-53 * 24h)
+    set_today("2027-01-07")
     omar = add_agent("omar", add_agency("Baobab"))
     _ = add_agency("Kapok")
     for title_id in 1..=60 {
-      expect librarian().post("/titles", acta).status() == 201
+      add_title()
       expect subscribe("2028-01-01", "2028-12-31", 2 - title_id % 2, title_id).status() == 201
     }
 
     first = agency_reports(omar)
     second = agency_reports(omar, "?after={first.text_at("next")}")
     expect first.int_at("items.size") == 25 and not second.contains(`"next":"`)
-    expect subscriptions_in(first) + subscriptions_in(second)
+    expect ints_at(first, "items.*.subscription.id") + ints_at(second, "items.*.subscription.id")
       == List.filled_by(30, at => 2 * at + 1)
   })
 }
@@ -2249,8 +2247,7 @@ test "a mistyped year doesn't wipe last year's pattern, or its claim" {
 test "a postponement only replaces next year's pattern if the librarian says so" {
   with_title(365, monthly_from("2026-01-01"), () => {
     _ = (subscribe("2026-01-01", "2026-12-31"), subscribe("2027-01-01", "2027-12-31"))
-    for number in 1..=9 { receive_in_2026(number, month: number) }
-
+    receive_months(1, 9)
     expect enter_pattern(six_a_year("2027-01-01")).status() == 201
     postponed = monthly_from("2026-12-15", 12)
     for body in [copy postponed, with_replace(postponed, false)] {
@@ -2328,8 +2325,8 @@ test "a draft that a fast clock lapsed on its last day comes back that day" {
 }
 
 test "a clock that's slow for a minute doesn't void a claim that's past its deadline" {
-  in_january(() => {
-    arrival_id = slip()
+  with_monthly(window: 180, today: "2027-01-07", () => {
+    arrival_id = claim_ten_by_mistake()
     skip_to("2027-07-15")
     take_back(arrival_id)
     was_sent = claimed("sent")
@@ -2353,10 +2350,6 @@ test "drafts carry on after a review has failed while the clock was fast" {
 
 // ## Overdue claims that rest on a later issue
 
-fn start_on(first_issue_on: Str) {
-  expect enter_pattern(monthly_from(first_issue_on)).status() == 201
-}
-
 // Claim 1 has been sent for 12/1, as overdue, and then 12/2 has been checked in as arrival 1. The
 // scene is given the agent.
 fn with_overdue_claim_overtaken(scene: fn(TestClient)) {
@@ -2369,20 +2362,20 @@ fn with_overdue_claim_overtaken(scene: fn(TestClient)) {
 
 test "an overdue claim that only a check-in kept open is void once that's taken back" {
   with_overdue_claim_overtaken(omar => {
-    start_on("2027-03-01")
+    redate("2027-03-01")
     expect claim_states() == "1 sent"
     take_back(1)
     expect claim_states() == "1 withdrawn" and credit(omar, 1).status() == 409
     expect [report(), agency_report(omar)].all(shown => shown.int_at("missing.size") == 0)
 
-    start_on("2026-11-01")
+    redate("2026-11-01")
     expect claim_states() == "1 withdrawn, 1 draft"
   })
 }
 
 test "a claim whose issue is overdue on its new date outlasts the check-in, and a longer delay" {
   with_overdue_claim_overtaken(_ => {
-    start_on("2026-11-15")
+    redate("2026-11-15")
     take_back(1)
     expect claim_states() == "1 sent" and balance() == "0.00 10000.00"
     assume_delay(90)
@@ -2395,10 +2388,10 @@ test "claims that only a check-in brought back go with it" {
     _ = (subscribe("2027-01-01", "2027-12-31"), pay_for(1, volumes(12, 12)))
     for number in 2..=11 { _ = send_for(number) }
 
-    start_on("2027-01-01")
+    redate("2027-01-01")
     expect claimed("sent") == []
     arrival_id = check_in([11]).int_at("id")
-    start_on("2027-01-05")
+    redate("2027-01-05")
     take_back(arrival_id)
     _ = check_in([1])
     expect claimed("sent") == [] and claimed("draft") == []
@@ -2410,7 +2403,7 @@ test "claims that only a check-in brought back go with it" {
 test "an answer keeps an overdue claim through the take-back, until its credit is taken back" {
   is_promise = each(true, false)
   with_overdue_claim_overtaken(omar => {
-    start_on("2027-03-01")
+    redate("2027-03-01")
     expect (if is_promise { promise(omar, 1) } else { credit(omar, 1) }).status() == 200
     take_back(1)
     expect claim_states() == if is_promise { "1 replacement_promised" } else { "1 credited" }
@@ -2421,7 +2414,7 @@ test "an answer keeps an overdue claim through the take-back, until its credit i
 test "an issue that falls overdue as days pass frees its claim of the check-in, but a fast clock doesn't" {
   is_really_overdue = each(true, false)
   with_overdue_claim_overtaken(_ => {
-    start_on("2026-12-20")
+    redate("2026-12-20")
     if is_really_overdue { skip_to("2027-02-03") } else { misread_clock(365) }
     assume_delay(90)
     take_back(1)
@@ -2431,14 +2424,14 @@ test "an issue that falls overdue as days pass frees its claim of the check-in, 
 
 test "a date that only a check-in allowed doesn't count once the issue is put back" {
   with_overdue_claim_overtaken(_ => {
-    for day in ["2027-03-01", "2026-11-01"] { start_on(day) }
+    for day in ["2027-03-01", "2026-11-01"] { redate(day) }
 
     take_back(1)
     expect claim_states() == "1 sent"
-    start_on("2027-03-01")
+    redate("2027-03-01")
     skip_to("2027-01-08")
     expect claim_states() == "1 withdrawn"
-    start_on("2026-11-01")
+    redate("2026-11-01")
     expect claim_states() == "1 sent"
   })
 }
@@ -2469,7 +2462,7 @@ test "an upgrade finds the overdue claims that rest on a later issue, or did" {
     update claim set status = 'credited', credit = 1, credited_on = sent_on where id = 4
     """
 
-  test_db.run(main, database.Migrations.steps[..41], inserts: [old_rows], () => {
+  with_old_database(before: :add_claim_fell_overdue_on, old_rows, () => {
     states: Sql = "select status from claim order by id"
     wait(30s)
     expect stored(states) == "sent, withdrawn, withdrawn, credited, sent"
@@ -2820,7 +2813,7 @@ fn take_random_step(edit rng: random.Rng, agent: TestClient) {
         expect credit(agent, id, 100).status() == 200
       }
     }
-    else => skip_to("{today.plus_days(1 + rng.below(30)) else panic("it's a date")}")
+    else => skip_to(days_from_now(1 + rng.below(30)))
   }
 }
 
@@ -2849,14 +2842,18 @@ fn change_prediction(edit rng: random.Rng) {
   expect replies.all(reply => reply.status() is 200 | 201)
 }
 
+fn send_most_drafts(edit rng: random.Rng) {
+  for id in ids("select id from claim where status = 'draft' order by id") {
+    if rng.below(3) > 0 { expect send(id).status() == 200 }
+  }
+}
+
 // Any number may be keyed, and soon taken back. Most drafts are sent at once.
 fn work_carelessly(edit rng: random.Rng, agent: TestClient) {
   match rng.below(9) {
     0 | 1 | 2 => {
       expect check_in([1 + rng.below(12)]).status() == 201
-      for id in ids("select id from claim where status = 'draft' order by id") {
-        if rng.below(3) > 0 { expect send(id).status() == 200 }
-      }
+      send_most_drafts(edit rng)
     }
     3 | 4 | 5 => if rng.choice(ids("select id from arrival order by id")) is some(id) {
       take_back(id)
@@ -2866,17 +2863,14 @@ fn work_carelessly(edit rng: random.Rng, agent: TestClient) {
       expect answer.status() == 200
     }
     7 => assume_delay(rng.below(90))
-    else => {
-      day = time.date(Clock.now()).plus_days(1 + rng.below(40)) else panic("it's a date")
-      skip_to("{day}")
-    }
+    else => skip_to(days_from_now(1 + rng.below(40)))
   }
 }
 
 test "no claim outlasts its cause, or comes back, in a random history of slips" {
   set_time_limit(5m)
   seed = each(1..=7)
-  in_january(() => {
+  with_monthly(window: 180, today: "2027-01-07", () => {
     omar = add_agent("omar", 1)
     var rng = random.new(u64(seed)), gone_for_good = List<Int>()
     for _ in 0..40 {
@@ -2904,7 +2898,7 @@ fn with_two_titles(scene: fn([TestClient])) {
   with_server(() => {
     agents = ["Baobab", "Fromager"].map(name => add_agent(name, add_agency(name)))
     for title_id in 1..=2 {
-      expect librarian().post("/titles", acta).status() == 201
+      add_title()
       expect librarian().post("/titles/{title_id}/patterns", monthly_from("2027-01-01")).status()
         == 201
       expect subscribe("2027-01-01", "2027-03-31", agency_id: title_id, title_id: title_id).status()
@@ -3019,9 +3013,7 @@ fn work_at_the_library(edit rng: random.Rng, agents: [TestClient]) -> Int? {
       take_back(id)
       return id
     }
-    5 | 6 => for id in ids("select id from claim where status = 'draft' order by id") {
-      if rng.below(3) > 0 { expect send(id).status() == 200 }
-    }
+    5 | 6 => send_most_drafts(edit rng)
     7 | 8 => answer_something(edit rng, agents)
     9 | 10 => correct_timing(edit rng, title_id)
     11 | 12 => change_pattern(edit rng, title_id)
@@ -3099,9 +3091,7 @@ fn live_through_a_year(seed: u64, takes_back_credits: Bool = false) {
       expect in_no_term.all(row => was_placed.has(row))
 
       for at, agent in agents {
-        seen = agent.get("/agency/claims")
-        expect List.filled_by(seen.int_at("items.size"), i => seen.int_at("items.{i}.id"))
-          == sent_to(at + 1)
+        expect ints_at(agent.get("/agency/claims"), "items.*.id") == sent_to(at + 1)
       }
     }
   })
@@ -3137,9 +3127,7 @@ test "no sent claim is lost, however often its issue moves between subscriptions
           month = pick(edit rng, [1, 1, 3, 4])
           expect enter_pattern(monthly_from("2027-0{month}-01")).status() == 201
         }
-        3 | 4 => for id in ids("select id from claim where status = 'draft' order by id") {
-          if rng.below(3) > 0 { expect send(id).status() == 200 }
-        }
+        3 | 4 => send_most_drafts(edit rng)
         5 => answer_something(edit rng, agents)
         6 => correct_terms(edit rng, 1)
         7 => receive_something(edit rng, 1)
@@ -3165,9 +3153,7 @@ fn shift_dates_or_delay(edit rng: random.Rng, agents: [TestClient]) {
       reply = replace_pattern(monthly_from("2027-0{month}-0{day}", volume: volume))
       expect reply.status() == if goes_back { 409 } else { 201 }
     }
-    4 | 5 => for id in ids("select id from claim where status = 'draft' order by id") {
-      if rng.below(3) > 0 { expect send(id).status() == 200 }
-    }
+    4 | 5 => send_most_drafts(edit rng)
     6 => answer_something(edit rng, agents)
     7 | 8 => assume_delay(pick(edit rng, [0, 0, 90, 200]))
     else => skip_to(days_from_now(1 + rng.below(40)))
@@ -3476,10 +3462,13 @@ fn share_a_title() -> (TestClient, TestClient) {
   (add_agent("omar", 1), rival)
 }
 
+// two_worlds needs a set-up that takes nothing but the scene.
+fn with_usual_monthly(scene: fn()) { with_monthly(scene) }
+
 test "an agent can't tell that a claim was sent to another agency, or how it was answered" {
   set_time_limit(5m)
   is_answer = each(false, true)
-  two_worlds.run(with_monthly, worlds => {
+  two_worlds.run(with_usual_monthly, worlds => {
     (omar, rival) = share_a_title()
     _ = worlds.secretly(owner: omar, outsiders: [rival], () => {
       if is_answer { credit(omar, 1, 120_000) } else { send(2) }
@@ -3495,7 +3484,7 @@ test "an agent can't tell that a claim was sent to another agency, or how it was
 
 test "an agent can't tell a draft for their own agency from one that was withdrawn" {
   set_time_limit(5m)
-  two_worlds.run(with_monthly, worlds => {
+  two_worlds.run(with_usual_monthly, worlds => {
     (omar, _) = share_a_title()
 
     // The check-in withdraws claim 2. It's taken back, since the report rightly shows what has
@@ -3503,7 +3492,7 @@ test "an agent can't tell a draft for their own agency from one that was withdra
     _ = worlds.secretly(owner: librarian(), outsiders: [omar], () => {
       take_back(check_in([2]).int_at("id"))
       withdrawn = librarian().get("/claims?status=withdrawn")
-      expect ids_in(withdrawn) == [2]
+      expect ints_at(withdrawn, "items.*.id") == [2]
       withdrawn
     })
 
@@ -3515,7 +3504,7 @@ test "an agent can't tell a draft for their own agency from one that was withdra
 test "an agent can't tell that another agency was asked for a refund, or credited it" {
   set_time_limit(5m)
   is_answer = each(false, true)
-  two_worlds.run(with_monthly, worlds => {
+  two_worlds.run(with_usual_monthly, worlds => {
     (omar, rival) = share_a_title()
     expect pay_for(1, volumes(11, 11)).status() == 200
     if is_answer { expect ask_refund().status() == 201 }
@@ -3531,7 +3520,7 @@ test "an agent can't tell that another agency was asked for a refund, or credite
 
 test "an agent can't tell what another agency's subscription to the same title costs" {
   set_time_limit(5m)
-  two_worlds.run(with_monthly, worlds => {
+  two_worlds.run(with_usual_monthly, worlds => {
     (omar, rival) = share_a_title()
     _ = worlds.secretly(owner: omar, outsiders: [rival], () => {
       correct(`{"price":60000,"reference":"B-12"}`)
