@@ -1,5 +1,5 @@
-// These tests run the real server beside an empty database, on a simulated network and clock. Each
-// begins on 2027-03-01, unless it says otherwise.
+// Starts the real server beside a database, on a simulated network and clock, for the tests in
+// scenes/. Each begins on 2027-03-01, unless its set-up says otherwise.
 import json
 import keys { FakeKeys }
 import random
@@ -8,25 +8,41 @@ import tasks
 import time
 import server/access_test { Customer }
 import server/db { Schema }
-import server/scenarios {
-  Reply, TestClient, anonymous, as_user, kill, move_clock, served_routes, start, wait,
-}
+import server/scenarios { Reply, TestClient, anonymous, served_routes, wait }
 import server/test_db
 import server/two_worlds
-import ./samples { on }
+import ./scenes/helpers/clients { add_agency, add_agent, add_assistant, librarian, with_token }
+import ./scenes/helpers/days { days_from_now, misread_clock, set_today, skip_to }
+import ./scenes/helpers/readings {
+  agency_report, agency_reports, balance, checked_in, claim_states, claimed, conflict,
+  draft_deadlines, figures, ids, ints_at, is_refused, is_true, issue_list, refund_states, report,
+  stored, summary, title,
+}
+import ./scenes/helpers/requests {
+  acta, add_title, ask_refund, assume_delay, cease, check_in, correct, credit, credit_refund,
+  enter_pattern, monthly_from, pay_for, promise, receive, receive_months, redate, replace_pattern,
+  send, send_for, subscribe, take_back, take_back_credit, take_back_refund, volumes, with_replace,
+}
+import ./scenes/helpers/set_ups {
+  claim_ten_by_mistake, end_with_2025, hand_over_in_february, teach_delay, turn_quarterly,
+  with_2026_paid_for, with_2026_received, with_half_a_volume, with_monthly, with_title,
+  with_two_titles, with_two_years_as_one, with_volume_paid_for,
+}
 
 with scenarios
+with Keys, KeyChecks = fake_keys()
 
-const admin_token: Str = "the admin's token for tests"
+pub const admin_token: Str = "the admin's token for tests"
 
 // The test database accepts any client, so its password is empty.
-with Keys, KeyChecks =
+pub fn fake_keys() -> FakeKeys {
   FakeKeys.with_keys([("DATABASE_URL", "".bytes), ("ADMIN_TOKEN", admin_token.bytes)])
+}
 
-fn with_server(scene: fn()) { test_db.run(main, database.Migrations.steps, scene) }
+pub fn with_server(scene: fn()) { test_db.run(main, database.Migrations.steps, scene) }
 
 // Some of the steps in database.stet. A step's name is private, but its place never changes.
-table Migration                    | place: Size {
+pub table Migration                | place: Size {
   void_is_final                    | 18
   checked_in_only_follows_its_term | 25
   add_claim_redated_to             | 30
@@ -38,33 +54,7 @@ fn with_old_database(before: Migration, rows: Sql, scene: fn()) {
   test_db.run(main, database.Migrations.steps[..before.place], inserts: [rows], scene)
 }
 
-fn with_token(name: Str, token: Str) -> TestClient {
-  as_user(name).with_header("authorization", "Bearer {token}")
-}
-
-fn librarian() -> TestClient { with_token("admin", admin_token) }
-
-fn sign_up(name: Str, account: Str) -> TestClient {
-  id = librarian().post("/accounts", account).int_at("id")
-  with_token(name, librarian().post("/accounts/{id}/token", "").text_at("token"))
-}
-
-fn add_assistant(name: Str = "awa") -> TestClient {
-  sign_up(name, json.object().put("name", name).put("role", "assistant").finish())
-}
-
-fn add_agency(name: Str) -> Int {
-  librarian().post("/agencies", json.object().put("name", name).finish()).int_at("id")
-}
-
-fn add_agent(name: Str, agency_id: Int) -> TestClient {
-  account = json.object().put("name", name).put("role", "agent").put("agency_id", agency_id)
-  sign_up(name, account.finish())
-}
-
 // ## Accounts and titles
-
-const acta: Str = `{"name":"Acta Sahelica","publisher":"Teranga Press","claim_window_days":90}`
 
 test "only librarians hand out tokens, and a new token ends the last one" {
   with_server(() => {
@@ -147,25 +137,6 @@ test "ADMIN_TOKEN still signs in once account 1's token is revoked" {
 
 // ## Patterns and subscriptions
 
-fn monthly_from(first_issue_on: Str, number: Int = 1, volume: Int = 12) -> Text {
-  json.object()
-    .put("first_issue_on", first_issue_on)
-    .put("volume", volume)
-    .put("number", number)
-    .put("issues_per_volume", 12)
-    .object("frequency", json.object().put("type", "monthly"))
-    .finish()
-}
-
-fn enter_pattern(pattern: Str) -> Reply { librarian().post("/titles/1/patterns", pattern) }
-
-fn with_replace(pattern: Str, replace: Bool = true) -> Text {
-  "{pattern.trim_suffix("}")},\"replace\":{replace}}"
-}
-
-// Enters it even if it replaces patterns that begin with other issues.
-fn replace_pattern(pattern: Str) -> Reply { enter_pattern(with_replace(pattern)) }
-
 test "a title keeps its history of patterns, and refuses one that can't be right" {
   with_server(() => {
     expect enter_pattern(monthly_from("2027-01-01")).status() == 404
@@ -180,47 +151,6 @@ test "a title keeps its history of patterns, and refuses one that can't be right
       == "2027-07-01"
   })
 }
-
-fn subscribe(starts_on: Str, ends_on: Str, agency_id: Int = 1, title_id: Int = 1) -> Reply {
-  order = json.object()
-    .put("agency_id", agency_id)
-    .put("starts_on", starts_on)
-    .put("ends_on", ends_on)
-    .put("price", 120_000)
-    .put("currency", "XOF")
-
-  librarian().post("/titles/{title_id}/subscriptions", order.finish())
-}
-
-// Title 1 has this window and this first pattern, and agency 1 is Baobab.
-fn with_title(window: Int, pattern: Str, today: Str = "2027-01-07", scene: fn()) {
-  with_server(() => {
-    set_today(today)
-    _ = add_agency("Baobab")
-    add_title(window)
-    expect enter_pattern(pattern).status() == 201
-    scene()
-  })
-}
-
-// Title 1 is a monthly, and subscription 1 covers 2027, which is volume 12.
-fn with_monthly(window: Int = 90, today: Str = "2027-03-01", scene: fn()) {
-  with_title(window, monthly_from("2027-01-01"), today, () => {
-    expect subscribe("2027-01-01", "2027-12-31").status() == 201
-    scene()
-  })
-}
-
-// Changes the date, without letting any time pass.
-fn set_today(day: Str) {
-  move_clock(time.days_between(time.date(Clock.now()), on(day)) * 24h)
-}
-
-fn add_title(window: Int = 90) {
-  expect librarian().post("/titles", acta.replace("90", "{window}")).status() == 201
-}
-
-fn issue_list() -> Reply { librarian().get("/titles/1/issues") }
 
 test "a subscription brings the issues of its term, and a renewal carries on" {
   with_monthly(() => {
@@ -248,26 +178,6 @@ test "a new pattern changes what's expected from its first issue on" {
 }
 
 // ## Check-in
-
-fn check_in(
-  numbers: [Int],
-  received_on: Str? = none,
-  volume: Int = 12,
-  by: TestClient = librarian(),
-) -> Reply {
-  covers = numbers.map(number => json.object().put("volume", volume).put("number", number).finish())
-  date = received_on.map(day => ",\"received_on\":\"{day}\"") else ""
-  by.post("/titles/1/arrivals", "\{\"covers\":[{covers.join(",")}]{date}}")
-}
-
-// A query's rows on one line, as in "1 sent, 2 draft".
-fn stored(query: Sql) -> Text {
-  test_db.rows(query).map(row => row.map(cell => cell else "null").join(" ")).join(", ")
-}
-
-fn checked_in() -> Text {
-  stored("select number from issue where arrival_id is not null order by 1")
-}
 
 test "a combined issue satisfies its own numbers, and the rest of it is reported" {
   with_monthly(() => {
@@ -308,14 +218,6 @@ test "a new pattern leaves checked-in issues as they were, and so does the datab
     expect is_refused("update issue set arrival_id = 1 where number = 3")
     expect not is_refused("delete from issue where number = 3")
   })
-}
-
-fn is_refused(statement: Sql) -> Bool {
-  with db.Pool = db.new_pool(), db.Db = test_db.of_scene() {
-    _ = db.execute(db.unchecked(statement)) catch _ { return true }
-  }
-
-  false
 }
 
 test "two copies that are checked in at once, during a pattern change, match once" {
@@ -378,18 +280,6 @@ test "a combined issue can span two volumes whose numbers run on" {
 
 // ## Delays
 
-fn title() -> Reply { librarian().get("/titles/1") }
-
-// Last year's issues each took this many days.
-fn teach_delay(days: Int) {
-  _ = replace_pattern(monthly_from("2026-01-01", volume: 11))
-  _ = subscribe("2026-01-01", "2026-03-31")
-  for number in 1..=3 {
-    received_on = time.Date.of(2026, number, 1)?.plus_days(days) else panic("it's a date")
-    receive(number, "{received_on}", volume: 11)
-  }
-}
-
 test "a title's delay is learned from its arrivals" {
   with_monthly(() => {
     expect title().int_at("assumed_delay_days") == 30 and not title().contains("learned_delay_days")
@@ -436,18 +326,6 @@ test "an issue is missing once it's overdue, or a later one has come" {
 }
 
 // ## Drafts
-
-// Leaves the server off until 09:00 on that day, and then gives its daily review time to run.
-fn skip_to(date: Str) {
-  kill()
-  wait((time.parse("{date}T09:00:00Z") else panic("it's a date")) - Clock.now())
-  start([])
-  wait(30s)
-}
-
-fn claim_states() -> Text {
-  stored("select number, status from claim where volume = 12 order by id")
-}
 
 test "a claim is drafted on the day that its issue falls overdue, with no request" {
   with_monthly(() => {
@@ -506,15 +384,6 @@ test "with a window of one day, only yesterday's issue can be claimed" {
 }
 
 // ## Sending
-
-fn send(claim_id: Int) -> Reply { librarian().post("/claims/{claim_id}/send", "") }
-
-// Sends the draft for this number, and returns its id.
-fn send_for(number: Int) -> Int {
-  found =
-    stored("select id from claim where status = 'draft' and volume = 12 and number = {number}")
-  send(found.to_int() else panic("there's one draft")).int_at("id")
-}
 
 test "a claim is sent once, outlives its deadline, and closes when the issue comes" {
   with_monthly(() => {
@@ -601,12 +470,6 @@ test "a newer claim that's with the same agency keeps its place when a slip is m
   })
 }
 
-// Agency 1 is paid for January, and agency 2 for the rest of the year.
-fn hand_over_in_february() {
-  expect correct(`{"ends_on":"2027-01-31"}`).status() == 200
-  expect subscribe("2027-02-01", "2027-12-31", add_agency("Fromager")).status() == 201
-}
-
 test "mending a slip restores a promise, in place of the draft that the slip caused" {
   with_monthly(() => {
     hand_over_in_february()
@@ -647,14 +510,6 @@ test "a claim that's sent as its issue is checked in never stays open" {
 }
 
 // ## Agents' answers
-
-fn promise(agent: TestClient, id: Int) -> Reply {
-  agent.post("/agency/claims/{id}/replacement", `{"note":"By courier"}`)
-}
-
-fn credit(agent: TestClient, id: Int, amount: Int = 10_000) -> Reply {
-  agent.post("/agency/claims/{id}/credit", json.object().put("amount", amount).finish())
-}
 
 test "an agent sees and answers only what was sent to their agency" {
   with_monthly(() => {
@@ -740,8 +595,6 @@ test "agents who answer at once can't credit an issue twice, or more than was pa
 }
 
 // ## The renewal report
-
-fn report() -> Reply { librarian().get("/subscriptions/1/report") }
 
 test "the report shows what was paid for but never supplied, and what came of claiming it" {
   with_monthly(() => {
@@ -831,8 +684,6 @@ test "a corrected claim window moves the deadline of a draft" {
   })
 }
 
-fn correct(changes: Str) -> Reply { librarian().patch("/subscriptions/1", changes) }
-
 test "a corrected subscription keeps its checked-in issues and its credits" {
   with_monthly(() => {
     _ = subscribe("2028-01-01", "2028-12-31", add_agency("Fromager"))
@@ -869,35 +720,6 @@ test "a mistaken subscription is removed with its issues and drafts" {
 }
 
 // ## Claims whose cause is taken back
-
-// Number 1 is checked in as 11, and the claims for numbers 1 to 10 are sent. Those are also their
-// ids. Returns the mistaken arrival's id.
-fn claim_ten_by_mistake() -> Int {
-  arrival = check_in([11])
-  expect arrival.text_at("received_on") == "2027-01-07"
-  for number in 1..=10 { expect send_for(number) == number }
-
-  arrival.int_at("id")
-}
-
-fn take_back(arrival_id: Int) {
-  expect librarian().delete("/arrivals/{arrival_id}").status() == 204
-}
-
-fn assume_delay(days: Int) {
-  changes = json.object().put("assumed_delay_days", days).finish()
-  expect librarian().patch("/titles/1", changes).status() == 200
-}
-
-// One field of each item in a reply's list, for a path such as "items.*.id".
-fn ints_at(reply: Reply, path: Str) -> List<Int> {
-  size = reply.int_at("{path.cut('*').0}size")
-  List.filled_by(size, at => reply.int_at(path.replace("*", "{at}")))
-}
-
-fn claimed(status: Str) -> List<Int> {
-  ints_at(librarian().get("/claims?status={status}"), "items.*.number")
-}
 
 const first_ten: List<Int> = [1, 2, 3, 4, 5, 6, 7, 8, 9, 10]
 
@@ -1106,44 +928,6 @@ test "an upgrade withdraws the claims that were left open without a cause" {
 
 // ## Split terms
 
-// Checks in an issue that's expected, and hasn't come yet.
-fn receive(number: Int, received_on: Str, volume: Int = 12) {
-  expect check_in([number], received_on, volume).text_at("covers.0.outcome") == "matched"
-}
-
-// Receives each of a monthly's numbers on the 20th of its own month.
-fn receive_months(first: Int, last: Int, except: Int? = none, year: Int = 2026, volume: Int = 12) {
-  for number in first..=last {
-    if except != number { receive(number, "{year}-{number.zero_pad(2)}-20", volume) }
-  }
-}
-
-// One subscription covers 2025 and 2026, and only volume 2, number 5 hasn't come.
-fn with_two_years_as_one(scene: fn()) {
-  with_title(365, monthly_from("2025-01-01", volume: 1), () => {
-    expect subscribe("2025-01-01", "2026-12-31").status() == 201
-    expect correct(`{"price":240000}`).status() == 200
-    receive_months(1, 12, year: 2025, volume: 1)
-    receive_months(1, 12, except: 5, year: 2026, volume: 2)
-    scene()
-  })
-}
-
-fn end_with_2025() {
-  expect correct(`{"ends_on":"2025-12-31","price":120000}`).status() == 200
-}
-
-// A subscription's report on one line.
-fn summary(id: Int) -> Text {
-  shown = librarian().get("/subscriptions/{id}/report")
-  missing = List.filled_by(shown.int_at("missing.size"), at => {
-    "{shown.int_at("missing.{at}.volume")}/{shown.int_at("missing.{at}.number")}"
-  })
-
-  counts = "{shown.int_at("received")} of {shown.int_at("expected")}"
-  "{counts}, lacks [{missing.join(" ")}] worth {shown.json_at("missing_value")}"
-}
-
 test "splitting a term moves its checked-in issues to the subscription that has their dates" {
   with_two_years_as_one(() => {
     dates: Sql = "select volume, number, published_on, arrival_id from issue order by 1, 2"
@@ -1274,11 +1058,6 @@ test "a pattern is refused just when it would reuse the number of an issue that 
 }
 
 // ## Corrected dates
-
-// Corrects the date of 12/1, and so of the issues that follow it.
-fn redate(first_issue_on: Str) {
-  expect enter_pattern(monthly_from(first_issue_on)).status() == 201
-}
 
 fn first_issues_claims() -> Text {
   stored("select status from claim where volume = 12 and number = 1 order by id")
@@ -1445,15 +1224,6 @@ test "a corrected term restores a claim whose issue was given another date meanw
 
 // ## Taking back a credit
 
-fn take_back_credit(id: Int, by: TestClient = librarian()) -> Reply {
-  by.delete("/claims/{id}/credit")
-}
-
-// What subscription 1's report has as credited, and as uncredited.
-fn balance() -> Text {
-  "{report().json_at("credited")} {report().json_at("uncredited")}"
-}
-
 // Claim 1 has been sent for this volume's number 1. The scene is given its agent.
 fn with_claim_in(volume: Int, scene: fn(TestClient)) {
   with_title(365, monthly_from("2026-11-08", volume: volume), () => {
@@ -1537,12 +1307,6 @@ test "a credit that two librarians take back as the agent credits again is taken
 
 // ## A title that stops
 
-fn cease(day: Str?) {
-  changes = day.map(last => json.object().put("ceased_on", last).finish()) else `{"ceased_on":null}`
-  reply = librarian().patch("/titles/1", changes)
-  expect reply.status() == 200 and reply.contains("ceased_on") == (day is not none)
-}
-
 test "nothing is predicted after a title has ceased, but what has come is kept" {
   with_monthly(() => {
     _ = (check_in([5]), send_for(3))
@@ -1565,32 +1329,6 @@ test "a title can be entered as having ceased" {
 }
 
 // ## Paying by volume
-
-fn volumes(first: Int, last: Int, issues: Int = 12) -> Text {
-  json.object().put("first_volume", first).put("last_volume", last).put("issues", issues).finish()
-}
-
-fn pay_for(id: Int, pays_for: Str) -> Reply {
-  librarian().patch("/subscriptions/{id}", "\{\"pays_for\":{pays_for}}")
-}
-
-// Subscription 1 covers 2026, and pays for 12 issues of volume 12. None has come.
-fn with_volume_paid_for(scene: fn()) {
-  with_title(365, monthly_from("2026-01-01"), () => {
-    order = `{"agency_id":1,"reference":"B-12","starts_on":"2026-01-01","ends_on":"2026-12-31",`
-      + `"price":120000,"currency":"XOF","pays_for":`
-      + "{volumes(12, 12)}}"
-    expect librarian().post("/titles/1/subscriptions", order).json_at("pays_for") == volumes(12, 12)
-    scene()
-  })
-}
-
-fn with_half_a_volume(scene: fn()) {
-  with_volume_paid_for(() => {
-    receive_months(1, 6)
-    scene()
-  })
-}
 
 fn fall_behind() {
   expect enter_pattern(monthly_from("2026-12-01", 7)).status() == 201
@@ -1708,15 +1446,6 @@ test "two subscriptions that ask for one volume at once can't both have it" {
 
 // ## Short issues
 
-// From September, volume 12 has 8 issues, and the seventh has come.
-fn turn_quarterly() {
-  quarterly = monthly_from("2026-09-01", 7)
-    .replace(`"issues_per_volume":12`, `"issues_per_volume":8`)
-    .replace(`"monthly"`, `"monthly","months":[3,6,9,12]`)
-  expect enter_pattern(quarterly).status() == 201
-  receive(7, "2026-09-20")
-}
-
 test "a volume that brings fewer issues than were paid for is short" {
   with_half_a_volume(() => {
     turn_quarterly()
@@ -1796,17 +1525,6 @@ test "an issue that's kept under another subscription isn't short" {
 }
 
 // ## Refunds
-
-fn ask_refund(id: Int = 1, by: TestClient = librarian()) -> Reply {
-  by.post("/subscriptions/{id}/refunds", "")
-}
-
-fn conflict(reply: Reply) -> Text {
-  expect reply.status() == 409
-  reply.text_at("code")
-}
-
-fn refund_states() -> Text { stored("select status, asked from refund order by id") }
 
 // Volume 12's eight issues have all come, so four are short. The scene is given agency 1's agent.
 fn with_four_short(scene: fn(TestClient)) {
@@ -1933,14 +1651,6 @@ test "librarians who ask at once, as the price is cut, leave no refund that asks
 
 // ## Credits on refunds
 
-fn credit_refund(agent: TestClient, id: Int, amount: Int = 10_000) -> Reply {
-  agent.post("/agency/refunds/{id}/credit", json.object().put("amount", amount).finish())
-}
-
-fn take_back_refund(id: Int, by: TestClient = librarian()) -> Reply {
-  by.delete("/refunds/{id}/credit")
-}
-
 test "an agent credits a refund in parts, and a librarian takes one back" {
   with_four_short(omar => {
     rival = add_agent("rival", add_agency("Fromager"))
@@ -2022,32 +1732,6 @@ test "a refund that's credited as its issues appear is either credited or withdr
 }
 
 // ## An agent's report
-
-fn agency_report(agent: TestClient, id: Int = 1) -> Reply {
-  agent.get("/agency/subscriptions/{id}/report")
-}
-
-fn agency_reports(agent: TestClient, query: Str = "") -> Reply {
-  agent.get("/agency/reports/renewal{query}")
-}
-
-fn figures(shown: Reply, names: [Str]) -> Text { names.map(name => shown.json_at(name)).join(" ") }
-
-// Subscription 1 covers 2026, which is volume 12. None of it has come.
-fn with_2026_paid_for(scene: fn()) {
-  with_title(365, monthly_from("2026-01-01"), () => {
-    expect subscribe("2026-01-01", "2026-12-31").status() == 201
-    scene()
-  })
-}
-
-// Subscription 1 covers 2026, through Baobab. The scene is given Baobab's agent and Kapok's.
-fn with_2026_received(except: Int?, scene: fn(TestClient, TestClient)) {
-  with_2026_paid_for(() => {
-    receive_months(1, 12, except)
-    scene(add_agent("omar", 1), add_agent("binta", add_agency("Kapok")))
-  })
-}
 
 test "an agent reads the librarians' report, before and after crediting a claim" {
   with_2026_received(except: 5, (omar, _) => {
@@ -2287,19 +1971,6 @@ test "of two librarians who enter patterns for one date at once, the second is r
 }
 
 // ## A wrong clock
-
-// The clock is out by that many days for a minute, and is then put right.
-fn misread_clock(days: Int, is_stopped_for_it: Bool = false) {
-  move_clock(days * 24h)
-  wait(1m)
-  if is_stopped_for_it { kill() }
-  move_clock(-days * 24h)
-  if is_stopped_for_it { start([]) }
-}
-
-fn draft_deadlines() -> Text {
-  stored("select number, deadline from claim where status = 'draft' order by 1")
-}
 
 test "drafts carry on after the clock has been a year fast" {
   is_stopped_for_it = each(false, true)
@@ -2590,7 +2261,6 @@ test "the database guards refunds from a statement that no route would send" {
 }
 
 // ## The rules, over random histories
-// These queries restate the rules in SQL, and share nothing with the program.
 
 const in_its_volumes: Sql =
   "volume between (pays_for ->> 'first_volume')::int and (pays_for ->> 'last_volume')::int"
@@ -2781,8 +2451,6 @@ fn check_rules() {
   for id in ids("select id from subscription order by id") { check_report(id) }
 }
 
-fn ids(query: Sql) -> List<Int> { test_db.rows(query).filter_map(row => row[0]?.to_int()) }
-
 fn take_random_step(edit rng: random.Rng, agent: TestClient) {
   today = time.date(Clock.now())
   number = min(today.month + 1, 1 + rng.below(12))
@@ -2890,34 +2558,9 @@ test "no claim outlasts its cause, or comes back, in a random history of slips" 
 }
 
 // ## A year at the library
-// Two titles each have two subscriptions, through different agencies, and anything may be
-// corrected.
-
-// Agency 1 has subscriptions 1 and 4. The scene is given each agency's agent.
-fn with_two_titles(scene: fn([TestClient])) {
-  with_server(() => {
-    agents = ["Baobab", "Fromager"].map(name => add_agent(name, add_agency(name)))
-    for title_id in 1..=2 {
-      add_title()
-      expect librarian().post("/titles/{title_id}/patterns", monthly_from("2027-01-01")).status()
-        == 201
-      expect subscribe("2027-01-01", "2027-03-31", agency_id: title_id, title_id: title_id).status()
-        == 201
-      expect subscribe("2027-04-01", "2027-12-31", 3 - title_id, title_id).status() == 201
-    }
-
-    scene(agents)
-  })
-}
 
 fn pick(edit rng: random.Rng, choices: [Int]) -> Int {
   rng.choice(choices) else panic("there's a choice")
-}
-
-fn is_true(condition: Sql) -> Bool { stored("select ({condition})::text") == "true" }
-
-fn days_from_now(days: Int) -> Text {
-  "{time.date(Clock.now()).plus_days(days) else panic("it's a date")}"
 }
 
 fn receive_something(edit rng: random.Rng, title_id: Int) {
