@@ -20,8 +20,8 @@ import ./scenes/helpers/readings {
 }
 import ./scenes/helpers/requests {
   acta, add_title, ask_refund, assume_delay, cease, check_in, correct, credit, credit_refund,
-  enter_pattern, monthly_from, pay_for, promise, receive, receive_months, redate, replace_pattern,
-  send, send_for, subscribe, take_back, take_back_credit, take_back_refund, volumes, with_replace,
+  enter_pattern, monthly_from, pay_for, promise, receive, redate, replace_pattern, send, send_for,
+  subscribe, take_back, take_back_credit, take_back_refund, volumes, with_replace,
 }
 import ./scenes/helpers/set_ups {
   claim_ten_by_mistake, end_with_2025, hand_over_in_february, teach_delay, turn_quarterly,
@@ -50,25 +50,8 @@ pub table Migration                | place: Size {
 }
 
 // The database has had the steps before that one, and has these rows. The server runs the rest.
-fn with_old_database(before: Migration, rows: Sql, scene: fn()) {
+pub fn with_old_database(before: Migration, rows: Sql, scene: fn()) {
   test_db.run(main, database.Migrations.steps[..before.place], inserts: [rows], scene)
-}
-
-// ## Patterns and subscriptions
-
-test "a subscription brings the issues of its term, and a renewal carries on" {
-  with_monthly(() => {
-    expect issue_list().int_at("items.size") == 12
-    expect subscribe("2027-12-31", "2028-06-01").text_at("code") == "terms_overlap"
-    expect subscribe("2028-06-01", "2028-01-01").status() == 400
-    expect subscribe("2028-01-01", "2028-06-01", agency_id: 9).status() == 400
-    expect subscribe("2028-01-01", "2028-06-01").int_at("id") > 1
-    expect librarian().get("/titles/1/subscriptions").int_at("items.size") == 2
-
-    renewed = librarian().get("/titles/1/issues?volume=13")
-    expect renewed.int_at("items.size") == 6
-      and renewed.text_at("items.5.published_on") == "2028-06-01"
-  })
 }
 
 // ## Check-in
@@ -560,41 +543,6 @@ test "a corrected claim window moves the deadline of a draft" {
   })
 }
 
-test "a corrected subscription keeps its checked-in issues and its credits" {
-  with_monthly(() => {
-    _ = subscribe("2028-01-01", "2028-12-31", add_agency("Fromager"))
-    _ = check_in([12])
-    expect correct(`{"currency":"EUR"}`).text_at("currency") == "EUR"
-    _ = credit(add_agent("omar", 1), send_for(1))
-    for refused in [
-      `{"currency":"XOF"}`,
-      `{"agency_id":2}`,
-      `{"price":9999}`,
-      `{"ends_on":"2028-01-01"}`,
-    ] {
-      expect correct(refused).status() == 409
-    }
-
-    expect correct(`{"ends_on":"2026-12-31"}`).status() == 400
-    expect correct(`{"starts_on":"2027-03-01","ends_on":"2027-04-30"}`).status() == 200
-    expect stored("select number from issue where subscription_id = 1 order by 1") == "1, 3, 4, 12"
-  })
-}
-
-test "a subscription can only be removed while nothing has come of it" {
-  with_monthly(() => {
-    if each(true, false) { _ = send_for(1) } else { _ = check_in([1]) }
-    expect librarian().delete("/subscriptions/1").text_at("code") == "in_use"
-  })
-}
-
-test "a mistaken subscription is removed with its issues and drafts" {
-  with_monthly(() => {
-    expect librarian().delete("/subscriptions/1").status() == 204
-    expect issue_list().int_at("items.size") == 0 and claim_states() == ""
-  })
-}
-
 // ## Claims whose cause is taken back
 
 const first_ten: List<Int> = [1, 2, 3, 4, 5, 6, 7, 8, 9, 10]
@@ -799,75 +747,6 @@ test "an upgrade withdraws the claims that were left open without a cause" {
   with_old_database(before: :void_is_final, old_rows, () => {
     wait(30s)
     expect claim_states() == "1 sent, 2 withdrawn" and ints_at(report(), "missing.*.number") == [1]
-  })
-}
-
-// ## Split terms
-
-test "splitting a term moves its checked-in issues to the subscription that has their dates" {
-  with_two_years_as_one(() => {
-    dates: Sql = "select volume, number, published_on, arrival_id from issue order by 1, 2"
-    before = stored(dates)
-    end_with_2025()
-    expect summary(1) == "23 of 23, lacks [] worth 0.00"
-
-    expect subscribe("2026-01-01", "2026-12-31").status() == 201
-    expect summary(2) == "11 of 12, lacks [2/5] worth 10000.00"
-    expect summary(1) == "12 of 12, lacks [] worth 0.00" and stored(dates) == before
-  })
-}
-
-test "checked-in issues follow their terms back, and the database lets them go nowhere else" {
-  with_two_years_as_one(() => {
-    end_with_2025()
-    _ = subscribe("2026-01-01", "2026-12-31")
-    expect librarian().patch("/subscriptions/2", `{"starts_on":"2026-07-01"}`).status() == 200
-    expect summary(2) == "11 of 11, lacks [] worth 0.00"
-    expect correct(`{"ends_on":"2026-03-01"}`).status() == 200
-    expect summary(1) == "15 of 15, lacks [] worth 0.00"
-    expect summary(2) == "8 of 8, lacks [] worth 0.00"
-
-    changes: List<Sql> = [
-      "subscription_id = 2",
-      "published_on = published_on + 1",
-      "arrival_id = null",
-      "volume = 9",
-    ]
-
-    for change in changes {
-      expect is_refused("update issue set {change} where volume = 1 and number = 1")
-    }
-  })
-}
-
-test "a credited issue stays with the subscription that was credited, even once it has come" {
-  with_monthly(() => {
-    _ = check_in([3])
-    expect credit(add_agent("omar", 1), send_for(2)).status() == 200
-    _ = check_in([2])
-    hand_over_in_february()
-    expect stored("select number, subscription_id from issue where number <= 3 order by 1")
-      == "1 1, 2 1, 3 2"
-  })
-}
-
-test "an upgrade moves the issues that a split had stranded" {
-  // The title has had today's review. Number 2 is still with the first subscription.
-  old_rows: Sql = """
-    insert into agency (name) values ('Baobab');
-    insert into title (name, publisher, claim_window_days, review_at)
-      values ('Acta Sahelica', 'Teranga Press', 180, '2027-03-02');
-    insert into subscription (title_id, agency_id, starts_on, ends_on, price, currency)
-      values (1, 1, '2027-01-01', '2027-01-31', 10000, 'XOF'),
-        (1, 1, '2027-02-01', '2027-02-28', 10000, 'XOF');
-    insert into arrival (title_id, received_on, checked_in_by) values (1, '2027-02-20', 1);
-    insert into arrival_number values (1, 12, 1), (1, 12, 2);
-    insert into issue values (1, 12, 1, 1, '2027-01-01', 1), (1, 12, 2, 1, '2027-02-01', 1)
-    """
-
-  with_old_database(before: :checked_in_only_follows_its_term, old_rows, () => {
-    wait(30s)
-    expect [1, 2].all(id => summary(id) == "1 of 1, lacks [] worth 0.00")
   })
 }
 
@@ -1116,202 +995,6 @@ test "a credit that two librarians take back as the agent credits again is taken
     expect (taken_back, given, stored("select status, credit from claim")) is (1, 409, "sent null")
       | (1, 200, "credited 10000.00")
       | (2, 200, "sent null")
-  })
-}
-
-// ## Paying by volume
-
-fn fall_behind() {
-  expect enter_pattern(monthly_from("2026-12-01", 7)).status() == 201
-  receive(7, "2026-12-20")
-}
-
-// How many issues a subscription has, and its first and its last.
-fn span(id: Int) -> Text {
-  listed = librarian().get("/titles/1/issues?subscription_id={id}")
-  count = listed.int_at("items.size")
-  ends = [0, count - 1].map(at => {
-    numbering = "{listed.int_at("items.{at}.volume")}/{listed.int_at("items.{at}.number")}"
-    "{numbering} on {listed.text_at("items.{at}.published_on")}"
-  })
-
-  "{count}, {ends.join(" to ")}"
-}
-
-test "a volume that falls behind is still owed by the subscription that paid for it" {
-  with_half_a_volume(() => {
-    fall_behind()
-    expect summary(1) == "7 of 12, lacks [] worth 0.00" and report().int_at("not_yet_due") == 5
-    expect report().int_at("short") == 0
-    expect span(1) == "12, 12/1 on 2026-01-01 to 12/12 on 2027-05-01"
-    skip_to("2027-02-04")
-    expect stored("select number, subscription_id from claim where status = 'draft'") == "8 1"
-
-    expect subscribe("2027-01-01", "2027-12-31").status() == 201
-    expect span(2) == "7, 13/1 on 2027-06-01 to 13/7 on 2027-12-01"
-    refusal = pay_for(2, volumes(12, 13))
-    expect refusal.status() == 409 and refusal.text_at("code") == "volumes_overlap"
-    expect pay_for(2, volumes(13, 13)).status() == 200
-    expect span(2) == "12, 13/1 on 2027-06-01 to 13/12 on 2028-05-01"
-
-    // Terms still can't overlap, and still narrow the report.
-    expect correct(`{"ends_on":"2027-01-01"}`).text_at("code") == "terms_overlap"
-    expect librarian().get("/reports/renewal?ends_to=2026-12-31").int_at("items.size") == 1
-  })
-}
-
-test "a checked-in issue moves to the subscription that pays for its volume, and back" {
-  with_half_a_volume(() => {
-    expect not pay_for(1, "null").contains("pays_for")
-    fall_behind()
-    expect subscribe("2027-01-01", "2027-12-31").status() == 201
-    expect check_in([8]).text_at("covers.0.outcome") == "matched"
-    eighth: Sql = "select published_on, arrival_id from issue where volume = 12 and number = 8"
-    before = stored(eighth)
-    by_date = ["7 of 7, lacks [] worth 0.00", "1 of 12, lacks [] worth 0.00"]
-    expect [summary(1), summary(2)] == by_date
-
-    expect pay_for(1, volumes(12, 12)).status() == 200 and stored(eighth) == before
-    expect [summary(1), summary(2)]
-      == ["8 of 12, lacks [] worth 0.00", "0 of 7, lacks [] worth 0.00"]
-    expect is_refused("update issue set subscription_id = 2 where volume = 12 and number = 8")
-
-    expect pay_for(1, "null").status() == 200 and stored(eighth) == before
-    expect [summary(1), summary(2)] == by_date
-  })
-}
-
-test "a claim follows its issue's volume, and a credited or unpaid issue stays where it is" {
-  with_monthly(() => {
-    _ = check_in([3])
-    expect credit(add_agent("omar", 1), send_for(1)).status() == 200 and send_for(2) == 2
-    _ = subscribe("2028-01-01", "2028-12-31", add_agency("Fromager"))
-    placed: Sql =
-      "select subscription_id from issue where volume = 12 and number <= 3 order by number"
-    expect pay_for(2, volumes(12, 12)).status() == 200
-    expect stored(placed) == "1, 2, 2" and claim_states() == "1 credited, 2 withdrawn, 2 draft"
-
-    expect pay_for(1, volumes(11, 11)).status() == 200 and pay_for(2, "null").status() == 200
-    expect stored(placed) == "1, 2"
-    expect is_refused("update issue set subscription_id = 1 where volume = 12 and number = 3")
-
-    expect pay_for(1, volumes(12, 12)).status() == 200
-    expect stored(placed) == "1, 1, 1" and claim_states() == "1 credited, 2 sent, 2 withdrawn"
-  })
-}
-
-test "volumes are followed to the end of 2199, and refused if they can't be right" {
-  with_volume_paid_for(() => {
-    for refused in [
-      volumes(13, 12),
-      volumes(-1, 12),
-      volumes(12, 12, 0),
-      volumes(12, 12, 20_001),
-      `{"first_volume":13}`,
-      `{"issues":null}`,
-    ] {
-      expect pay_for(1, refused).status() == 400
-    }
-
-    expect pay_for(1, `{"issues":1}`).json_at("pays_for") == volumes(12, 12, 1)
-    expect pay_for(1, volumes(185, Int.max_value(), 20_000)).status() == 200
-    expect span(1) == "12, 185/1 on 2199-01-01 to 185/12 on 2199-12-01"
-
-    _ = subscribe("2027-01-01", "2027-12-31")
-    expect pay_for(2, `{"issues":12}`).status() == 400
-    expect is_refused("update subscription set pays_for = {volumes(1, 185)}::jsonb where id = 2")
-    expect not is_refused(
-      "update subscription set pays_for = {volumes(1, 184)}::jsonb where id = 2"
-    )
-  })
-}
-
-test "two subscriptions that ask for one volume at once can't both have it" {
-  with_monthly(() => {
-    _ = subscribe("2028-01-01", "2028-12-31")
-    replies = tasks.map_index(2, i => pay_for(i + 1, volumes(13, 13)))
-    expect replies.count(reply => reply.status() == 200) == 1
-    expect replies.count(reply => reply.contains("volumes_overlap")) == 1
-  })
-}
-
-// ## Short issues
-
-test "a volume that brings fewer issues than were paid for is short" {
-  with_half_a_volume(() => {
-    turn_quarterly()
-    expect report().int_at("paid_for") == 12 and report().int_at("short") == 4
-    expect summary(1) == "7 of 8, lacks [12/8] worth 50000.00"
-    receive(8, "2026-12-20")
-    expect summary(1) == "8 of 8, lacks [] worth 40000.00"
-    expect correct(`{"price":100000}`).status() == 200
-    expect summary(1) == "8 of 8, lacks [] worth 33333.33"
-
-    expect pay_for(1, "null").status() == 200
-    expect summary(1) == "8 of 8, lacks [] worth 0.00" and report().int_at("short") == 0
-    expect not report().contains("paid_for")
-  })
-}
-
-test "a volume that has more issues than were paid for is never worth more than the price" {
-  with_volume_paid_for(() => {
-    expect correct(`{"price":100000,"pays_for":{"issues":10}}`).status() == 200
-    assume_delay(10)
-    expect ["expected", "missing.size", "short"].map(name => report().int_at(name)) == [12, 12, 0]
-    expect report().json_at("missing_value") == "100000.00"
-    expect conflict(ask_refund()) == "nothing_to_refund"
-    _ = check_in([1, 2, 3, 4, 8, 9, 10, 11, 12])
-    expect summary(1) == "9 of 12, lacks [12/5 12/6 12/7] worth 10000.00"
-    _ = check_in([6, 7])
-    expect summary(1) == "11 of 12, lacks [12/5] worth 0.00"
-  })
-}
-
-test "a subscription that got all it paid for is owed nothing, though its volume has more" {
-  with_volume_paid_for(() => {
-    omar = add_agent("omar", 1)
-    expect pay_for(1, volumes(12, 12, 6)).status() == 200
-    receive_months(7, 12)
-    expect summary(1) == "6 of 12, lacks [12/1 12/2 12/3 12/4 12/5 12/6] worth 0.00"
-    expect report().int_at("short") == 0 and claimed("draft") == [2, 3, 4, 5, 6]
-    amounts: List<Str> = ["missing_value", "uncredited"]
-    expect figures(agency_report(omar), amounts) == "0.00 0.00"
-
-    take_back(3)
-    for shown in [report(), agency_report(omar)] {
-      expect figures(shown, amounts) == "20000.00 20000.00"
-    }
-
-    expect pay_for(1, volumes(12, 12)).status() == 200
-    for shown in [report(), agency_report(omar)] {
-      expect figures(shown, amounts) == "70000.00 70000.00"
-    }
-  })
-}
-
-test "once a volume is overdue, what's missing is worth just what was paid for and hasn't come" {
-  seed = each(1..=3)
-  with_volume_paid_for(() => {
-    var rng = random.new(u64(seed)), held = Set<Int>()
-    skip_to("2027-12-31")
-    for _ in 0..20 {
-      (number, paid_for) = (1 + rng.below(12), pick(edit rng, [1, 3, 6, 8, 10, 12, 15, 24]))
-      _ = (check_in([number], "2026-12-20"), pay_for(1, volumes(12, 12, paid_for)))
-      held.add(number)
-      expect report().json_at("missing_value")
-        == "{max(paid_for - held.size, 0) * 120_000 / paid_for}.00"
-    }
-  })
-}
-
-test "an issue that's kept under another subscription isn't short" {
-  with_monthly(() => {
-    expect credit(add_agent("omar", 1), send_for(1)).status() == 200
-    _ = subscribe("2028-01-01", "2028-12-31")
-    expect pay_for(2, volumes(12, 12)).status() == 200
-    expect summary(2) == "0 of 11, lacks [] worth 0.00"
-    cease("2026-12-31")
-    expect summary(2) == "0 of 0, lacks [] worth 110000.00"
   })
 }
 
