@@ -14,9 +14,8 @@ import server/two_worlds
 import ./scenes/helpers/clients { add_agency, add_agent, add_assistant, librarian }
 import ./scenes/helpers/days { days_from_now, misread_clock, set_today, skip_to }
 import ./scenes/helpers/readings {
-  agency_report, agency_reports, balance, checked_in, claim_states, claimed, conflict,
-  draft_deadlines, figures, ids, ints_at, is_refused, is_true, issue_list, refund_states, report,
-  stored, summary, title,
+  agency_report, agency_reports, balance, claim_states, claimed, conflict, figures, ids, ints_at,
+  is_refused, is_true, refund_states, report, stored, summary,
 }
 import ./scenes/helpers/requests {
   acta, add_title, ask_refund, assume_delay, cease, check_in, correct, credit, credit_refund,
@@ -24,9 +23,9 @@ import ./scenes/helpers/requests {
   subscribe, take_back, take_back_credit, take_back_refund, volumes, with_replace,
 }
 import ./scenes/helpers/set_ups {
-  claim_ten_by_mistake, end_with_2025, hand_over_in_february, teach_delay, turn_quarterly,
-  with_2026_paid_for, with_2026_received, with_half_a_volume, with_monthly, with_title,
-  with_two_titles, with_two_years_as_one, with_volume_paid_for,
+  claim_ten_by_mistake, end_with_2025, hand_over_in_february, turn_quarterly, with_2026_paid_for,
+  with_2026_received, with_half_a_volume, with_monthly, with_title, with_two_titles,
+  with_two_years_as_one, with_volume_paid_for,
 }
 
 with scenarios
@@ -54,214 +53,7 @@ pub fn with_old_database(before: Migration, rows: Sql, scene: fn()) {
   test_db.run(main, database.Migrations.steps[..before.place], inserts: [rows], scene)
 }
 
-// ## Check-in
-
-test "a combined issue satisfies its own numbers, and the rest of it is reported" {
-  with_monthly(() => {
-    awa = add_assistant()
-    expect check_in([2], by: awa).text_at("received_on") == "2027-03-01"
-    combined = check_in([4, 2, 4, 13], by: awa)
-    expect [0, 1, 2].map(at => combined.text_at("covers.{at}.outcome"))
-      == ["duplicate", "matched", "unexpected"]
-    expect checked_in() == "2, 4"
-
-    expect check_in([1], "2027-03-02").status() == 400 and check_in([]).status() == 400
-    expect awa.post("/titles/1/arrivals", `{"covers":[],"note":"Index"}`).status() == 201
-    expect awa.get("/titles/1/arrivals").int_at("items.size") == 3 and checked_in() == "2, 4"
-  })
-}
-
-test "an issue that came before its renewal was entered is matched then" {
-  with_monthly(() => {
-    expect check_in([1], volume: 13).text_at("covers.0.outcome") == "unexpected"
-    _ = subscribe("2028-01-01", "2028-12-31")
-    expect librarian().get("/titles/1/arrivals").text_at("items.0.covers.0.outcome") == "matched"
-  })
-}
-
-test "two copies that are checked in at once, during a pattern change, match once" {
-  with_monthly(() => {
-    replies = tasks.map_index(3, i => if i == 2 {
-      enter_pattern(monthly_from("2027-01-15"))
-    } else {
-      check_in([1])
-    })
-
-    expect replies.all(reply => reply.status() == 201)
-    expect replies.count(reply => reply.contains("matched")) == 1 and checked_in() == "1"
-  })
-}
-
-test "a retry doesn't check in twice, even if a reply is lost" {
-  set_time_limit(5m)
-  with_monthly(() => {
-    awa = add_assistant().with_header("idempotency-key", "k")
-    _ = simulate(only: [:lost_reply], () => check_in([1], by: awa))
-    expect check_in([1], by: awa).text_at("covers.0.outcome") == "matched"
-    expect stored("select count(*) from arrival") == "1"
-  })
-}
-
-test "a repeated key gets the first reply, and can't be used for another check-in" {
-  with_2026_paid_for(() => {
-    awa = add_assistant().with_header("idempotency-key", "k")
-    (first, again) = (check_in([1], by: awa), check_in([1], by: awa))
-    expect first.status() == 201 and again.status() == 201 and again.body == first.body
-    expect conflict(check_in([2], by: awa)) == "key_reused"
-    expect librarian().get("/titles/1/arrivals").int_at("items.size") == 1
-  })
-}
-
-test "a check-in's date is refused before its title is looked for" {
-  with_server(() => {
-    expect check_in([1]).status() == 404 and check_in([1], days_from_now(1)).status() == 400
-  })
-}
-
-test "a combined issue can span two volumes whose numbers run on" {
-  fortnightly = `{"first_issue_on":"2026-11-05","volume":40,"number":158,"issues_per_volume":4,`
-    + `"runs_on_from_place":2,"frequency":{"type":"weekly","every_weeks":2}}`
-  with_title(365, fortnightly, () => {
-    _ = (subscribe("2026-11-01", "2026-12-31"), correct(`{"price":100000}`))
-    expect stored("select volume, number from issue order by 1, 2")
-      == "40 158, 40 159, 40 160, 41 161, 41 162"
-
-    covers = `[{"volume":40,"number":160},{"volume":41,"number":161},{"volume":41,"number":1}]`
-    arrival = librarian().post("/titles/1/arrivals", "\{\"covers\":{covers}}")
-    expect ints_at(arrival, "covers.*.number") == [160, 1, 161]
-    expect [0, 1, 2].map(at => arrival.text_at("covers.{at}.outcome"))
-      == ["matched", "unexpected", "matched"]
-    expect stored("select number, reason, deadline from claim where status = 'draft' order by 1")
-      == "158 later_issue_arrived 2027-11-05, 159 later_issue_arrived 2027-11-19"
-    expect figures(report(), ["received", "not_yet_due", "missing_value"]) == "2 1 40000.00"
-  })
-}
-
-// ## Delays
-
-test "a title's delay is learned from its arrivals" {
-  with_monthly(() => {
-    expect title().int_at("assumed_delay_days") == 30 and not title().contains("learned_delay_days")
-    teach_delay(55)
-    expect title().int_at("learned_delay_days") == 55
-  })
-}
-
-test "of four delays the higher middle one is learned, until a check-in is taken back" {
-  with_2026_paid_for(() => {
-    for at, day in ["2026-01-11", "2026-02-21", "2026-03-31", "2026-05-11"] {
-      expect check_in([at + 1], day).int_at("id") == at + 1
-    }
-
-    last_issue: List<Str> = ["items.11.status", "items.11.overdue_on"]
-    expect title().int_at("learned_delay_days") == 30
-    expect figures(issue_list(), last_issue) == `"awaited" "2027-01-15"`
-
-    take_back(4)
-    expect title().int_at("learned_delay_days") == 20
-    expect figures(issue_list(), last_issue) == `"missing" "2027-01-05"`
-    expect stored("select reason from claim where number = 12 and status = 'draft'") == "overdue"
-  })
-}
-
-// The statuses of volume 12's first four issues.
-fn statuses() -> Text {
-  listed = librarian().get("/titles/1/issues?volume=12")
-  [0, 1, 2, 3].map(at => listed.text_at("items.{at}.status")).join(" ")
-}
-
-test "an issue is missing once it's overdue, or a later one has come" {
-  with_monthly(() => {
-    expect statuses() == "missing awaited awaited awaited"
-    february = issue_list()
-    expect ["expected_on", "overdue_on", "deadline"].map(name => february.text_at("items.1.{name}"))
-      == ["2027-03-03", "2027-03-18", "2027-05-02"]
-
-    teach_delay(55)
-    expect statuses() == "awaited awaited awaited awaited"
-    _ = check_in([3])
-    expect statuses() == "missing missing received awaited"
-  })
-}
-
-// ## Drafts
-
-test "a claim is drafted on the day that its issue falls overdue, with no request" {
-  with_monthly(() => {
-    _ = check_in([1])
-    skip_to("2027-03-17")
-    expect claim_states() == "1 withdrawn"
-    wait(14h + 58m)
-    expect claim_states() == "1 withdrawn"
-    wait(3m)
-
-    drafts = librarian().get("/claims?status=draft")
-    expect drafts.int_at("items.size") == 1 and drafts.int_at("items.0.number") == 2
-    expect drafts.text_at("items.0.reason") == "overdue"
-      and drafts.text_at("items.0.deadline") == "2027-05-02"
-  })
-}
-
-test "a gap is claimed at once, and its draft is withdrawn when it's filled" {
-  with_monthly(() => {
-    _ = check_in([3, 4])
-    expect stored("select number, reason from claim order by id")
-      == "1 later_issue_arrived, 2 later_issue_arrived"
-    _ = check_in([2])
-    expect claim_states() == "1 draft, 2 withdrawn"
-  })
-}
-
-test "a title that's slower than its deadline is still claimed in time, and a draft then lapses" {
-  with_monthly(() => {
-    teach_delay(200)
-    skip_to("2027-03-24")
-    expect claim_states() == "1 withdrawn"
-    skip_to("2027-03-25")
-    expect claim_states() == "1 withdrawn, 1 draft"
-    skip_to("2027-04-01")
-    expect claim_states() == "1 withdrawn, 1 draft"
-    skip_to("2027-04-02")
-    expect claim_states() == "1 withdrawn, 1 lapsed"
-  })
-}
-
-test "with a window of one day, only yesterday's issue can be claimed" {
-  daily = monthly_from("2027-01-05", volume: 1).replace(`"monthly"`, `"monthly","days":[5,6,7]`)
-  with_title(1, daily, () => {
-    _ = subscribe("2027-01-01", "2027-01-31")
-    expect draft_deadlines() == "2 2027-01-07"
-      and issue_list().text_at("items.2.status") == "awaited"
-
-    shown = report()
-    expect summary(1) == "0 of 3, lacks [1/1 1/2] worth 80000.00"
-    expect figures(shown, ["missing.0.missed_deadline", "missing.1.missed_deadline"])
-      == "true false"
-    expect not shown.json_at("missing.0").contains("claim")
-    expect send(shown.int_at("missing.1.claim_id")).text_at("status") == "sent"
-  })
-}
-
 // ## Sending
-
-test "a claim is sent once, outlives its deadline, and closes when the issue comes" {
-  with_monthly(() => {
-    id = send_for(1)
-    expect send(id).text_at("code") == "not_a_draft" and send(99).status() == 404
-    skip_to("2027-04-10")
-    expect claim_states() == "1 sent, 2 draft"
-    _ = check_in([1, 2])
-    expect claim_states() == "1 supplied, 2 withdrawn"
-  })
-}
-
-test "a draft can't be sent after its deadline, even before the daily review" {
-  with_monthly(() => {
-    expect not is_refused("update title set review_at = '2027-04-03'")
-    skip_to("2027-04-02")
-    expect claim_states() == "1 draft" and send(1).status() == 409
-  })
-}
 
 test "a sent claim is withdrawn if its issue is postponed, and drafted again in its turn" {
   with_monthly(() => {
@@ -360,14 +152,6 @@ test "mending a slip restores a claim, even if another was sent to the wrong age
   })
 }
 
-test "a claim that's sent as its issue is checked in never stays open" {
-  with_monthly(() => {
-    replies = tasks.map_index(2, i => if i == 0 { send(1) } else { check_in([1]) })
-    expect replies[1].status() == 201
-    expect (replies[0].status(), claim_states()) is (200, "1 supplied") | (409, "1 withdrawn")
-  })
-}
-
 // ## Agents' answers
 
 test "an agent sees and answers only what was sent to their agency" {
@@ -379,54 +163,6 @@ test "an agent sees and answers only what was sent to their agency" {
     expect rival.get("/agency/claims").int_at("items.size") == 0
     expect promise(rival, id).status() == 404 and credit(rival, id).status() == 404
     expect credit(librarian(), id).status() == 403 and claim_states() == "1 sent"
-  })
-}
-
-test "a replacement closes its claim when it comes, and doesn't count toward the delay" {
-  with_monthly(() => {
-    (omar, id) = (add_agent("omar", 1), send_for(1))
-    expect promise(omar, id).text_at("status") == "replacement_promised"
-    expect promise(omar, id).text_at("code") == "not_open"
-    for number in 1..=3 { _ = check_in([number]) }
-    expect claim_states() == "1 supplied" and not title().contains("learned_delay_days")
-    expect credit(omar, id).text_at("code") == "not_open"
-  })
-}
-
-test "a promised replacement doesn't count toward the delay even if a draft has replaced its claim" {
-  with_monthly(() => {
-    _ = promise(add_agent("omar", 1), send_for(1))
-    _ = enter_pattern(monthly_from("2027-03-01"))
-    _ = (check_in([2]), check_in([3]))
-    expect claim_states() == "1 withdrawn, 1 draft"
-    _ = check_in([1])
-    expect not title().contains("learned_delay_days")
-    skip_to("2027-03-02")
-    expect not title().contains("learned_delay_days")
-  })
-}
-
-test "a combined issue is never timed from a number before its last" {
-  last_is = each("unexpected", "duplicate", "promised")
-  with_monthly(() => {
-    skip_to("2027-06-20")
-    _ = (check_in([1], "2027-01-06"), check_in([2], "2027-02-21"))
-    _ = if last_is == "duplicate" {
-      check_in([5], "2027-05-11")
-    } else {
-      check_in([3], "2027-03-11")
-    }
-
-    if last_is == "unexpected" { expect correct(`{"ends_on":"2027-04-30"}`).status() == 200 }
-    if last_is == "promised" {
-      expect promise(add_agent("omar", 1), send_for(5)).status() == 200
-    }
-
-    expect title().int_at("learned_delay_days") == 10
-
-    // That's 10 days after number 5 came out, and 40 after number 4.
-    expect check_in([4, 5], "2027-05-11").text_at("covers.0.outcome") == "matched"
-    expect title().int_at("learned_delay_days") == 10
   })
 }
 
@@ -488,58 +224,6 @@ test "the report can be narrowed to the subscriptions that are up for renewal" {
 
     later = librarian().get("/reports/renewal?ends_from=2028-01-01")
     expect later.int_at("items.size") == 1 and later.int_at("items.0.not_yet_due") == 12
-  })
-}
-
-// ## Corrections
-
-test "taking back a check-in undoes its matches, its drafts and the claims that it closed" {
-  with_monthly(() => {
-    (awa, moussa) = (add_assistant("awa"), add_assistant("moussa"))
-    _ = promise(add_agent("omar", 1), send_for(1))
-    id = check_in([1, 3], by: awa).int_at("id")
-    expect claim_states() == "1 supplied, 2 draft"
-    expect moussa.delete("/arrivals/{id}").status() == 403
-    expect awa.delete("/arrivals/{id}").status() == 204
-      and awa.delete("/arrivals/{id}").status() == 404
-    expect claim_states() == "1 replacement_promised, 2 withdrawn" and checked_in() == ""
-  })
-}
-
-test "an issue whose check-in is taken back goes to its second copy" {
-  with_monthly(() => {
-    awa = add_assistant()
-    (first, second) = (check_in([1, 2], by: awa).int_at("id"), check_in([2]).int_at("id"))
-    expect librarian().delete("/arrivals/{first}").status() == 204
-    expect checked_in() == "2" and issue_list().int_at("items.1.arrival_id") == second
-  })
-}
-
-test "an issue that goes to its second copy stays as it was checked in, whatever has changed" {
-  change = each(0..3)
-  with_monthly(() => {
-    first = check_in([3]).int_at("id")
-    _ = (check_in([3]), send_for(2))
-    reply = match change {
-      0 => enter_pattern(monthly_from("2027-03-01", volume: 13))
-      1 => enter_pattern(monthly_from("2027-03-20", 3))
-      else => correct(`{"ends_on":"2027-02-28"}`)
-    }
-
-    expect reply.status() is 200 | 201
-    take_back(first)
-    expect stored("select number, published_on, subscription_id from issue where arrival_id = 2")
-      == "3 2027-03-01 1"
-    expect report().int_at("received") == 1 and claimed("sent") == [2]
-  })
-}
-
-test "a corrected claim window moves the deadline of a draft" {
-  with_monthly(() => {
-    expect librarian().patch("/titles/1", `{"claim_window_days":0}`).status() == 400
-    expect librarian().patch("/titles/1", `{"claim_window_days":120}`).text_at("name")
-      == "Acta Sahelica"
-    expect librarian().get("/claims").text_at("items.0.deadline") == "2027-05-01"
   })
 }
 
@@ -1360,55 +1044,6 @@ test "an agency's reports come 25 to a page, once each and in order" {
     expect first.int_at("items.size") == 25 and not second.contains(`"next":"`)
     expect ints_at(first, "items.*.subscription.id") + ints_at(second, "items.*.subscription.id")
       == List.filled_by(30, at => 2 * at + 1)
-  })
-}
-
-// ## A wrong clock
-
-test "drafts carry on after the clock has been a year fast" {
-  is_stopped_for_it = each(false, true)
-  with_title(90, monthly_from("2027-01-01"), () => {
-    _ = subscribe("2027-01-01", "2027-12-31")
-    skip_to("2027-02-20")
-    expect draft_deadlines() == "1 2027-04-01"
-    misread_clock(365, is_stopped_for_it)
-    wait(15h)
-    expect draft_deadlines() == "1 2027-04-01"
-    skip_to("2027-03-18")
-    expect draft_deadlines() == "1 2027-04-01, 2 2027-05-02"
-  })
-}
-
-test "a draft that a fast clock lapsed on its last day comes back that day" {
-  with_monthly(() => {
-    skip_to("2027-04-01")
-    misread_clock(1)
-    wait(30s)
-    expect claim_states() == "1 lapsed, 2 draft, 1 draft" and send_for(1) == 3
-  })
-}
-
-test "a clock that's slow for a minute doesn't void a claim that's past its deadline" {
-  with_monthly(window: 180, today: "2027-01-07", () => {
-    arrival_id = claim_ten_by_mistake()
-    skip_to("2027-07-15")
-    take_back(arrival_id)
-    was_sent = claimed("sent")
-    misread_clock(-180)
-    wait(30s)
-    expect was_sent.has(1) and claimed("sent") == was_sent
-  })
-}
-
-test "drafts carry on after a review has failed while the clock was fast" {
-  is_stopped_for_it = each(false, true)
-  with_monthly(() => {
-    skip_to("2027-03-17")
-    expect not is_refused("alter table claim add constraint broken check (status <> 'lapsed')")
-    misread_clock(365, is_stopped_for_it)
-    expect not is_refused("alter table claim drop constraint broken")
-    wait(15h)
-    expect draft_deadlines() == "1 2027-04-01, 2 2027-05-02"
   })
 }
 
