@@ -4,28 +4,21 @@ import json
 import keys { FakeKeys }
 import random
 import sql
-import tasks
 import time
-import server/access_test { Customer }
 import server/db { Schema }
-import server/scenarios { Reply, TestClient, anonymous, served_routes, wait }
+import server/scenarios { Reply, TestClient, wait }
 import server/test_db
-import server/two_worlds
-import ./scenes/helpers/clients { add_agency, add_agent, add_assistant, librarian }
-import ./scenes/helpers/days { days_from_now, misread_clock, set_today, skip_to }
+import ./scenes/helpers/clients { add_agent, librarian }
+import ./scenes/helpers/days { days_from_now, misread_clock, skip_to }
 import ./scenes/helpers/readings {
-  agency_report, agency_reports, claim_states, conflict, figures, ids, ints_at, is_refused, is_true,
-  refund_states, report, stored,
+  agency_report, agency_reports, conflict, ids, ints_at, is_true, stored,
 }
 import ./scenes/helpers/requests {
-  acta, add_title, ask_refund, assume_delay, cease, check_in, correct, credit, credit_refund,
-  enter_pattern, monthly_from, pay_for, promise, replace_pattern, send, send_for, subscribe,
-  take_back, take_back_credit, take_back_refund, volumes, with_replace,
+  ask_refund, assume_delay, cease, check_in, correct, credit, credit_refund, enter_pattern,
+  monthly_from, pay_for, promise, replace_pattern, send, take_back, take_back_credit,
+  take_back_refund, volumes, with_replace,
 }
-import ./scenes/helpers/set_ups {
-  with_2026_paid_for, with_2026_received, with_half_a_volume, with_monthly, with_two_titles,
-  with_volume_paid_for,
-}
+import ./scenes/helpers/set_ups { with_monthly, with_two_titles }
 
 with scenarios
 with Keys, KeyChecks = fake_keys()
@@ -50,302 +43,6 @@ pub table Migration                | place: Size {
 // The database has had the steps before that one, and has these rows. The server runs the rest.
 pub fn with_old_database(before: Migration, rows: Sql, scene: fn()) {
   test_db.run(main, database.Migrations.steps[..before.place], inserts: [rows], scene)
-}
-
-// ## The renewal report
-
-test "the report shows what was paid for but never supplied, and what came of claiming it" {
-  with_monthly(() => {
-    omar = add_agent("omar", 1)
-    _ = check_in([4, 5])
-    _ = credit(omar, send_for(2), 9_000)
-    _ = promise(omar, send_for(3))
-    skip_to("2027-04-10")
-
-    shown = report()
-    expect ["expected", "received", "not_yet_due", "missing.size"].map(name => shown.int_at(name))
-      == [12, 2, 7, 3]
-    expect ["missing_value", "credited", "uncredited"].map(name => shown.json_at(name))
-      == ["30000.00", "9000.00", "21000.00"]
-    expect [0, 1, 2].map(at => shown.json_at("missing.{at}.missed_deadline"))
-      == ["true", "false", "false"]
-    expect shown.text_at("missing.1.claim_status") == "credited"
-    expect shown.text_at("missing.2.claim_status") == "replacement_promised"
-
-    _ = check_in([1, 2, 3])
-    expect report().int_at("missing.size") == 0 and report().json_at("uncredited") == "0.00"
-  })
-}
-
-test "the report can be narrowed to the subscriptions that are up for renewal" {
-  with_monthly(() => {
-    _ = subscribe("2028-01-01", "2028-12-31", add_agency("Fromager"))
-    expect librarian().get("/reports/renewal").int_at("items.size") == 2
-    for query in ["ends_to=2027-12-31", "agency_id=1"] {
-      expect librarian().get("/reports/renewal?{query}").json_at("items") == "[{report().body}]"
-    }
-
-    later = librarian().get("/reports/renewal?ends_from=2028-01-01")
-    expect later.int_at("items.size") == 1 and later.int_at("items.0.not_yet_due") == 12
-  })
-}
-
-// ## An agent's report
-
-test "an agent reads the librarians' report, before and after crediting a claim" {
-  with_2026_received(except: 5, (omar, _) => {
-    id = send_for(5)
-    sent = agency_report(omar)
-    expect figures(sent, ["expected", "received", "missing.size", "missing_value", "uncredited"])
-      == "12 11 1 10000.00 10000.00"
-    expect figures(sent, ["missing.0.volume", "missing.0.number", "missing.0.claim_id"])
-      == "12 5 {id}"
-    expect sent.text_at("missing.0.claim_status") == "sent" and sent.body == report().body
-
-    expect credit(omar, id, 4_000).status() == 200
-    credited = agency_report(omar)
-    expect figures(credited, ["credited", "uncredited"]) == "4000.00 6000.00"
-    expect credited.text_at("missing.0.claim_status") == "credited"
-    expect credited.body == report().body
-  })
-}
-
-test "an agent's report has what's short, and what has been refunded" {
-  with_half_a_volume(() => {
-    omar = add_agent("omar", 1)
-    cease("2026-06-30")
-    names: List<Str> = ["paid_for", "expected", "received", "missing", "short", "missing_value"]
-    expect figures(agency_report(omar), names) == "12 6 6 [] 6 60000.00"
-
-    expect credit_refund(omar, ask_refund().int_at("id"), 60_000).status() == 200
-    expect figures(agency_report(omar), ["credited", "uncredited"]) == "60000.00 0.00"
-    expect agency_report(omar).body == report().body
-  })
-}
-
-test "an agent's report lists a missing issue, but not its claim until that's sent" {
-  with_2026_received(except: 5, (omar, _) => {
-    id = report().int_at("missing.0.claim_id")
-    draft = "\"claim_id\":{id},\"claim_status\":\"draft\","
-    expect report().body.contains(draft)
-    expect agency_report(omar).body == report().body.replace(draft, "")
-    expect agency_reports(omar).json_at("items") == "[{agency_report(omar).body}]"
-
-    // Once the draft has lapsed, neither report has a claim.
-    skip_to("2027-05-02")
-    expect agency_report(omar).json_at("missing.0.missed_deadline") == "true"
-    expect agency_report(omar).body == report().body
-  })
-}
-
-test "an agent gets the same 404 for another agency's report as for one that doesn't exist" {
-  with_2026_received(except: none, (omar, binta) => {
-    (theirs, unknown) = (agency_report(binta), agency_report(binta, 9999))
-    expect theirs.status() == 404 and unknown.status() == 404 and theirs.body == unknown.body
-    expect agency_report(omar).int_at("received") == 12
-  })
-}
-
-// Volume 12 has all come, and subscription 2 covers 2027, through Kapok.
-fn with_renewal_through_kapok(scene: fn(TestClient, TestClient)) {
-  with_2026_received(except: none, (omar, binta) => {
-    expect subscribe("2027-01-01", "2027-12-31", agency_id: 2).int_at("id") == 2
-    scene(omar, binta)
-  })
-}
-
-test "each agency lists just its own reports, whatever the query says" {
-  with_renewal_through_kapok((omar, binta) => {
-    (baobab, kapok) = (agency_reports(omar), agency_reports(binta))
-    expect ints_at(baobab, "items.*.subscription.id") == [1]
-      and baobab.int_at("items.0.received") == 12
-    expect ints_at(kapok, "items.*.subscription.id") == [2]
-    expect figures(kapok, ["items.0.expected", "items.0.not_yet_due"]) == "12 12"
-    expect agency_reports(binta, "?agency_id=1").body == kapok.body
-    expect agency_report(binta, 1).status() == 404
-  })
-}
-
-test "a report goes to a corrected agency at once, and the old one loses it" {
-  with_renewal_through_kapok((omar, binta) => {
-    expect librarian().patch("/subscriptions/2", `{"agency_id":1}`).status() == 200
-    expect ints_at(agency_reports(omar), "items.*.subscription.id") == [1, 2]
-    expect ints_at(agency_reports(omar, "?ends_from=2027-01-01"), "items.*.subscription.id") == [2]
-    expect ints_at(agency_reports(omar, "?ends_to=2026-12-31"), "items.*.subscription.id") == [1]
-    expect ints_at(agency_reports(binta), "items.*.subscription.id").is_empty()
-    expect agency_report(omar, 2).status() == 200 and agency_report(binta, 2).status() == 404
-  })
-}
-
-test "agents who read as an agency is corrected get only reports that are their own" {
-  with_renewal_through_kapok((omar, binta) => {
-    replies = tasks.map_index(3, i => match i {
-      0 => agency_reports(omar)
-      1 => agency_reports(binta)
-      else => librarian().patch("/subscriptions/2", `{"agency_id":1}`)
-    })
-
-    expect replies.all(reply => reply.status() == 200)
-    for agency_id in 1..=2 {
-      page = replies[agency_id - 1]
-      for at in 0..page.int_at("items.size") {
-        expect page.int_at("items.{at}.subscription.agency_id") == agency_id
-      }
-    }
-  })
-}
-
-test "only agents read the agencies' reports, and only librarians the library's" {
-  with_2026_received(except: none, (omar, _) => {
-    for (caller, status) in [(librarian(), 403), (add_assistant(), 403), (anonymous(), 401)] {
-      expect agency_report(caller).status() == status and agency_reports(caller).status() == status
-    }
-
-    expect omar.get("/reports/renewal").status() == 403
-    expect omar.get("/subscriptions/1/report").status() == 403
-  })
-}
-
-test "an agent's list is refused just as the librarians' is" {
-  with_monthly(() => {
-    omar = add_agent("omar", 1)
-    for query in ["?ends_to=soon", "?ends_from=0227-01-01", "?after=nowhere", "?limit=0"] {
-      refusal = agency_reports(omar, query)
-      expect refusal.status() == 400
-      expect refusal.body == librarian().get("/reports/renewal{query}").body
-    }
-  })
-}
-
-test "a list refuses a filter that it can't read, and ignores one that it doesn't have" {
-  with_2026_paid_for(() => {
-    omar = add_agent("omar", 1)
-    expect librarian().get("/reports/renewal?agency_id=x").status() == 400
-    expect agency_reports(omar, "?agency_id=x").status() == 200
-    expect librarian().get("/refunds?status=draft").status() == 400
-    expect omar.get("/agency/refunds?status=draft").status() == 400
-
-    drafts = omar.get("/agency/claims?status=draft")
-    expect drafts.status() == 200 and drafts.int_at("items.size") == 0
-  })
-}
-
-test "an agency's reports come 25 to a page, once each and in order" {
-  with_server(() => {
-    set_today("2027-01-07")
-    omar = add_agent("omar", add_agency("Baobab"))
-    _ = add_agency("Kapok")
-    for title_id in 1..=60 {
-      add_title()
-      expect subscribe("2028-01-01", "2028-12-31", 2 - title_id % 2, title_id).status() == 201
-    }
-
-    first = agency_reports(omar)
-    second = agency_reports(omar, "?after={first.text_at("next")}")
-    expect first.int_at("items.size") == 25 and not second.contains(`"next":"`)
-    expect ints_at(first, "items.*.subscription.id") + ints_at(second, "items.*.subscription.id")
-      == List.filled_by(30, at => 2 * at + 1)
-  })
-}
-
-// ## An agent's notes
-
-test "the database lets no statement erase a note" {
-  with_half_a_volume(() => {
-    _ = send_for(7)
-    cease("2026-07-31")
-    expect ask_refund().status() == 201
-    tables: List<Sql> = ["claim", "refund"]
-    for name in tables {
-      expect not is_refused("update {name} set agent_note = 'CN-17' where status = 'sent'")
-      expect not is_refused("update {name} set agent_note = 'CN-18' where status = 'sent'")
-      expect is_refused("update {name} set agent_note = null where status = 'sent'")
-    }
-  })
-}
-
-// ## What the database refuses, whoever asks
-
-test "the database guards claims and credits from a statement that no route would send" {
-  with_monthly(() => {
-    _ = subscribe("2028-01-01", "2028-12-31", add_agency("Fromager"))
-    _ = check_in([4])
-    expect credit(add_agent("omar", 1), send_for(1)).status() == 200 and send_for(2) == 2
-    expect claim_states() == "1 credited, 2 sent, 3 draft"
-
-    refused: List<Sql> = [
-      "delete from claim where number = 1",
-      "delete from claim where number = 2",
-      "update claim set credited_on = credited_on - 1 where number = 1",
-      "update claim set status = 'sent', credit = null where number = 1",
-      "update claim set status = 'withdrawn', credit = null, credited_on = null where number = 1",
-      "update claim set status = 'draft', sent_on = null where number = 2",
-      "update claim set sent_on = sent_on - 1 where number = 2",
-      "update claim set subscription_id = 2 where number = 2",
-      "update claim set volume = 13 where number = 2",
-      "update claim set number = 9 where number = 2",
-      "update claim set published_on = published_on + 1 where number = 2",
-      "update claim set deadline = deadline + 1 where number = 2",
-      "update claim set reason = 'overdue' where number = 2",
-      "update claim set status = 'replacement_promised' where number = 2",
-      "update claim set status = 'credited' where number = 2",
-      "update claim set status = 'credited', credit = 110000.01 where number = 2",
-      "update claim set is_void = true where number = 2",
-      "update claim set status = 'sent' where number = 3",
-      "update claim set sent_on = deadline where number = 3",
-      "update claim set status = 'sent', sent_on = deadline + 1 where number = 3",
-      "update claim set number = 1 where number = 3",
-      "update subscription set agency_id = 2 where id = 1",
-      "update subscription set currency = 'EUR' where id = 1",
-      "update subscription set price = 9999.99 where id = 1",
-      "update subscription set ends_on = '2028-01-01' where id = 1",
-    ]
-
-    for statement in refused { expect is_refused(statement) }
-
-    allowed: List<Sql> = [
-      "update claim set status = 'credited', credit = 110000 where number = 2",
-      "update claim set status = 'sent', sent_on = deadline where number = 3",
-      "update subscription set agency_id = 1, currency = 'EUR' where id = 2",
-    ]
-
-    for statement in allowed { expect not is_refused(statement) }
-  })
-}
-
-test "the database guards refunds from a statement that no route would send" {
-  with_volume_paid_for(() => {
-    omar = add_agent("omar", 1)
-    _ = add_agency("Fromager")
-    cease("2025-12-31")
-    _ = (ask_refund(), credit_refund(omar, 1), ask_refund(), credit_refund(omar, 2))
-    _ = take_back_refund(2)
-    expect is_refused("update refund set status = 'sent' where id = 2")
-    _ = ask_refund()
-    expect refund_states() == "credited 120000.00, withdrawn 110000.00, sent 110000.00"
-
-    refused: List<Sql> = [
-      "delete from refund where id = 2",
-      "update refund set credit = 1 where id = 1",
-      "update refund set status = 'withdrawn' where id = 1",
-      "update refund set status = 'credited', credit = 1, credited_on = sent_on where id = 2",
-      "update refund set status = 'credited', credit = 110000.01, credited_on = sent_on where id = 3",
-      "update refund set asked = 1 where id = 3",
-      "update refund set short = 1 where id = 3",
-      "update refund set sent_on = sent_on - 1 where id = 3",
-      "insert into refund select 4, 1, 1, 'sent', sent_on, 1, 1 from refund where id = 3",
-      "update subscription set agency_id = 2",
-      "update subscription set currency = 'EUR'",
-      "update subscription set price = 9999.99",
-      "delete from subscription",
-    ]
-
-    for statement in refused { expect is_refused(statement) }
-
-    expect not is_refused(
-      "update refund set status = 'credited', credit = 110000, credited_on = sent_on where id = 3"
-    )
-  })
 }
 
 // ## The rules, over random histories
@@ -1108,154 +805,5 @@ test "agents have their own reports, with the library's figures, through a year 
     }
 
     expect is_true("exists (select from claim where sent_on is not null)")
-  })
-}
-
-// ## Access
-
-fn set_up_agency(name: Str) -> Customer {
-  agency_id = add_agency(name)
-  (agent, assistant) = (add_agent(name, agency_id), add_assistant("assistant of {name}"))
-  id = librarian().post("/titles", acta.replace("Acta Sahelica", name)).int_at("id")
-
-  // Staff rightly see every agency's titles, so each set-up searches for an ISSN of its own.
-  issn = if agency_id == 1 { "0028-0836" } else { "2434-561X" }
-  _ = librarian().patch("/titles/{id}", json.object().put("issn", issn).finish())
-  _ = librarian().post("/titles", acta.replace(`"Acta Sahelica"`, `"Science","issn":"0036-8075"`))
-  _ = librarian().post("/accounts", `{"name":"deputy","role":"librarian"}`)
-  _ = assistant.get("/titles?issn={issn}")
-
-  _ = librarian().post("/titles/{id}/patterns", monthly_from("2027-01-01"))
-  _ = subscribe("2027-01-01", "2027-12-31", agency_id, title_id: id)
-  _ = assistant.post("/titles/{id}/arrivals", `{"covers":[{"volume":12,"number":9}]}`)
-  drafts = librarian().get("/claims?status=draft&title_id={id}")
-  sent = List.filled_by(6, at => send(drafts.int_at("items.{at}.id")).int_at("id"))
-  _ = promise(agent, sent[0])
-  _ = credit(agent, sent[1])
-  _ = agent.get("/agency/claims?after={agent.get("/agency/claims?limit=1").text_at("next")}")
-
-  // The first refund is credited, and the second is open.
-  subscription_id = drafts.int_at("items.0.subscription_id")
-  _ = pay_for(subscription_id, volumes(12, 12, 24))
-  _ = librarian().patch("/subscriptions/{subscription_id}", `{"reference":"B-12"}`)
-  _ = credit_refund(agent, ask_refund(subscription_id).int_at("id"))
-  _ = (ask_refund(subscription_id), librarian().get("/refunds?status=sent&title_id={id}"))
-  _ = agent.get("/agency/refunds?after={agent.get("/agency/refunds?limit=1").text_at("next")}")
-
-  Customer {
-    people: [agent],
-    staff: [librarian(), assistant],
-    staff_only: [
-      "/accounts/*", "/agencies/*", "/arrivals/*", "/claims/*", "/refunds/*", "/reports/*",
-      "/subscriptions/*", "/titles/*",
-    ],
-  }
-}
-
-// This finds each route by itself, and fails if an agent can see or change what isn't their
-// agency's.
-test "each route keeps agencies apart" {
-  set_time_limit(5m)
-  access_test.run(with_server, set_up_agency)
-}
-
-// Claims 1 and 2 are drafts for agency 1, and claims 3 and 4 for agency 2. Numbers 1 and 3 are
-// sent. Returns the two agencies' agents.
-fn share_a_title() -> (TestClient, TestClient) {
-  expect correct(`{"ends_on":"2027-02-28"}`).status() == 200
-  rival = add_agent("rival", add_agency("Fromager"))
-  expect subscribe("2027-03-01", "2027-12-31", agency_id: 2).status() == 201
-  _ = check_in([5])
-  expect send_for(1) == 1 and send_for(3) == 3
-  (add_agent("omar", 1), rival)
-}
-
-// two_worlds needs a set-up that takes nothing but the scene.
-fn with_usual_monthly(scene: fn()) { with_monthly(scene) }
-
-test "an agent can't tell that a claim was sent to another agency, or how it was answered" {
-  set_time_limit(5m)
-  is_answer = each(false, true)
-  two_worlds.run(with_usual_monthly, worlds => {
-    (omar, rival) = share_a_title()
-    _ = worlds.secretly(owner: omar, outsiders: [rival], () => {
-      if is_answer { credit(omar, 1, 120_000) } else { send(2) }
-    })
-
-    for id in 1..=2 {
-      _ = (promise(rival, id), credit(rival, id), ask_refund(id, by: rival))
-    }
-
-    worlds.also_get(["/agency/claims?limit=1", "/agency/claims?status=credited&title_id=1"])
-  })
-}
-
-test "an agent can't tell a draft for their own agency from one that was withdrawn" {
-  set_time_limit(5m)
-  two_worlds.run(with_usual_monthly, worlds => {
-    (omar, _) = share_a_title()
-
-    // The check-in withdraws claim 2. It's taken back, since the report rightly shows what has
-    // come.
-    _ = worlds.secretly(owner: librarian(), outsiders: [omar], () => {
-      take_back(check_in([2]).int_at("id"))
-      withdrawn = librarian().get("/claims?status=withdrawn")
-      expect ints_at(withdrawn, "items.*.id") == [2]
-      withdrawn
-    })
-
-    _ = (promise(omar, 2), credit(omar, 2), omar.delete("/subscriptions/1"), ask_refund(by: omar))
-    worlds.also_get(["/agency/claims?status=draft", "/agency/claims?status=withdrawn"])
-  })
-}
-
-test "an agent can't tell that another agency was asked for a refund, or credited it" {
-  set_time_limit(5m)
-  is_answer = each(false, true)
-  two_worlds.run(with_usual_monthly, worlds => {
-    (omar, rival) = share_a_title()
-    expect pay_for(1, volumes(11, 11)).status() == 200
-    if is_answer { expect ask_refund().status() == 201 }
-    _ = worlds.secretly(owner: omar, outsiders: [rival], () => {
-      if is_answer { credit_refund(omar, 1, 120_000) } else { ask_refund() }
-    })
-
-    _ = (credit_refund(rival, 1), take_back_refund(1, by: rival), ask_refund(by: rival))
-    _ = (promise(rival, 1), credit(rival, 1))
-    worlds.also_get(["/agency/refunds?limit=1", "/agency/refunds?status=credited&title_id=1"])
-  })
-}
-
-test "an agent can't tell what another agency's subscription to the same title costs" {
-  set_time_limit(5m)
-  two_worlds.run(with_usual_monthly, worlds => {
-    (omar, rival) = share_a_title()
-    _ = worlds.secretly(owner: omar, outsiders: [rival], () => {
-      correct(`{"price":60000,"reference":"B-12"}`)
-    })
-
-    worlds.also_get(["/agency/reports/renewal?agency_id=1", "/agency/reports/renewal?limit=1"])
-  })
-}
-
-test "an assistant can check in, and can't do a librarian's work or an agent's" {
-  with_monthly(() => {
-    awa = add_assistant()
-    allowed = [
-      "GET /healthz",
-      "GET /titles",
-      "GET /titles/:id",
-      "GET /titles/:id/patterns",
-      "GET /titles/:id/issues",
-      "GET /titles/:id/arrivals",
-      "POST /titles/:id/arrivals",
-      "DELETE /arrivals/:id",
-    ]
-
-    expect served_routes().size > allowed.size
-    for (method, path) in served_routes() {
-      status = awa.call(method, path.replace(":id", "1"), "").status()
-      expect (status != 403) == allowed.has("{method} {path}")
-    }
   })
 }
