@@ -3,9 +3,10 @@ import keys { KeyChecks }
 import random
 import sql
 import server/scenarios { TestClient, wait }
-import /src/main { fake_keys, pick, with_old_database }
+import /src/main { fake_keys, with_old_database }
 import ./helpers/clients { add_agency, add_agent, librarian }
 import ./helpers/days { skip_to }
+import ./helpers/random_steps { pick }
 import ./helpers/readings { claim_states, claimed, ints_at, report, stored }
 import ./helpers/requests {
   assume_delay, check_in, correct, credit, enter_pattern, monthly_from, promise, redate,

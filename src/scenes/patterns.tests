@@ -3,9 +3,10 @@ import keys { KeyChecks }
 import random
 import tasks
 import server/scenarios
-import /src/main { fake_keys, pick, with_server }
+import /src/main { fake_keys, with_server }
 import ./helpers/clients { add_assistant, librarian }
 import ./helpers/days { days_from_now, skip_to }
+import ./helpers/random_steps { pick }
 import ./helpers/readings { balance, claimed, conflict, is_refused, issue_list, stored, summary }
 import ./helpers/requests {
   acta, check_in, enter_pattern, monthly_from, receive_months, replace_pattern, send_for, subscribe,

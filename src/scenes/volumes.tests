@@ -4,9 +4,10 @@ import random
 import sql
 import tasks
 import server/scenarios
-import /src/main { fake_keys, pick }
+import /src/main { fake_keys }
 import ./helpers/clients { add_agency, add_agent, librarian }
 import ./helpers/days { skip_to }
+import ./helpers/random_steps { pick }
 import ./helpers/readings {
   agency_report, claim_states, claimed, conflict, figures, is_refused, report, stored, summary,
 }
