@@ -120,7 +120,8 @@ pub fn turn_quarterly() {
 
 // ## Two titles
 
-// Agency 1 has subscriptions 1 and 4. The scene is given each agency's agent.
+// Two titles each have two subscriptions, through different agencies. Agency 1 has subscriptions 1
+// and 4. The scene is given each agency's agent.
 pub fn with_two_titles(scene: fn([TestClient])) {
   with_server(() => {
     agents = ["Baobab", "Fromager"].map(name => add_agent(name, add_agency(name)))
