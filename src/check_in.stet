@@ -13,6 +13,7 @@ import ./fields { Day, Note, Paging }
 import ./holdings
 import ./pattern { Numbering }
 import ./shelf { Reason, Shelf }
+import ./title_rows
 
 pub fn add_routes(edit router: http.Router<Text>) {
   router.query("GET /titles/:id/issues", list_issues)
@@ -149,7 +150,7 @@ fn check_in(staff: Staff, edit tx: Tx, id: Int, new: NewArrival) -> Created<Arri
     fail error.bad_request("received_on can't be in the future.")
   }
 
-  holdings.lock_title(records, edit tx, id)
+  title_rows.lock_title(records, edit tx, id)
   added = row.required(tx.execute_one<ArrivalRow>("""
     insert into {records.arrivals()} (title_id, received_on, note, checked_in_by)
     values ({id}, {received_on}, {new.note}, {staff.account_id})
@@ -163,7 +164,7 @@ fn check_in(staff: Staff, edit tx: Tx, id: Int, new: NewArrival) -> Created<Arri
 }
 
 fn list_arrivals(staff: Staff, edit tx: Tx, id: Int, paging: Paging) -> Page<ArrivalView> {
-  holdings.check_title(staff.records, edit tx, id)
+  title_rows.check_title(staff.records, edit tx, id)
   rows = staff.records.arrivals().where("title_id = {id}")
   page = tx.page<ArrivalRow>(rows, "id desc", paging.page())
   Page { items: with_outcomes(staff.records, edit tx, id, page.items), next: page.next }
@@ -175,7 +176,7 @@ data Origin is Row { id: Int, title_id: Int, checked_in_by: Int }
 // awaited again, under the title's current pattern.
 fn take_back(staff: Staff, edit tx: Tx, id: Int) {
   claim if succeeds {
-    last holdings.lock_title(_, _, locked) returned _
+    last title_rows.lock_title(_, _, locked) returned _
       and holdings.refresh(title_id: locked) returned _
   }
 
@@ -185,7 +186,7 @@ fn take_back(staff: Staff, edit tx: Tx, id: Int) {
   origin = error.found(tx.find<Origin>(records.arrivals(), id))
   if not staff.may_take_back(origin.checked_in_by) { fail error.forbidden() }
 
-  holdings.lock_title(records, edit tx, origin.title_id)
+  title_rows.lock_title(records, edit tx, origin.title_id)
   tx.execute("update {records.issues()} set arrival_id = null where arrival_id = {id}")
   tx.must_change("delete from {records.arrivals()} where id = {id}")
   holdings.refresh(records, edit tx, origin.title_id, fields.today())

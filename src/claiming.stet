@@ -9,6 +9,7 @@ import ./access { ClaimView, Librarian }
 import ./claims { Status }
 import ./fields { Paging }
 import ./holdings
+import ./title_rows
 
 pub fn add_routes(edit router: http.Router<Text>) {
   router.read("GET /claims", list_claims)
@@ -33,7 +34,7 @@ fn review_title(_: Text, edit tx: Tx, id: Str) {
 fn redraft_when_clock_goes_back() {
   records = access.records_for_job()
   loop {
-    for id in db.snapshot(tx => holdings.reviewed_ahead(records, edit tx, fields.today())) {
+    for id in db.snapshot(tx => title_rows.reviewed_ahead(records, edit tx, fields.today())) {
       db.transaction(tx => holdings.redraft(records, edit tx, id, fields.today()))
     }
 
@@ -62,7 +63,7 @@ fn send_claim(librarian: Librarian, edit tx: Tx, id: Int) -> ClaimView {
 
   (records, today) = (librarian.records, fields.today())
   title_id = error.found(tx.one<Int>("select title_id from {records.claims()} where id = {id}"))
-  holdings.lock_title(records, edit tx, title_id)
+  title_rows.lock_title(records, edit tx, title_id)
 
   // The daily review may not have run yet, and only a draft that survives today's may go out.
   holdings.refresh(records, edit tx, title_id, today)
@@ -83,7 +84,7 @@ fn send_claim(librarian: Librarian, edit tx: Tx, id: Int) -> ClaimView {
 // Takes back a mistaken credit. The claim is open again, unless the review then closes it.
 fn take_back_credit(librarian: Librarian, edit tx: Tx, id: Int) -> ClaimView {
   claim if succeeds {
-    last holdings.lock_title(_, _, locked) returned _
+    last title_rows.lock_title(_, _, locked) returned _
       and holdings.refresh(title_id: locked) returned _
   }
 
@@ -91,7 +92,7 @@ fn take_back_credit(librarian: Librarian, edit tx: Tx, id: Int) -> ClaimView {
 
   records = librarian.records
   title_id = error.found(tx.one<Int>("select title_id from {records.claims()} where id = {id}"))
-  holdings.lock_title(records, edit tx, title_id)
+  title_rows.lock_title(records, edit tx, title_id)
   current = error.found(tx.find<ClaimView>(records.claim_views(), id))
   if current.status != :credited {
     fail error.conflict("This claim has no credit to take back.", code: "not_credited")

@@ -15,11 +15,11 @@ import ./answers
 import ./check_in
 import ./claiming
 import ./database
+import ./holdings
 import ./refunding
 import ./reports
 import ./subscriptions
 import ./titles
-import ./holdings
 
 // Only these write to the database. Those that change a title's records claim to end by refreshing
 // it.

@@ -8,7 +8,10 @@ import server/verbs { Verbs }
 import ./access { Librarian, RefundView }
 import ./fields { Paging }
 import ./holdings
+import ./issue_rows
+import ./refund_rows
 import ./refunds { Payment, Status }
+import ./title_rows
 
 pub fn add_routes(edit router: http.Router<Text>) {
   router.read("GET /refunds", list_refunds)
@@ -36,7 +39,7 @@ fn list_refunds(librarian: Librarian, filter: Filter, paging: Paging) -> Page<Re
 // Asks the subscription's agency for all that's due.
 fn ask_for_refund(librarian: Librarian, edit tx: Tx, id: Int) -> Created<RefundView> {
   claim if succeeds {
-    last holdings.lock_title(_, _, locked) returned _
+    last title_rows.lock_title(_, _, locked) returned _
       and holdings.refresh(title_id: locked) returned _
   }
 
@@ -45,7 +48,7 @@ fn ask_for_refund(librarian: Librarian, edit tx: Tx, id: Int) -> Created<RefundV
   (records, today) = (librarian.records, fields.today())
   title_id =
     error.found(tx.one<Int>("select title_id from {records.subscriptions()} where id = {id}"))
-  holdings.lock_title(records, edit tx, title_id)
+  title_rows.lock_title(records, edit tx, title_id)
   open = tx.one<Int>("""
     select id from {records.refunds()} where subscription_id = {id} and status = {Status.sent}
     """)
@@ -55,9 +58,9 @@ fn ask_for_refund(librarian: Librarian, edit tx: Tx, id: Int) -> Created<RefundV
   }
 
   payment = row.required(
-    tx.one<Payment>("select * from {holdings.payments(records)} where subscription_id = {id}")
+    tx.one<Payment>("select * from {refund_rows.payments(records)} where subscription_id = {id}")
   )
-  issues = holdings.load_issues(records, edit tx, title_id)
+  issues = issue_rows.load_issues(records, edit tx, title_id)
   due = payment.due(issues)
   if due == 0 {
     fail error.conflict("Nothing is due on this subscription.", code: "nothing_to_refund")
@@ -76,7 +79,7 @@ fn ask_for_refund(librarian: Librarian, edit tx: Tx, id: Int) -> Created<RefundV
 // Takes back a mistaken credit. That withdraws its refund, and the money can be asked for again.
 fn take_back_credit(librarian: Librarian, edit tx: Tx, id: Int) -> RefundView {
   claim if succeeds {
-    last holdings.lock_title(_, _, locked) returned _
+    last title_rows.lock_title(_, _, locked) returned _
       and holdings.refresh(title_id: locked) returned _
   }
 
@@ -84,7 +87,7 @@ fn take_back_credit(librarian: Librarian, edit tx: Tx, id: Int) -> RefundView {
 
   records = librarian.records
   title_id = error.found(tx.one<Int>("select title_id from {records.refunds()} where id = {id}"))
-  holdings.lock_title(records, edit tx, title_id)
+  title_rows.lock_title(records, edit tx, title_id)
   if error.found(tx.find<RefundView>(records.refund_views(), id)).status != :credited {
     fail error.conflict("This refund has no credit to take back.", code: "not_credited")
   }

@@ -9,6 +9,7 @@ import server/owned
 import server/row
 import server/verbs { Verbs }
 import ./access { Agent, Librarian, Records, Subscriptions }
+import ./claim_rows
 import ./claims { Claim, Status }
 import ./fields { Amount, Day }
 import ./holdings
@@ -124,7 +125,7 @@ fn report_on(records: Records, edit tx: Tx, subscription: Subscription) -> Repor
     """))
 
   shelf = holdings.load_shelf(records, edit tx, title_id)
-  standing = holdings.standing_claims(records, edit tx, title_id)
+  standing = claim_rows.standing_claims(records, edit tx, title_id)
   counted = tally.tally(shelf, standing, id)
   volumes = subscription.pays_for?.value
   short = tally.short(volumes, shelf.issues)

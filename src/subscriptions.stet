@@ -13,6 +13,7 @@ import ./accounts
 import ./fields { Day, Money, Name, Paging }
 import ./holdings
 import ./issues { Volumes }
+import ./title_rows
 
 pub fn add_routes(edit router: http.Router<Text>) {
   router.change("POST /titles/:id/subscriptions", subscribe)
@@ -83,7 +84,7 @@ fn subscribe(librarian: Librarian, edit tx: Tx, id: Int, order: Order) -> Create
   claim after holdings.refresh returned _ { Db.write never called }
 
   records = librarian.records
-  holdings.lock_title(records, edit tx, id)
+  title_rows.lock_title(records, edit tx, id)
   check_order(records, edit tx, id, order, replacing: none)
   added = row.required(tx.execute_one<Subscription>("""
     insert into {records.subscriptions()}
@@ -101,7 +102,7 @@ data Editable is Row { id: Int, title_id: Int, order: Order }
 
 fn find_and_lock(records: Records, edit tx: Tx, id: Int) -> Editable {
   found = error.found(tx.find<Editable>(records.subscriptions(), id))
-  holdings.lock_title(records, edit tx, found.title_id)
+  title_rows.lock_title(records, edit tx, found.title_id)
   found
 }
 
@@ -122,7 +123,7 @@ fn correct_subscription(
   patch: http.Patch<Order>,
 ) -> Subscription {
   claim if succeeds {
-    last holdings.lock_title(_, _, locked) returned _
+    last title_rows.lock_title(_, _, locked) returned _
       and holdings.refresh(title_id: locked) returned _
   }
 
@@ -151,7 +152,7 @@ fn correct_subscription(
 // For one that was entered by mistake.
 fn remove_subscription(librarian: Librarian, edit tx: Tx, id: Int) {
   claim if succeeds {
-    last holdings.lock_title(_, _, locked) returned _
+    last title_rows.lock_title(_, _, locked) returned _
       and holdings.refresh(title_id: locked) returned _
   }
 
@@ -180,7 +181,7 @@ fn list_subscriptions(
   id: Int,
   paging: Paging,
 ) -> Page<Subscription> {
-  holdings.check_title(librarian.records, edit tx, id)
+  title_rows.check_title(librarian.records, edit tx, id)
   rows = librarian.records.subscriptions().where("title_id = {id}")
   tx.page<Subscription>(rows, "starts_on, id", paging.page())
 }

@@ -12,8 +12,10 @@ import server/verbs { Verbs }
 import ./access { Librarian, Staff, Titles }
 import ./fields { Day, Name, Paging }
 import ./holdings
+import ./issue_rows
 import ./pattern { Pattern }
 import ./shelf { ClaimWindow }
+import ./title_rows
 
 pub fn add_routes(edit router: http.Router<Text>) {
   router.change("POST /titles", add_title)
@@ -107,8 +109,8 @@ fn list_titles(staff: Staff, search: Search, paging: Paging) -> Page<Title> {
 data PatternList is Json { items: List<Pattern> }
 
 fn list_patterns(staff: Staff, edit tx: Tx, id: Int) -> PatternList {
-  holdings.check_title(staff.records, edit tx, id)
-  PatternList { items: holdings.patterns(staff.records, edit tx, id) }
+  title_rows.check_title(staff.records, edit tx, id)
+  PatternList { items: title_rows.patterns(staff.records, edit tx, id) }
 }
 
 data NewPattern is Json { details: format.Flat<Pattern>, replace: Bool = false }
@@ -124,9 +126,9 @@ fn enter_pattern(
   claim before pattern.amended(_, _, _, may_replace) { may_replace == new.replace }
 
   records = librarian.records
-  holdings.lock_title(records, edit tx, id)
-  current = holdings.patterns(records, edit tx, id)
-  held = holdings.checked_in(records, edit tx, id)
+  title_rows.lock_title(records, edit tx, id)
+  current = title_rows.patterns(records, edit tx, id)
+  held = issue_rows.checked_in(records, edit tx, id)
   amended = pattern.amended(
     current,
     new.details.value,
