@@ -74,7 +74,7 @@ fn list_issues(
   filter: IssueFilter,
   paging: Paging,
 ) -> Page<IssueView> {
-  shelf = holdings.load_shelf(staff.records, edit tx, id)
+  shelf = holdings.load_shelf(staff.records, edit tx, id, fields.today())
   var rows = staff.records.issues().where("title_id = {id}")
   if filter.subscription_id is some(wanted) { rows = rows.where("subscription_id = {wanted}") }
   if filter.volume is some(wanted) { rows = rows.where("volume = {wanted}") }

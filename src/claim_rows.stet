@@ -36,6 +36,15 @@ pub fn standing_claims(records: Records, edit tx: Tx, title_id: Int) -> Claims {
   Map.of(rows, row => (row.numbering, row.details))
 }
 
+// The issues for which a replacement was ever promised, even if that claim has since been
+// withdrawn.
+pub fn ever_promised(records: Records, edit tx: Tx, title_id: Int) -> Set<Numbering> {
+  Set.of(tx.all<Numbering>("""
+    select volume, number from {records.claims()}
+    where title_id = {title_id} and promised_on is not null
+    """))
+}
+
 data NewClaim is Row {
   title_id: Int,
   numbering: Numbering,
@@ -63,6 +72,7 @@ fn save_drafts(records: Records, edit tx: Tx, drafts: [Claim]) {
     """)
 }
 
+// Saves the review of the claims in `current`, and of no others, and adds all of its new drafts.
 pub fn save_review(
   records: Records,
   edit tx: Tx,

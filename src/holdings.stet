@@ -3,44 +3,19 @@ import time { Date }
 import server/db { Tx }
 import ./access { Records }
 import ./claim_rows
-import ./claims
+import ./claims { Histories, Status }
 import ./delay
-import ./fields
 import ./issue_rows
-import ./issues { Term }
+import ./issues
 import ./pattern { Numbering }
 import ./refund_rows
 import ./refunds
 import ./shelf { Shelf }
-import ./title_rows
+import ./title_rows { Settings }
 
-pub fn load_shelf(records: Records, edit tx: Tx, title_id: Int) -> Shelf {
-  timing = title_rows.load_timing(records, edit tx, title_id)
-  Shelf(issue_rows.load_issues(records, edit tx, title_id), timing, fields.today())
-}
-
-// Brings a title's drafts back to `today`, and books its next review. Sent claims are left alone,
-// since it may be now that the clock is wrong, and a void claim never returns.
-pub fn redraft(records: Records, edit tx: Tx, title_id: Int, today: Date) {
-  title_rows.lock_title(records, edit tx, title_id)
-  shelf = Shelf(
-    issue_rows.load_issues(records, edit tx, title_id),
-    title_rows.load_timing(records, edit tx, title_id),
-    today,
-  )
-  current = claim_rows.current_claims(records, edit tx, title_id)
-  drafted = current.filter((_, history) => history.any(each => each.status == :draft))
-  claim_rows.save_review(
-    records,
-    edit tx,
-    title_id,
-    drafted,
-    claims.review(current, shelf.issues, shelf),
-    today,
-  )
-  tx.must_change(
-    "update {records.titles()} set review_at = {title_rows.next_review(today)} where id = {title_id}"
-  )
+pub fn load_shelf(records: Records, edit tx: Tx, title_id: Int, today: Date) -> Shelf {
+  timing = title_rows.load_settings(records, edit tx, title_id).timing()
+  Shelf(issue_rows.load_issues(records, edit tx, title_id), timing, today)
 }
 
 // Brings a title's issues, delay, claims and refunds into line with its patterns, subscriptions and
@@ -102,42 +77,47 @@ pub fn refresh(records: Records, edit tx: Tx, title_id: Int, today: Date) {
       and claim_rows.save_review(title_id: title_id) returned _
   }
 
-  terms = tx.all<Term>("select * from {records.subscriptions()} where title_id = {title_id}")
+  settings = title_rows.load_settings(records, edit tx, title_id)
+  patterns = title_rows.patterns(records, edit tx, title_id)
+  terms = title_rows.terms(records, edit tx, title_id)
   current = claim_rows.current_claims(records, edit tx, title_id)
   before = issue_rows.load_issues(records, edit tx, title_id)
-  ceased_on = tx.one<Date>("""
-    select ceased_on from {records.titles()} where id = {title_id} and ceased_on is not null
-    """)
-
-  predicted = issues.expected(title_rows.patterns(records, edit tx, title_id), terms, ceased_on)
-  credited =
-    Set.of(current.filter((_, history) => history.any(each => each.status == :credited)).keys())
   arrivals = issue_rows.load_arrivals(records, edit tx, title_id)
+
+  predicted = issues.expected(patterns, terms, settings.ceased_on)
+  credited = Set.of(with_status(current, :credited).keys())
   after = issues.refiled(issues.reconciled(before, predicted, arrivals, credited), terms, credited)
   issue_rows.save_issues(records, edit tx, title_id, before, after)
+
   open = refund_rows.open_refunds(records, edit tx, title_id)
   refund_rows.withdraw_refunds(records, edit tx, refunds.asking_too_much(open, after))
 
-  // A promise counts even if its claim has since been withdrawn.
-  replaced = Set.of(tx.all<Numbering>("""
-    select volume, number from {records.claims()}
-    where title_id = {title_id} and promised_on is not null
-    """))
+  learned = delay.learn(arrivals, after, claim_rows.ever_promised(records, edit tx, title_id))
+  title_rows.save_delay_and_book_review(records, edit tx, title_id, learned, today)
 
-  tx.must_change("""
-    update {records.titles()}
-    set learned_delay_days = {delay.learn(arrivals, after, replaced)},
-      review_at = {title_rows.next_review(today)}
-    where id = {title_id}
-    """)
+  timing = Settings { ..settings, learned_delay_days: learned }.timing()
+  review = claims.review(current, before, Shelf(after, timing, today))
+  claim_rows.save_review(records, edit tx, title_id, current, review, today)
+}
 
-  shelf = Shelf(after, title_rows.load_timing(records, edit tx, title_id), today)
-  claim_rows.save_review(
-    records,
-    edit tx,
-    title_id,
-    current,
-    claims.review(current, before, shelf),
-    today,
-  )
+// Brings a title's drafts back to `today`, and books its next review. Sent claims are left alone,
+// since it may be now that the clock is wrong, and a void claim never returns.
+pub fn redraft(records: Records, edit tx: Tx, title_id: Int, today: Date) {
+  title_rows.lock_title(records, edit tx, title_id)
+  shelf = load_shelf(records, edit tx, title_id, today)
+
+  // The review needs every claim, so that an issue with a sent one gets no draft.
+  current = claim_rows.current_claims(records, edit tx, title_id)
+  review = claims.review(current, shelf.issues, shelf)
+
+  // It's safe to save only the issues that have drafts. No issue has moved since the last refresh,
+  // so their other claims stay withdrawn. And a sent claim only stops standing if its issue isn't
+  // missing, so no new draft can clash with one whose review is left unsaved.
+  claim_rows.save_review(records, edit tx, title_id, with_status(current, :draft), review, today)
+  title_rows.book_review(records, edit tx, title_id, today)
+}
+
+// The histories in which some claim has this status.
+fn with_status(histories: Histories, status: Status) -> Histories {
+  histories.filter((_, history) => history.any(each => each.status == status))
 }

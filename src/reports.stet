@@ -124,7 +124,7 @@ fn report_on(records: Records, edit tx: Tx, subscription: Subscription) -> Repor
       union all select credit from {records.refunds()} where subscription_id = {id}) credits
     """))
 
-  shelf = holdings.load_shelf(records, edit tx, title_id)
+  shelf = holdings.load_shelf(records, edit tx, title_id, fields.today())
   standing = claim_rows.standing_claims(records, edit tx, title_id)
   counted = tally.tally(shelf, standing, id)
   volumes = subscription.pays_for?.value

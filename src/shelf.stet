@@ -14,7 +14,7 @@ const days_to_send = 7
 // How many days after an issue's date its publisher still accepts a claim.
 pub type ClaimWindow = Int where 1 <= it <= 3650
 
-pub data Timing is Row { usual_delay_days: Size, claim_window_days: ClaimWindow }
+pub data Timing { usual_delay_days: Size, claim_window_days: ClaimWindow }
 
 // The age, in days, at which an issue is first overdue.
 pub fn Timing.overdue_age(self) -> Int {
