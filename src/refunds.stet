@@ -13,12 +13,14 @@ pub Status is Row
 // What a subscription paid, and how much of that has been credited on its refunds.
 pub data Payment is Row { price: Money, pays_for: json.AsText<Volumes>?, refunded: Money }
 
-pub fn Payment.short(self, issues: Issues) -> Size { tally.short(@pays_for?.value, issues) }
+pub fn Payment.short(self, issues: Issues) -> Size {
+  tally.difference(@pays_for?.value, issues).short
+}
 
 pub fn Payment.due(self, issues: Issues) -> Amount {
   // It's the short issues' share of the price, less what has been refunded.
   claim if @pays_for is some(volumes) {
-    result == max(tally.missing_value(@price, @short(issues), volumes.value.issues) - @refunded, 0)
+    result == max(tally.share_of(@price, @short(issues), volumes.value.issues) - @refunded, 0)
   }
 
   // Nothing is due by date or for a full volume, and never more than is left of the price.
@@ -26,7 +28,7 @@ pub fn Payment.due(self, issues: Issues) -> Amount {
   claim result >= 0 and (result == 0 or result + @refunded <= @price)
 
   volumes = @pays_for?.value else return 0
-  max(tally.missing_value(@price, @short(issues), volumes.issues) - @refunded, 0)
+  max(tally.share_of(@price, @short(issues), volumes.issues) - @refunded, 0)
 }
 
 pub data OpenRefund is Row { id: Int, asked: Money, payment: Payment }

@@ -31,7 +31,8 @@ data MissingIssue is Json {
   published_on: Date,
   claim_id: Int?,
   claim_status: Status?,
-  missed_deadline: Bool,  // No claim was sent, and it's now too late.
+  // It's too late to claim, and no sent claim stands. One may have been sent and then withdrawn.
+  missed_deadline: Bool,
 }
 
 data Report is Json {
@@ -51,7 +52,7 @@ data Report is Json {
 fn missing_issue(shelf: Shelf, numbering: Numbering, standing: Claim?) -> MissingIssue {
   claim result.volume == numbering.volume and result.number == numbering.number
 
-  // The deadline's own day is still in time, and a claim that has been sent missed nothing.
+  // The deadline's own day is still in time, and a sent claim that stands missed nothing.
   claim result.missed_deadline
     == ((standing is none or standing?.status == Status.draft)
       and time.days_between(result.published_on, shelf.today) > shelf.timing.claim_window_days)
@@ -84,20 +85,18 @@ fn report_on(records: Records, edit tx: Tx, subscription: Subscription) -> Repor
 
   claim if succeeds {
     (last holdings.load_shelf returned loaded
-        and result.short == tally.short(subscription.pays_for?.value, loaded.issues))
+        and result.short == tally.difference(subscription.pays_for?.value, loaded.issues).short)
       and result.paid_for == subscription.pays_for?.value.issues
   }
 
   claim if succeeds {
-    last tally.missing_value(price, lacked, owed) returned value
+    last tally.missing_value(price, paid_for, valued, gap) returned value
       and price == subscription.price
-      and owed == (result.paid_for else result.expected)
+      and paid_for == result.paid_for
+      and valued.expected == result.expected
+      and valued.missing.size == result.missing.size
       and (last holdings.load_shelf returned loaded
-        and lacked == min(
-          max(result.missing.size - tally.surplus(subscription.pays_for?.value, loaded.issues), 0)
-            + result.short,
-          owed,
-        ))
+        and gap == tally.difference(subscription.pays_for?.value, loaded.issues))
       and value == result.missing_value
   }
 
@@ -128,14 +127,8 @@ fn report_on(records: Records, edit tx: Tx, subscription: Subscription) -> Repor
   standing = claim_rows.standing_claims(records, edit tx, title_id)
   counted = tally.tally(shelf, standing, id)
   volumes = subscription.pays_for?.value
-  short = tally.short(volumes, shelf.issues)
-
-  // We can't tell which issues were ours, so any surplus is taken to be among the missing ones.
-  lacked = max(counted.missing.size - tally.surplus(volumes, shelf.issues), 0) + short
-
-  // Credited issues may be kept from other volumes, but no more than the price is ever missing.
-  owed: Size = volumes?.issues else counted.expected
-  missing_value = tally.missing_value(subscription.price, min(lacked, owed), owed)
+  difference = tally.difference(volumes, shelf.issues)
+  missing_value = tally.missing_value(subscription.price, volumes?.issues, counted, difference)
   Report {
     subscription,
     title,
@@ -146,7 +139,7 @@ fn report_on(records: Records, edit tx: Tx, subscription: Subscription) -> Repor
     missing: counted.missing.map(
       numbering => missing_issue(shelf, numbering, standing.get(numbering))
     ),
-    short,
+    short: difference.short,
     missing_value,
     credited,
     // An agency that has credited more than is missing owes nothing.

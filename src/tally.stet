@@ -48,47 +48,64 @@ pub spec fn count_in(volumes: Volumes, issues: Issues) -> Int {
     .count(entry => volumes.first_volume <= entry.key.volume <= volumes.last_volume)
 }
 
-// How many issues were paid for by volume, and aren't among the title's.
-pub fn short(volumes: Volumes?, issues: Issues) -> Size {
-  claim result
+// How many fewer issues a title has than were paid for, or how many more.
+pub data Difference { short: Size, surplus: Size }
+
+// A subscription that goes by date has no volumes, and so no difference.
+pub fn difference(volumes: Volumes?, issues: Issues) -> Difference {
+  claim result.short
     == if volumes is some(paid) { max(paid.issues - count_in(paid, issues), 0) } else { 0 }
+  claim result.surplus
+    == if volumes is some(paid) { max(count_in(paid, issues) - paid.issues, 0) } else { 0 }
 
   // Whatever the patterns predict, none that was paid for vanishes, and none is also short.
   claim if volumes is some(paid) {
-    count_in(paid, issues) + result >= paid.issues
-      and (result == 0 or count_in(paid, issues) + result == paid.issues)
+    count_in(paid, issues) + result.short >= paid.issues
+      and (result.short == 0 or count_in(paid, issues) + result.short == paid.issues)
   }
 
-  paid = volumes else return 0
-  max(paid.issues - issues.count((numbering, _) => paid.has(numbering)), 0)
+  paid = volumes else return Difference { short: 0, surplus: 0 }
+  extra = issues.count((numbering, _) => paid.has(numbering)) - paid.issues
+  Difference { short: max(-extra, 0), surplus: max(extra, 0) }
 }
 
-// How many more issues the title has in the volumes than were paid for.
-pub fn surplus(volumes: Volumes?, issues: Issues) -> Size {
-  claim result
-    == if volumes is some(paid) { max(count_in(paid, issues) - paid.issues, 0) } else { 0 }
+// The part of a subscription's price that bought nothing. `paid_for` is none if it goes by date.
+pub fn missing_value(
+  price: Money,
+  paid_for: Size?,
+  counted: Tally,
+  difference: Difference,
+) -> Amount {
+  // It's the share for the missing and the short issues, less any surplus, out of all that's owed.
+  spec all_owed = paid_for else counted.expected
+  spec all_lacked = max(counted.missing.size - difference.surplus, 0) + difference.short
+  claim result == share_of(price, min(all_lacked, all_owed), all_owed)
 
-  paid = volumes else return 0
-  max(issues.count((numbering, _) => paid.has(numbering)) - paid.issues, 0)
+  // We can't tell which issues were ours, so any surplus is taken to be among the missing ones.
+  lacked = max(counted.missing.size - difference.surplus, 0) + difference.short
+
+  // Credited issues may be kept from other volumes, but no more than the price is ever missing.
+  owed: Size = paid_for else counted.expected
+  share_of(price, min(lacked, owed), owed)
 }
 
-// The part of the price that bought nothing. Every issue is worth the same.
-pub fn missing_value(price: Money, missing: Size, expected: Size) -> Amount {
-  require missing <= expected
+// What the lacked issues are worth, if the price was paid for `owed` and each is worth the same.
+pub fn share_of(price: Money, lacked: Size, owed: Size) -> Amount {
+  require lacked <= owed
 
   // It's the exact share, to the nearest cent.
-  claim 2 * (result.units * expected - price.units * missing) <= expected
-  claim 2 * (price.units * missing - result.units * expected) <= expected
+  claim 2 * (result.units * owed - price.units * lacked) <= owed
+  claim 2 * (price.units * lacked - result.units * owed) <= owed
 
-  // An agency is never asked for more than it was paid, or for anything if nothing is missing.
+  // An agency is never asked for more than it was paid, or for anything if we lack nothing.
   claim 0 <= result <= price
-  claim if missing == 0 and expected > 0 { result == 0 }
+  claim if lacked == 0 and owed > 0 { result == 0 }
 
   // That includes a subscription that brings no issue at all.
-  claim if missing == expected { result == price }
+  claim if lacked == owed { result == price }
 
-  if expected == 0 { return price }
-  price.mul_div(missing, expected, :half_up) else panic("a share is no more than the price")
+  if owed == 0 { return price }
+  price.mul_div(lacked, owed, :half_up) else panic("a share is no more than the price")
 }
 
-expect missing_value(100, 1, 3) == 33.33 and missing_value(100, 2, 3) == 66.67
+expect share_of(100, 1, 3) == 33.33 and share_of(100, 2, 3) == 66.67
