@@ -62,8 +62,7 @@ fn send_claim(librarian: Librarian, edit tx: Tx, id: Int) -> ClaimView {
   claim if succeeds { db.Tx.one<Status> returned some(:draft) }
 
   (records, today) = (librarian.records, fields.today())
-  title_id = error.found(tx.one<Int>("select title_id from {records.claims()} where id = {id}"))
-  title_rows.lock_title(records, edit tx, title_id)
+  title_id = title_rows.lock_title_of(records, edit tx, records.claims(), id)
 
   // The daily review may not have run yet, and only a draft that survives today's may go out.
   holdings.refresh(records, edit tx, title_id, today)
@@ -84,15 +83,13 @@ fn send_claim(librarian: Librarian, edit tx: Tx, id: Int) -> ClaimView {
 // Takes back a mistaken credit. The claim is open again, unless the review then closes it.
 fn take_back_credit(librarian: Librarian, edit tx: Tx, id: Int) -> ClaimView {
   claim if succeeds {
-    last title_rows.lock_title(_, _, locked) returned _
-      and holdings.refresh(title_id: locked) returned _
+    last title_rows.lock_title_of returned locked and holdings.refresh(title_id: locked) returned _
   }
 
   claim after holdings.refresh returned _ { Db.write never called }
 
   records = librarian.records
-  title_id = error.found(tx.one<Int>("select title_id from {records.claims()} where id = {id}"))
-  title_rows.lock_title(records, edit tx, title_id)
+  title_id = title_rows.lock_title_of(records, edit tx, records.claims(), id)
   current = error.found(tx.find<ClaimView>(records.claim_views(), id))
   if current.status != :credited {
     fail error.conflict("This claim has no credit to take back.", code: "not_credited")

@@ -39,16 +39,13 @@ fn list_refunds(librarian: Librarian, filter: Filter, paging: Paging) -> Page<Re
 // Asks the subscription's agency for all that's due.
 fn ask_for_refund(librarian: Librarian, edit tx: Tx, id: Int) -> Created<RefundView> {
   claim if succeeds {
-    last title_rows.lock_title(_, _, locked) returned _
-      and holdings.refresh(title_id: locked) returned _
+    last title_rows.lock_title_of returned locked and holdings.refresh(title_id: locked) returned _
   }
 
   claim after holdings.refresh returned _ { Db.write never called }
 
   (records, today) = (librarian.records, fields.today())
-  title_id =
-    error.found(tx.one<Int>("select title_id from {records.subscriptions()} where id = {id}"))
-  title_rows.lock_title(records, edit tx, title_id)
+  title_id = title_rows.lock_title_of(records, edit tx, records.subscriptions(), id)
   open = tx.one<Int>("""
     select id from {records.refunds()} where subscription_id = {id} and status = {Status.sent}
     """)
@@ -79,15 +76,13 @@ fn ask_for_refund(librarian: Librarian, edit tx: Tx, id: Int) -> Created<RefundV
 // Takes back a mistaken credit. That withdraws its refund, and the money can be asked for again.
 fn take_back_credit(librarian: Librarian, edit tx: Tx, id: Int) -> RefundView {
   claim if succeeds {
-    last title_rows.lock_title(_, _, locked) returned _
-      and holdings.refresh(title_id: locked) returned _
+    last title_rows.lock_title_of returned locked and holdings.refresh(title_id: locked) returned _
   }
 
   claim after holdings.refresh returned _ { Db.write never called }
 
   records = librarian.records
-  title_id = error.found(tx.one<Int>("select title_id from {records.refunds()} where id = {id}"))
-  title_rows.lock_title(records, edit tx, title_id)
+  title_id = title_rows.lock_title_of(records, edit tx, records.refunds(), id)
   if error.found(tx.find<RefundView>(records.refund_views(), id)).status != :credited {
     fail error.conflict("This refund has no credit to take back.", code: "not_credited")
   }

@@ -98,13 +98,7 @@ fn subscribe(librarian: Librarian, edit tx: Tx, id: Int, order: Order) -> Create
   Created(added)
 }
 
-data Editable is Row { id: Int, title_id: Int, order: Order }
-
-fn find_and_lock(records: Records, edit tx: Tx, id: Int) -> Editable {
-  found = error.found(tx.find<Editable>(records.subscriptions(), id))
-  title_rows.lock_title(records, edit tx, found.title_id)
-  found
-}
+data Editable is Row { id: Int, order: Order }
 
 // Whether its agency has ever been sent a claim or a refund.
 fn has_asked_agency(records: Records, edit tx: Tx, id: Int) -> Bool {
@@ -123,16 +117,16 @@ fn correct_subscription(
   patch: http.Patch<Order>,
 ) -> Subscription {
   claim if succeeds {
-    last title_rows.lock_title(_, _, locked) returned _
-      and holdings.refresh(title_id: locked) returned _
+    last title_rows.lock_title_of returned locked and holdings.refresh(title_id: locked) returned _
   }
 
   claim after holdings.refresh returned _ { Db.write never called }
 
   records = librarian.records
-  current = find_and_lock(records, edit tx, id)
+  title_id = title_rows.lock_title_of(records, edit tx, records.subscriptions(), id)
+  current = error.found(tx.find<Editable>(records.subscriptions(), id))
   order = patch.applied_to(current.order)
-  check_order(records, edit tx, current.title_id, order, replacing: id)
+  check_order(records, edit tx, title_id, order, replacing: id)
 
   // One agency's claims and credits would otherwise pass to another, or change their worth.
   is_same_deal =
@@ -144,22 +138,21 @@ fn correct_subscription(
     )
   }
 
-  tx.save(records.subscriptions(), current, Editable { ..current, order })
-  holdings.refresh(records, edit tx, current.title_id, fields.today())
+  tx.save(records.subscriptions(), current, Editable { id, order })
+  holdings.refresh(records, edit tx, title_id, fields.today())
   error.found(tx.find<Subscription>(records.subscriptions(), id))
 }
 
 // For one that was entered by mistake.
 fn remove_subscription(librarian: Librarian, edit tx: Tx, id: Int) {
   claim if succeeds {
-    last title_rows.lock_title(_, _, locked) returned _
-      and holdings.refresh(title_id: locked) returned _
+    last title_rows.lock_title_of returned locked and holdings.refresh(title_id: locked) returned _
   }
 
   claim after holdings.refresh returned _ { Db.write never called }
 
   records = librarian.records
-  title_id = find_and_lock(records, edit tx, id).title_id
+  title_id = title_rows.lock_title_of(records, edit tx, records.subscriptions(), id)
   its_issues = records.issues().where("title_id = {title_id} and subscription_id = {id}")
   arrival = tx.one<Int>("select number from {its_issues} where arrival_id is not null limit 1")
   if arrival is not none or has_asked_agency(records, edit tx, id) {

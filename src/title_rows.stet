@@ -9,9 +9,22 @@ import ./issues { Term }
 import ./pattern { Pattern }
 import ./shelf { ClaimWindow, Timing }
 
-// Every change to a title's records begins with this, so that they take turns.
+// Every change to a title's records begins with this or the next, so that they take turns.
 pub fn lock_title(records: Records, edit tx: Tx, title_id: Int) {
   _ = error.found(tx.one<Int>("select id from {records.titles()} where id = {title_id} for update"))
+}
+
+// Locks the title that one of `rows` belongs to, and returns the title's id.
+pub fn lock_title_of<T: sql.Named>(
+  records: Records,
+  edit tx: Tx,
+  rows: sql.Writable<T, sql.Everyone>,
+  id: Int,
+) -> Int {
+  error.found(tx.one<Int>("""
+    select id from {records.titles()} where id = (select title_id from {rows} where id = {id})
+    for update
+    """))
 }
 
 pub fn check_title(records: Records, edit tx: Tx, title_id: Int) {
