@@ -7,6 +7,6 @@ limits src/main.stet
 
   // One file says which rows a statement can reach.
   only src/access may use server/tables
-  only src/claiming may use src/access.records_for_job
+  only src/background may use src/access.records_for_job
   only src/reports may use src/access.Agent.records_for_report
   nobody may use db.unchecked

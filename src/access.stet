@@ -52,7 +52,7 @@ fn account_id(caller: SignedIn<Text>) -> Int {
 // The right to reach the library's own records, which all of its staff share.
 pub check Records {}
 
-// With no caller. package.stet lets only the daily review's module use this.
+// With no caller. package.stet lets only background.stet use this.
 pub fn records_for_job() -> Records { Records {} }
 
 // Someone who works for the library: an assistant or a librarian.

@@ -12,6 +12,7 @@ import server/http
 import ./access
 import ./accounts
 import ./answers
+import ./background
 import ./check_in
 import ./claiming
 import ./database
@@ -34,7 +35,7 @@ claim never uses Db.write except [
   answers.credit_refund,
   claiming.send_claim,
   claiming.take_back_credit,
-  claiming.review_title,
+  background.review_title,
   holdings.redraft,
   refunding.ask_for_refund,
   refunding.take_back_credit,
@@ -56,6 +57,7 @@ fn add_routes(edit router: http.Router<Text>) {
   refunding.add_routes(edit router)
   answers.add_routes(edit router)
   reports.add_routes(edit router)
+  background.add_jobs(edit router)
   router.health("/healthz", () => true)
 }
 
