@@ -42,6 +42,18 @@ pub fn patterns(records: Records, edit tx: Tx, title_id: Int) -> List<Pattern> {
   saved.map(each => json.decode_saved<Pattern>(each) catch _ { panic("a saved pattern is valid") })
 }
 
+data PatternRow is Row { title_id: Int, first_issue_on: Date, details: json.AsText<Pattern> }
+
+// Replaces all of a title's patterns.
+pub fn save_patterns(records: Records, edit tx: Tx, title_id: Int, all: [Pattern]) {
+  rows = all.map(each => {
+    PatternRow { title_id, first_issue_on: each.first_issue_on, details: json.AsText(each) }
+  })
+
+  tx.execute("delete from {records.patterns()} where title_id = {title_id}")
+  _ = tx.insert_all(records.patterns(), rows)
+}
+
 pub fn terms(records: Records, edit tx: Tx, title_id: Int) -> List<Term> {
   tx.all<Term>("select * from {records.subscriptions()} where title_id = {title_id}")
 }

@@ -13,7 +13,7 @@ import ./access { Librarian, Staff, Titles }
 import ./fields { Day, Name, Paging }
 import ./holdings
 import ./issue_rows
-import ./pattern { Pattern }
+import ./pattern { Pattern, Refusal }
 import ./shelf { ClaimWindow }
 import ./title_rows
 
@@ -129,57 +129,47 @@ fn enter_pattern(
   title_rows.lock_title(records, edit tx, id)
   current = title_rows.patterns(records, edit tx, id)
   held = issue_rows.checked_in(records, edit tx, id)
-  amended = pattern.amended(
-    current,
-    new.details.value,
-    held,
-    may_replace: new.replace,
-  ) catch refusal {
-    fail match refusal {
-      :first_issue_off_schedule => error.bad_request(
-        "first_issue_on must be on one of the pattern's days, in one of its months.",
-        code: "first_issue_off_schedule",
-      )
-      :numbering_goes_back => error.conflict(
-        "An earlier pattern begins with a higher number. Enter a new series as a new title.",
-        code: "numbering_goes_back",
-      )
-      :reuses_number(issue) => error.conflict(
-        "Volume {issue.volume}, number {issue.number} was received more than {pattern.most_days_early} days before first_issue_on. Enter a new series as a new title.",
-        code: "numbering_goes_back",
-      )
-      :replaces_patterns(lost) => error.conflict(
-        "This would replace {naming(lost)}. To go ahead, send it with \"replace\": true.",
-        code: "replaces_pattern",
-      )
-    }
+  amended = pattern.amended(current, new.details.value, held, may_replace: new.replace) catch e {
+    fail refusal_as_error(e)
   }
 
-  tx.execute("delete from {records.patterns()} where title_id = {id}")
-  _ = tx.insert_all(
-    records.patterns(),
-    amended.map(each => {
-      PatternRow { title_id: id, first_issue_on: each.first_issue_on, details: json.AsText(each) }
-    }),
-  )
-
+  title_rows.save_patterns(records, edit tx, id, amended)
   holdings.refresh(records, edit tx, id, fields.today())
   Created(PatternList { items: amended })
 }
 
-fn naming(patterns: [Pattern]) -> error.Sentence {
+fn refusal_as_error(refusal: Refusal) -> error.Error {
+  match refusal {
+    :first_issue_off_schedule => error.bad_request(
+      "first_issue_on must be on one of the pattern's days, in one of its months.",
+      code: "first_issue_off_schedule",
+    )
+    :numbering_goes_back => error.conflict(
+      "An earlier pattern begins with a higher number. Enter a new series as a new title.",
+      code: "numbering_goes_back",
+    )
+    :reuses_number(issue) => error.conflict(
+      "Volume {issue.volume}, number {issue.number} was received more than {pattern.most_days_early} days before first_issue_on. Enter a new series as a new title.",
+      code: "numbering_goes_back",
+    )
+    :replaces_patterns(lost) => error.conflict(
+      "This would replace {list_in_words(lost)}. To go ahead, send it with \"replace\": true.",
+      code: "replaces_pattern",
+    )
+  }
+}
+
+fn list_in_words(patterns: [Pattern]) -> error.Sentence {
   var names: error.Sentence = ""
   for at, each in patterns {
-    name: error.Sentence = "the pattern that begins on {spelled(each.first_issue_on)} with volume {each.volume}, number {each.number}"
+    name: error.Sentence = "the pattern that begins on {iso_date(each.first_issue_on)} with volume {each.volume}, number {each.number}"
     names = if at == 0 { name } else { "{names}, and {name}" }
   }
 
   names
 }
 
-// A Sentence takes numbers, but no dates or text.
-fn spelled(date: Date) -> error.Sentence {
+// As in 2026-01-01. A Sentence takes numbers, but no dates or text.
+fn iso_date(date: Date) -> error.Sentence {
   "{date.year}-{date.month / 10}{date.month % 10}-{date.day / 10}{date.day % 10}"
 }
-
-data PatternRow is Row { title_id: Int, first_issue_on: Date, details: json.AsText<Pattern> }
