@@ -229,10 +229,9 @@ pub fn Records.claim_views(self) -> sql.Rows<ClaimView> { views_of(@claims()) }
 
 // Only those that have been sent, and to this agent's agency.
 pub fn Agent.claims(self) -> Writable<Claims, Everyone> {
-  Claims.rows().where("""
-    sent_on is not null and subscription_id in
-      (select subscription.id from {Subscriptions.rows()} where subscription.agency_id = {@agency_id})
-    """)
+  Claims.rows().where(
+    "sent_on is not null and subscription_id in (select subscription.id from {@subscriptions()})"
+  )
 }
 
 pub fn Agent.claim_views(self) -> sql.Rows<ClaimView> { views_of(@claims()) }
@@ -277,10 +276,7 @@ pub fn Records.refund_views(self) -> sql.Rows<RefundView> { refund_views_of(@ref
 
 // Only those of this agent's agency.
 pub fn Agent.refunds(self) -> Writable<Refunds, Everyone> {
-  Refunds.rows().where("""
-    subscription_id in
-      (select subscription.id from {Subscriptions.rows()} where subscription.agency_id = {@agency_id})
-    """)
+  Refunds.rows().where("subscription_id in (select subscription.id from {@subscriptions()})")
 }
 
 pub fn Agent.refund_views(self) -> sql.Rows<RefundView> { refund_views_of(@refunds()) }
