@@ -1,4 +1,38 @@
 // The tables, and the rules that the database itself enforces.
+//
+// The steps below are a history, so some add a rule that a later one drops. These are the named
+// rules that are in force today. Keep this list up to date when you add a step.
+//
+// account
+//   only_agents_have_an_agency         An agent has an agency, and nobody else does.
+// subscription
+//   one_copy_at_a_time                 A title's subscriptions share no day.
+//   one_copy_of_a_volume               They share no volume.
+//   claimed_deal_is_fixed              Its agency and currency are fixed once a claim is sent.
+//   refunded_deal_is_fixed             The same goes for a refund.
+//   all_credits_within_price           Credits on its claims and refunds don't exceed its price.
+// issue
+//   arrival_covers_issue               It only matches an arrival that covers its number.
+//   checked_in_never_goes              It can't be deleted while its arrival stands.
+//   checked_in_only_follows_its_payer  Nor can it change, except to move to whichever pays for it.
+// claim
+//   one_claim_stands                   An issue has at most one that isn't withdrawn or lapsed.
+//   sent_in_time                       It isn't sent after its deadline.
+//   sent_unless_a_draft                Its status agrees with its sent_on.
+//   promised_on_a_date                 A promise has a date.
+//   credited_with_an_amount            It has an amount just while it's credited.
+//   sent_claim_never_goes              Once sent, it can't be deleted.
+//   sent_claim_keeps_its_grounds       Once sent, it keeps what it was sent with.
+//   credit_is_only_taken_back          A credit can't change, except to be taken back whole.
+//   void_is_withdrawn                  A void claim is withdrawn.
+//   void_is_final                      A void claim never changes.
+//   claim_keeps_a_note                 An agent's note can be replaced, but not erased.
+// refund
+//   one_refund_is_open                 A subscription has at most one that's open.
+//   refunded_with_an_amount            It has an amount and a date just while it's credited.
+//   refund_never_goes                  It can't be deleted.
+//   refund_never_reopens               It keeps what it was sent with, and stays closed.
+//   refund_keeps_a_note                An agent's note can be replaced, but not erased.
 import server/db
 import server/db_rules
 import server/idempotency_sql
@@ -104,12 +138,13 @@ pub Migrations is db.Schema {
         create index issue_by_arrival on issue (arrival_id, volume, number)
         """,
     ),
-    // Only taking back the check-in itself frees an issue to change.
+    // Dropped below. Its place is now taken by checked_in_only_follows_its_payer.
     db_rules.on_update(
       "checked_in_never_changes",
       "issue",
       "not exists (select 1 from arrival where id = old.arrival_id)",
     ),
+    // Only taking back the check-in itself frees an issue to go.
     db_rules.on_delete(
       "checked_in_never_goes",
       "issue",
@@ -164,7 +199,9 @@ pub Migrations is db.Schema {
           add constraint credited_with_an_amount check ((status = 'credited') = (credit is not null))
         """,
     ),
+    // Dropped below. Its place is now taken by credit_is_only_taken_back.
     db_rules.on_update("credit_is_final", "claim", "old.credit is null"),
+    // Dropped below. Its place is now taken by all_credits_within_price.
     db_rules.always(
       "credits_within_price",
       "subscription",
@@ -221,7 +258,7 @@ pub Migrations is db.Schema {
         or not exists (select 1 from claim where subscription_id = old.id and sent_on is not null)
         """,
     ),
-    // While its arrival stands, all that an issue can do is move to the term that has its date.
+    // Dropped below. Its place is now taken by checked_in_only_follows_its_payer.
     db_rules.on_update(
       "checked_in_only_follows_its_term",
       "issue",
@@ -347,6 +384,8 @@ pub Migrations is db.Schema {
     ),
     db_rules.drop("credits_within_price"),
     db.step("add_claim_fell_overdue_on", "alter table claim add fell_overdue_on date"),
+    // "Reprieved" is an older word for a claim that rests on a later issue.
+    //
     // Older builds didn't record why a later date left an overdue claim open. It's put down to a
     // later issue if the date is too recent to have been overdue, or if one is checked in and the
     // claim's own isn't overdue. The rules are lifted since a credit may yet be taken back.
