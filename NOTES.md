@@ -37,9 +37,9 @@ These are the ones that neither SPEC.md nor README.md gives.
 - The deadline is the issue's date plus the title's `claim_window_days`. That day is still in time.
 - Toward the usual delay, a combined issue counts once, as its last number. A number doesn't count if
   it's unexpected or a duplicate, or if a replacement was ever promised for it.
-- Drafts are made at each change to a title and just after each midnight. When the clock goes back to
-  an earlier day, they follow it within seconds, and one that has lapsed is replaced by a new one. Sent
-  claims wait for the title's next change or midnight. What people did meanwhile keeps the clock's date.
+- When the clock goes back to an earlier day, drafts follow it within seconds. One that has lapsed stays
+  so, and its issue gets a new one. Sent claims wait for the title's next change or midnight. What people
+  did meanwhile keeps the clock's date.
 
 ### Patterns, subscriptions and arrivals
 - A monthly pattern has at most 5 days. A day that a month lacks means its last day.
